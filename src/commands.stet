@@ -1,0 +1,12 @@
+// The requests that change the plant.
+import ./plant { Plant }
+import ./protocol { Command }
+
+// Returns the reply.
+pub fn run(edit plant: Plant, command: Command) -> Text {
+  match command {
+    :build(bin, capacity) => plant.build_bin(bin, capacity)
+  }
+
+  "OK"
+}

@@ -1,0 +1,25 @@
+// The whole plant as it's saved, and the steps that involve more than one of its parts. Each step
+// edits a draft, which is discarded if the step fails.
+import server/saved_state
+import server/store
+import ./bins { Bin, BinId, Capacity }
+import ./refusal { Refusal }
+
+pub type Plant { pub readonly bins: store.Table<BinId, Bin> = store.Table() }
+
+pub Plant is store.Tables
+
+pub Plant is saved_state.Stored {
+  fn rules(_before: Plant, _after: Plant, edit _tx: saved_state.Tx) {}
+}
+
+pub const database = saved_state.Database<Plant>.new()
+
+pub fn Plant.new() -> Plant { Plant {} }
+
+// ## Bins
+
+pub fn Plant.build_bin(edit self, id: BinId, capacity: Capacity) {
+  if @bins.has(id) { fail Refusal.exists }
+  @bins.insert(id, Bin(capacity))
+}

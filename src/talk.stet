@@ -1,0 +1,55 @@
+// Handles one connection. A change gets its reply only once it's on disk.
+import error
+import net
+import server/listener
+import server/rules
+import ./commands
+import ./plant { database }
+import ./protocol
+import ./refusal { Refusal }
+import ./reports
+
+const max_line_size = 1_024
+
+pub const options: listener.Options = listener.Options {
+  files_per_connection: 0,
+  shutdown_timeout: 4s,
+}
+
+pub fn handle_connection(edit connection: listener.Connection) {
+  loop {
+    connection.mark_idle()  // A shutdown doesn't wait for a connection that is between requests.
+    line = connection.read_line(max_line_size)
+    reply = respond(line) catch e {
+      match e {
+        // The caller may be speaking another protocol, so its later lines mustn't run as commands.
+        Refusal(:unknown) => return connection.send("{refuse(:unknown)}\n")
+        Refusal(reason) => refuse(reason)
+        error.Error(failure) => {
+          Log.line("can't finish a request: {failure}")
+          return connection.send("ERR down the request may or may not have been carried out\n")
+        }
+      }
+    }
+
+    connection.send("{reply}\n")
+  }
+}
+
+pub fn send_goodbye(socket: net.Conn, reason: listener.EndReason) {
+  match reason {
+    :full => _ = Net.write(socket, "ERR overloaded try again later\n")
+    :too_long => _ = Net.write(socket, "ERR too_long the line is too long\n")
+    :draining | :idle | :stopped(_) | :closed | :aborted => {}
+  }
+}
+
+fn refuse(reason: Refusal) -> Text { "ERR {reason.name} {reason.explanation}" }
+
+fn respond(line: [u8]) -> Text {
+  match protocol.parse(line) {
+    :query(query) => reports.answer(database.state(), query)
+    :command(command) =>
+      database.change(rules.no_caller(), (plant, _) => commands.run(edit plant, command))
+  }
+}
