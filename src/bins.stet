@@ -1,4 +1,6 @@
-// One storage bin.
+// One storage bin. Grain lands on the top and leaves from the bottom, and its layers don't mix.
+import server/store
+import ./grain { Crop, Grain, Kg, Layer, kg_of, weight }
 
 pub const outlet_count = 24  // The spout's outlets, each of which can have a bin below it.
 const max_capacity = 1_000_000_000
@@ -6,6 +8,56 @@ const max_capacity = 1_000_000_000
 pub type BinId = Int where 1 <= it <= outlet_count
 pub type Capacity = Int where 1 <= it <= max_capacity  // In kilograms.
 
-pub data Bin { capacity: Capacity }
+pub type Bin {
+  pub readonly capacity: Capacity,
+  pub readonly layers: List<Layer> = [],  // From the bottom up.
+}
+  // Different crops never share a bin.
+  claim every layer in @layers { layer.grain.crop == @layers[0].grain.crop }
+  // A bin never overflows.
+  claim @layers.sum(layer => layer.kg) <= @capacity
+
+pub Bin is store.Row
 
 pub fn Bin.new(capacity: Capacity) -> Bin { Bin { capacity } }
+
+pub fn Bin.crop(self) -> Crop? { @layers.first()?.grain.crop }
+
+pub fn Bin.room(self) -> Int { @capacity - weight(@layers) }
+
+pub fn Bin.accepts(self, crop: Crop) -> Bool { @layers.is_empty() or @crop() == crop }
+
+pub fn Bin.pour(edit self, poured: Layer) {
+  require @accepts(poured.grain.crop) and poured.kg <= @room()
+
+  // The bin gains just what was poured. That lands on top, and what's below stays as it was.
+  claim every kind: Grain {
+    kg_of(@layers, kind) == kg_of(old @layers, kind) + kg_of([poured], kind)
+  }
+
+  claim @layers.last()?.grain == poured.grain
+  claim every i in 0..@layers.size - 1 { (old @layers).get(i) == @layers[i] }
+
+  if @layers.last()?.grain == poured.grain {
+    @layers[@layers.size - 1].kg += poured.kg
+  } else {
+    @layers.push(poured)
+  }
+}
+
+// Lets out some or all of the layer that's at the gate.
+pub fn Bin.draw(edit self, kg: Kg) -> Layer {
+  require not @layers.is_empty() and kg <= @layers[0].kg
+
+  // The bin loses just what came out. That was at the bottom, and what's above stays as it was.
+  claim result.kg == kg and result.grain == (old @layers)[0].grain
+  claim every kind: Grain {
+    kg_of(@layers, kind) == kg_of(old @layers, kind) - kg_of([result], kind)
+  }
+
+  claim @layers.last_items(old @layers.size - 1) == (old @layers)[1..]
+
+  if kg == @layers[0].kg { return @layers.remove(0) }
+  @layers[0].kg -= kg
+  Layer { ..@layers[0], kg }
+}

@@ -1,0 +1,60 @@
+// Grain, and the amounts that describe it. Weights are whole kilograms and percentages have two
+// places, so all the arithmetic is exact.
+
+pub const max_truckload = 100_000
+
+pub type Kg = Int where 1 <= it <= max_truckload  // A truckload, or a part of one.
+pub type Hundredths = Decimal(2)
+pub type Percent = Hundredths where 0 <= it <= 100
+
+// The caller's name for a delivery or a shipment, such as the number on its scale ticket.
+pub type Ticket = Text where is_name(it)
+pub type Crop = Text where is_name(it)
+
+// There are no capitals, so that "Corn" and "corn" can't become two crops.
+fn is_name(text: Str) -> Bool {
+  1 <= text.size <= 32 and text.bytes.all(c => c is 'a'..='z' | '0'..='9' | '-')
+}
+
+// What every kilogram of one delivery is like. It goes with the grain wherever that moves.
+pub data Grain { delivery: Ticket, crop: Crop, moisture: Percent, damage: Percent }
+
+// Some of the grain of one delivery.
+pub data Layer { grain: Grain, kg: Kg }
+
+pub fn weight(layers: [Layer]) -> Int { layers.sum(layer => layer.kg) }
+
+// Water is counted in units of 0.1 g, which is 0.01% of a kilogram.
+pub fn water(layers: [Layer]) -> Int { layers.sum(layer => layer.kg * layer.grain.moisture.units) }
+
+// Averages are rounded up, so that grain never sounds drier or sounder than it is.
+pub fn moisture(layers: [Layer]) -> Percent {
+  require not layers.is_empty()
+  claim (result.units - 1) * weight(layers) < water(layers) <= result.units * weight(layers)
+
+  Hundredths.units(water(layers).ceil_div(weight(layers)))
+}
+
+pub fn damage(layers: [Layer]) -> Percent {
+  require not layers.is_empty()
+
+  damaged = layers.sum(layer => layer.kg * layer.grain.damage.units)
+  Hundredths.units(damaged.ceil_div(weight(layers)))
+}
+
+// Returns the first `kg` of a stack of layers, or the whole stack if it weighs less.
+pub fn bottom(layers: [Layer], kg: Size) -> List<Layer> {
+  var found = List<Layer>(), wanted = kg
+  for layer in layers {
+    if wanted == 0 { break }
+    part = min(wanted, layer.kg)
+    found.push(Layer { ..layer, kg: part })
+    wanted -= part
+  }
+
+  found
+}
+
+pub spec fn kg_of(layers: [Layer], grain: Grain) -> Int {
+  layers.sum(layer => if layer.grain == grain { layer.kg } else { 0 })
+}
