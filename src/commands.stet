@@ -6,6 +6,7 @@ import ./protocol { Command }
 pub fn run(edit plant: Plant, command: Command) -> Text {
   match command {
     :build(bin, capacity) => plant.build_bin(bin, capacity)
+    :receive(pit, load) => plant.receive(pit, load)
   }
 
   "OK"

@@ -18,7 +18,7 @@ test "a bin is built once, and survives a power failure" {
 
     power_loss()
     start([])
-    expect send("b", "BINS") == "OK 1\nbin 3 capacity=500000"
+    expect send("b", "BINS") == "OK 1\nbin 3 capacity=500000 kg=0"
   })
 }
 

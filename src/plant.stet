@@ -3,9 +3,18 @@
 import server/saved_state
 import server/store
 import ./bins { Bin, BinId, Capacity }
+import ./grain { Layer, Ticket }
 import ./refusal { Refusal }
 
-pub type Plant { pub readonly bins: store.Table<BinId, Bin> = store.Table() }
+const pit_count = 4
+
+pub type PitId = Int where 1 <= it <= pit_count
+
+pub type Plant {
+  pub readonly deliveries: store.Table<Ticket, Layer> = store.Table(),  // Each as it arrived.
+  pub readonly pits: store.Table<PitId, Layer> = store.Table(),         // An empty pit has no row.
+  pub readonly bins: store.Table<BinId, Bin> = store.Table(),
+}
 
 pub Plant is store.Tables
 
@@ -22,4 +31,13 @@ pub fn Plant.new() -> Plant { Plant {} }
 pub fn Plant.build_bin(edit self, id: BinId, capacity: Capacity) {
   if @bins.has(id) { fail Refusal.exists }
   @bins.insert(id, Bin(capacity))
+}
+
+// ## Receiving
+
+pub fn Plant.receive(edit self, pit: PitId, load: Layer) {
+  if @deliveries.has(load.grain.delivery) { fail Refusal.exists }
+  if @pits.has(pit) { fail Refusal.pit_in_use }
+  @deliveries.insert(load.grain.delivery, load)
+  @pits.insert(pit, load)
 }

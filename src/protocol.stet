@@ -1,27 +1,55 @@
 // Parses a line into a request. README.md lists the commands.
 import ./bins { BinId, Capacity }
+import ./grain { Crop, Grain, Hundredths, Kg, Layer, Percent, Ticket }
+import ./plant { PitId }
 import ./refusal { Refusal }
 
 pub type Request = command(Command) | query(Query)
 
-pub type Command = | build(bin: BinId, capacity: Capacity)
+pub type Command =
+  | build(bin: BinId, capacity: Capacity)  // Put a bin under one of the spout's outlets.
+  | receive(pit: PitId, load: Layer)       // Tip a delivery into a pit.
 
-pub type Query = | bins
+pub type Query = bins | pits
 
 pub fn parse(line: [u8]) -> Request {
   text = line.utf8() else fail Refusal.unknown
   match text.words().list()[..] {
     ["BUILD", bin, capacity] => :command(:build(parse_bin(bin), parse_capacity(capacity)))
+    ["RECEIVE", ticket, pit, crop, kg, moisture, damage] => {
+      delivered = Grain {
+        delivery: parse_ticket(ticket),
+        crop: parse_crop(crop),
+        moisture: parse_percent(moisture),
+        damage: parse_percent(damage),
+      }
+
+      :command(:receive(parse_pit(pit), Layer { grain: delivered, kg: parse_kg(kg) }))
+    }
     ["BINS"] => :query(:bins)
+    ["PITS"] => :query(:pits)
     [word, ..] if is_command(word) => fail Refusal.args
     else => fail Refusal.unknown
   }
 }
 
-fn is_command(word: Str) -> Bool { word is "BUILD" | "BINS" }
+fn is_command(word: Str) -> Bool { word is "BUILD" | "RECEIVE" | "BINS" | "PITS" }
 
 fn parse_number(word: Str) -> Int { word.parse_digits(10) else fail Refusal.bad }
 
 fn parse_bin(word: Str) -> BinId { BinId.of(parse_number(word)) else fail Refusal.bad }
 
+fn parse_pit(word: Str) -> PitId { PitId.of(parse_number(word)) else fail Refusal.bad }
+
 fn parse_capacity(word: Str) -> Capacity { Capacity.of(parse_number(word)) else fail Refusal.bad }
+
+fn parse_kg(word: Str) -> Kg { Kg.of(parse_number(word)) else fail Refusal.bad }
+
+fn parse_ticket(word: Str) -> Ticket { Ticket.of(word) else fail Refusal.bad }
+
+fn parse_crop(word: Str) -> Crop { Crop.of(word) else fail Refusal.bad }
+
+fn parse_percent(word: Str) -> Percent {
+  number = Hundredths.read(word) else fail Refusal.bad
+  Percent.of(number) else fail Refusal.bad
+}

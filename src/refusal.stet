@@ -4,4 +4,5 @@ pub table Refusal | explanation: Str {
   args            | "the command takes other arguments"
   bad             | "an argument is malformed or out of range"
   exists          | "that number or ticket is already in use"
+  pit_in_use      | "the pit still holds another delivery"
 }

@@ -1,10 +1,14 @@
 // The replies to requests that only read.
+import ./bins { Bin, BinId }
+import ./grain { Layer }
 import ./plant { Plant }
 import ./protocol { Query }
 
 pub fn answer(plant: Plant, query: Query) -> Text {
   match query {
-    :bins => list_bins(plant)
+    :bins => listing(plant.bins.all().to_list().map(((id, bin)) => describe_bin(id, bin)))
+    :pits =>
+      listing(plant.pits.all().to_list().map(((id, load)) => "pit {id} {describe_layer(load)}"))
   }
 }
 
@@ -15,6 +19,17 @@ fn listing(lines: [Text]) -> Text {
   reply
 }
 
-fn list_bins(plant: Plant) -> Text {
-  listing(plant.bins.all().to_list().map(((id, bin)) => "bin {id} capacity={bin.capacity}"))
+// Sums up some layers of one crop.
+fn describe_mix(layers: [Layer]) -> Text {
+  first = layers.first() else return "kg=0"
+  quality = "moisture={grain.moisture(layers)} damage={grain.damage(layers)}"
+  "crop={first.grain.crop} kg={grain.weight(layers)} {quality}"
+}
+
+fn describe_layer(layer: Layer) -> Text {
+  "delivery={layer.grain.delivery} {describe_mix([layer])}"
+}
+
+fn describe_bin(id: BinId, bin: Bin) -> Text {
+  "bin {id} capacity={bin.capacity} {describe_mix(bin.layers)}"
 }
