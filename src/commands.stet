@@ -7,6 +7,7 @@ pub fn run(edit plant: Plant, command: Command) -> Text {
   match command {
     :build(bin, capacity) => plant.build_bin(bin, capacity)
     :receive(pit, load) => plant.receive(pit, load)
+    :aim(bin) => plant.aim(bin)
   }
 
   "OK"

@@ -8,12 +8,20 @@ fn Plant.send(edit self, line: Str) -> Text {
   reply = match protocol.parse(line) {
     :query(query) => reports.answer(draft, query)
     :command(command) => run(edit draft, command)
+    :wait(machine) => {
+      while draft.is_busy(machine) { draft.run_one_second() }
+      "OK"
+    }
   } catch Refusal(reason) {
     return reason.name
   }
 
   self = draft
   reply
+}
+
+fn Plant.run_for(edit self, seconds: Int) {
+  for _ in 0..seconds { @run_one_second() }
 }
 
 fn plant_after(lines: [Str]) -> Plant {
@@ -52,4 +60,14 @@ test "a pit holds one delivery, and a ticket is used once" {
   expect plant.send("RECEIVE a 1 corn 10 14 0") == "exists"
   expect plant.send("RECEIVE a 2 corn 9000 15.5 1.25") == "exists"
   expect plant.send("PITS") == "OK 1\npit 2 delivery=a crop=corn kg=9000 moisture=15.50 damage=1.25"
+}
+
+test "the spout turns the shorter way, and can be sent elsewhere as it goes" {
+  var plant = plant_after(["BUILD 2 100", "BUILD 20 100", "AIM 20"])
+  plant.run_for(2)
+  expect plant.send("STATUS").lines()[1] == "spout turning at=23 to=20"
+  expect plant.send("AIM 3") == "missing"
+  expect plant.send("AIM 2") == "OK"
+  plant.run_for(3)
+  expect plant.send("STATUS").lines()[1] == "spout still at=2"
 }

@@ -7,15 +7,17 @@ import system
 import tasks
 import server/listener
 import server/saved_state
+import ./pace
 import ./plant { database }
 import ./talk
 
 data Options is cli.Cli {
-  port: net.Port,   // where to listen, on this machine
-  data: cli.File?,  // the folder that the plant is saved in (data by default)
+  port: net.Port,         // where to listen, on this machine
+  data: cli.File?,        // the folder that the plant is saved in (data by default)
+  speed: pace.Speed = 1,  // how many times faster than life the machinery runs
 }
 
-fn serve(port: net.Port) {
+fn serve(port: net.Port, speed: pace.Speed) {
   has_listened = listener.serve(
     "127.0.0.1",
     port,
@@ -23,6 +25,7 @@ fn serve(port: net.Port) {
     number => Console.line("listening on 127.0.0.1:{number}"),
     connection => talk.handle_connection(edit connection),
     talk.send_goodbye,
+    background: () => pace.run_machinery(speed),
   )
   if not has_listened { tasks.quit(1) }
 }
@@ -34,6 +37,6 @@ fn main() {
   options = cli.read<Options>("grain-plant")
   folder: Path = options.data?.path() else "data"
   with saved_state.Store = database.open_in(folder) {
-    database.upkeep().run(() => serve(options.port))
+    database.upkeep().run(() => serve(options.port, options.speed))
   }
 }

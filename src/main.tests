@@ -41,3 +41,27 @@ test "a shutdown doesn't wait for an idle caller" {
     expect checkpoint().at - since.at < 1000
   })
 }
+
+test "the spout turns in real time, and WAIT answers when it has arrived" {
+  with_server(() => {
+    expect send("a", "BUILD 13 100\nAIM 13") == "OK\nOK"
+    since = checkpoint()
+    expect send("a", "WAIT spout") == "OK"
+    expect 11_000 < checkpoint().at - since.at < 13_000
+    expect send("a", "STATUS").lines()[1] == "spout still at=13"
+  })
+}
+
+test "a shutdown ends a WAIT, and the spout carries on after a restart" {
+  with_server(() => {
+    expect send("a", "BUILD 13 100\nAIM 13\nWAIT spout") == "OK\nOK"
+    since = checkpoint()
+    send_sigterm()
+    expect since.exit_codes() == [0]
+    expect checkpoint().at - since.at < 1000
+
+    start([])
+    expect send("b", "STATUS").lines()[1] == "spout turning at=1 to=13"
+    expect send("b", "WAIT spout") == "OK"
+  })
+}

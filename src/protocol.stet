@@ -1,16 +1,17 @@
 // Parses a line into a request. README.md lists the commands.
 import ./bins { BinId, Capacity }
 import ./grain { Crop, Grain, Hundredths, Kg, Layer, Percent, Ticket }
-import ./plant { PitId }
+import ./plant { Machine, PitId }
 import ./refusal { Refusal }
 
-pub type Request = command(Command) | query(Query)
+pub type Request = command(Command) | query(Query) | wait(Machine)
 
 pub type Command =
   | build(bin: BinId, capacity: Capacity)  // Put a bin under one of the spout's outlets.
   | receive(pit: PitId, load: Layer)       // Tip a delivery into a pit.
+  | aim(bin: BinId)                        // Start turning the spout.
 
-pub type Query = bins | pits
+pub type Query = status | bins | pits
 
 pub fn parse(line: [u8]) -> Request {
   text = line.utf8() else fail Refusal.unknown
@@ -26,6 +27,9 @@ pub fn parse(line: [u8]) -> Request {
 
       :command(:receive(parse_pit(pit), Layer { grain: delivered, kg: parse_kg(kg) }))
     }
+    ["AIM", bin] => :command(:aim(parse_bin(bin)))
+    ["WAIT", machine] => :wait(Machine.from_name(machine) else fail Refusal.bad)
+    ["STATUS"] => :query(:status)
     ["BINS"] => :query(:bins)
     ["PITS"] => :query(:pits)
     [word, ..] if is_command(word) => fail Refusal.args
@@ -33,7 +37,9 @@ pub fn parse(line: [u8]) -> Request {
   }
 }
 
-fn is_command(word: Str) -> Bool { word is "BUILD" | "RECEIVE" | "BINS" | "PITS" }
+fn is_command(word: Str) -> Bool {
+  word is "BUILD" | "RECEIVE" | "AIM" | "WAIT" | "STATUS" | "BINS" | "PITS"
+}
 
 fn parse_number(word: Str) -> Int { word.parse_digits(10) else fail Refusal.bad }
 

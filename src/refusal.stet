@@ -5,4 +5,5 @@ pub table Refusal | explanation: Str {
   bad             | "an argument is malformed or out of range"
   exists          | "that number or ticket is already in use"
   pit_in_use      | "the pit still holds another delivery"
+  missing         | "there's no such bin or ticket"
 }

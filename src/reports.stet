@@ -1,11 +1,13 @@
 // The replies to requests that only read.
 import ./bins { Bin, BinId }
+import ./elevator { Elevator }
 import ./grain { Layer }
 import ./plant { Plant }
 import ./protocol { Query }
 
 pub fn answer(plant: Plant, query: Query) -> Text {
   match query {
+    :status => listing([describe_spout(plant.elevator)])
     :bins => listing(plant.bins.all().to_list().map(((id, bin)) => describe_bin(id, bin)))
     :pits =>
       listing(plant.pits.all().to_list().map(((id, load)) => "pit {id} {describe_layer(load)}"))
@@ -32,4 +34,9 @@ fn describe_layer(layer: Layer) -> Text {
 
 fn describe_bin(id: BinId, bin: Bin) -> Text {
   "bin {id} capacity={bin.capacity} {describe_mix(bin.layers)}"
+}
+
+fn describe_spout(elevator: Elevator) -> Text {
+  :turning(to) = elevator.motion else return "spout still at={elevator.outlet}"
+  "spout turning at={elevator.outlet} to={to}"
 }

@@ -4,7 +4,7 @@ import net
 import server/listener
 import server/rules
 import ./commands
-import ./plant { database }
+import ./plant { Machine, database }
 import ./protocol
 import ./refusal { Refusal }
 import ./reports
@@ -20,11 +20,12 @@ pub fn handle_connection(edit connection: listener.Connection) {
   loop {
     connection.mark_idle()  // A shutdown doesn't wait for a connection that is between requests.
     line = connection.read_line(max_line_size)
-    reply = respond(line) catch e {
+    reply = respond(edit connection, line) catch e {
       match e {
         // The caller may be speaking another protocol, so its later lines mustn't run as commands.
         Refusal(:unknown) => return connection.send("{refuse(:unknown)}\n")
         Refusal(reason) => refuse(reason)
+        listener.EndReason(reason) => fail reason
         error.Error(failure) => {
           Log.line("can't finish a request: {failure}")
           return connection.send("ERR down the request may or may not have been carried out\n")
@@ -46,10 +47,24 @@ pub fn send_goodbye(socket: net.Conn, reason: listener.EndReason) {
 
 fn refuse(reason: Refusal) -> Text { "ERR {reason.name} {reason.explanation}" }
 
-fn respond(line: [u8]) -> Text {
+fn respond(edit connection: listener.Connection, line: [u8]) -> Text {
   match protocol.parse(line) {
     :query(query) => reports.answer(database.state(), query)
     :command(command) =>
       database.change(rules.no_caller(), (plant, _) => commands.run(edit plant, command))
+    :wait(machine) => {
+      wait_until_idle(edit connection, machine)
+      "OK"
+    }
+  }
+}
+
+// A caller that has closed its sending side, as a piped script does, still gets its reply.
+fn wait_until_idle(edit connection: listener.Connection, machine: Machine) {
+  connection.flush()
+  while database.state().is_busy(machine) {
+    if listener.is_draining() { fail listener.EndReason.draining }
+    news = database.watch(plant => not plant.is_busy(machine))
+    _ = connection.wait_for(news.key, 500ms, () => news.is_due())
   }
 }

@@ -1,0 +1,30 @@
+// Runs the machinery in real time. Each tick is a saved change, so after a crash the plant carries
+// on from its last one. Time in which it couldn't run or save isn't made up.
+import tasks
+import server/rules
+import ./plant { database }
+
+const max_ticks_per_second = 10
+
+pub type Speed = Int where 1 <= it <= 1_000  // The plant's seconds in each real one.
+
+pub fn run_machinery(speed: Speed) {
+  seconds_per_tick = speed.ceil_div(max_ticks_per_second)
+  while not tasks.is_canceled() {
+    tick(seconds_per_tick, 1s * seconds_per_tick / speed) catch e {
+      Log.line("the machinery is paused: {e}")
+      _ = tasks.sleep(5s)
+    }
+  }
+}
+
+// An idle plant waits here, and writes nothing.
+fn tick(seconds: Int, real_time: Duration) {
+  news = database.watch(plant => plant.is_moving())
+  if not news.key.wait_until(forever, () => news.is_due()) { return }
+  if tasks.sleep(real_time) is not :woke { return }
+
+  database.change(rules.no_caller(), (plant, _) => {
+    for _ in 0..seconds { plant.run_one_second() }
+  })
+}
