@@ -4,6 +4,7 @@ import ./grain { Crop, Grain, Kg, Layer, kg_of, weight }
 
 pub const outlet_count = 24  // The spout's outlets, each of which can have a bin below it.
 const max_capacity = 1_000_000_000
+const max_layers = 1_000  // A quota, which bounds the work of finding a blend.
 
 pub type BinId = Int where 1 <= it <= outlet_count
 pub type Capacity = Int where 1 <= it <= max_capacity  // In kilograms.
@@ -24,6 +25,8 @@ pub fn Bin.new(capacity: Capacity) -> Bin { Bin { capacity } }
 pub fn Bin.crop(self) -> Crop? { @layers.first()?.grain.crop }
 
 pub fn Bin.room(self) -> Int { @capacity - weight(@layers) }
+
+pub fn Bin.is_full(self) -> Bool { @room() == 0 or @layers.size >= max_layers }
 
 pub fn Bin.accepts(self, crop: Crop) -> Bool { @layers.is_empty() or @crop() == crop }
 

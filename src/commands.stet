@@ -8,6 +8,8 @@ pub fn run(edit plant: Plant, command: Command) -> Text {
     :build(bin, capacity) => plant.build_bin(bin, capacity)
     :receive(pit, load) => plant.receive(pit, load)
     :aim(bin) => plant.aim(bin)
+    :lift(pit, bin) => return "OK kg={plant.start_lift(pit, bin)}"
+    :stop => plant.stop_lift()
   }
 
   "OK"

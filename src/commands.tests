@@ -24,6 +24,13 @@ fn Plant.run_for(edit self, seconds: Int) {
   for _ in 0..seconds { @run_one_second() }
 }
 
+// Takes a delivery through pit 1 into a bin. `load` is its crop, weight, moisture and damage.
+fn Plant.store(edit self, bin: Int, ticket: Str, load: Str) {
+  expect @send("RECEIVE {ticket} 1 {load}") == "OK"
+  expect @send("AIM {bin}") == "OK" and @send("WAIT spout") == "OK"
+  expect @send("LIFT 1 {bin}").starts_with("OK") and @send("WAIT lift") == "OK"
+}
+
 fn plant_after(lines: [Str]) -> Plant {
   var plant = Plant()
   for line in lines { expect plant.send(line).starts_with("OK") }
@@ -70,4 +77,70 @@ test "the spout turns the shorter way, and can be sent elsewhere as it goes" {
   expect plant.send("AIM 2") == "OK"
   plant.run_for(3)
   expect plant.send("STATUS").lines()[1] == "spout still at=2"
+}
+
+test "deliveries stack up in a bin" {
+  var plant = plant_after(["BUILD 2 50000"])
+  plant.store(2, "a", "corn 3000 12 1")
+  plant.store(2, "b", "corn 1000 20 5")
+  expect plant.send("BIN 2") == """
+    OK 2
+    layer delivery=a crop=corn kg=3000 moisture=12.00 damage=1.00
+    layer delivery=b crop=corn kg=1000 moisture=20.00 damage=5.00
+    """
+  expect plant.send("BINS")
+    == "OK 1\nbin 2 capacity=50000 crop=corn kg=4000 moisture=14.00 damage=2.00"
+  expect plant.send("PITS") == "OK 0"
+}
+
+test "the lift starts only when the spout is at rest over a bin that can take the crop" {
+  var plant = plant_after(["BUILD 1 100", "BUILD 2 100", "RECEIVE w 2 wheat 10 12 0"])
+  plant.store(2, "a", "corn 1 14 0")
+  expect plant.send("LIFT 1 2") == "pit_empty"
+  expect plant.send("LIFT 2 3") == "missing"
+  expect plant.send("LIFT 2 2") == "other_crop"
+  expect plant.send("LIFT 2 1") == "misaimed"
+  expect plant.send("AIM 1") == "OK"
+  expect plant.send("LIFT 2 1") == "turning"
+  plant.run_for(1)
+  expect plant.send("LIFT 2 1") == "OK kg=10"
+}
+
+test "after STOP, the spout stays locked until the buckets have emptied" {
+  var plant =
+    plant_after(["BUILD 1 9000", "BUILD 2 9000", "RECEIVE a 1 corn 1000 14 0", "LIFT 1 1"])
+  expect plant.send("AIM 2") == "flowing"
+  plant.run_for(3)
+  expect plant.send("STOP") == "OK"
+  plant.run_for(9)
+  expect plant.send("STATUS").lines()[2] == "lift running pit=1 delivery=a to_scoop=0 in_buckets=50"
+  expect plant.send("AIM 2") == "flowing"
+  plant.run_for(1)
+  expect plant.send("AIM 2") == "OK"
+  expect plant.send("BIN 1").contains(" kg=150 ") and plant.send("PITS").contains(" kg=850 ")
+}
+
+test "wheat that's tipped behind corn can't follow it into a bin that's still empty" {
+  var plant = plant_after(["BUILD 1 9000", "RECEIVE a 1 corn 70 14 0", "LIFT 1 1"])
+  plant.run_for(2)
+  expect plant.send("BIN 1") == "OK 0"
+  expect plant.send("RECEIVE w 1 wheat 500 12 0") == "OK"
+  expect plant.send("LIFT 1 1") == "flowing"
+  expect plant.send("WAIT lift") == "OK"
+  expect plant.send("LIFT 1 1") == "other_crop"
+  expect plant.send("PITS").contains("wheat kg=500 ")
+}
+
+test "what doesn't fit in a bin stays in the pit" {
+  var plant = plant_after(["BUILD 1 120", "RECEIVE a 1 corn 200 14 0"])
+  expect plant.send("LIFT 1 1") == "OK kg=120"
+  expect plant.send("WAIT lift") == "OK"
+  expect plant.send("LIFT 1 1") == "bin_full"
+  expect plant.send("PITS").contains(" kg=80 ")
+}
+
+test "a bin holds a thousand layers" {
+  var plant = plant_after(["BUILD 1 9000", "RECEIVE last 2 corn 1 14 0"])
+  for i in 0..1_000 { plant.store(1, "d{i}", "corn 1 14 0") }
+  expect plant.send("LIFT 2 1") == "bin_full"
 }

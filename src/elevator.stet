@@ -1,30 +1,100 @@
-// The spout, which turns to any of a ring of outlets.
+// The bucket lift, which carries grain up from a pit, and the spout at its top, which turns to any
+// of a ring of outlets. They share one Motion, so only one of them can be moving.
 import server/store
 import ./bins { BinId, outlet_count }
+import ./grain { Grain, Layer }
+import ./refusal { Refusal }
 
-pub type Motion = still | turning(to: BinId)
+const pit_count = 4
+const lift_kg_per_second = 50
+const seconds_to_top = 10
+
+pub type PitId = Int where 1 <= it <= pit_count
+pub type Scoop = Int where 0 <= it <= lift_kg_per_second
+
+// One run of the lift, which carries grain from one delivery.
+pub data Run {
+  pit: PitId,
+  grain: Grain,
+  kg_to_scoop: Size,
+  buckets: List<Scoop>,  // What was scooped in each of the last seconds, from the top down.
+}
+
+// What moved in one second, out of the pit and out of the spout.
+pub data Flow { pit: PitId, grain: Grain, scooped: Scoop, poured: Scoop }
+
+pub type Motion = still | turning(to: BinId) | lifting(Run)
 
 pub type Elevator {
   pub readonly outlet: BinId = 1,  // Where the spout is now.
   pub readonly motion: Motion = :still,
 }
+  // The spout never turns with grain in the lift.
+  claim every method {
+    if @outlet != old @outlet { old @kg_in_lift() == 0 and @kg_in_lift() == 0 }
+  }
+  // Grain enters and leaves the lift only as a Flow.
+  claim every method except [run_one_second] { @kg_in_lift() == old @kg_in_lift() }
 
 pub Elevator is store.Row
 
 pub fn Elevator.new() -> Elevator { Elevator {} }
 
+pub fn Elevator.kg_in_lift(self) -> Int {
+  if @motion is :lifting(run) { run.buckets.sum() } else { 0 }
+}
+
 pub fn Elevator.aim(edit self, to: BinId) {
+  claim fails == (old @motion is :lifting(_))
+
+  if @motion is :lifting(_) { fail Refusal.flowing }
   @motion = if to == @outlet { :still } else { :turning(to) }
 }
 
-pub fn Elevator.run_one_second(edit self) {
+// The caller names the bin, since someone else may have aimed the spout after they did.
+pub fn Elevator.start_lift(edit self, pit: PitId, load: Layer, bin: BinId) {
+  claim succeeds == (old @motion is :still and old @outlet == bin)
+
   match @motion {
-    :still => {}
+    :lifting(_) => fail Refusal.flowing
+    :turning(_) => fail Refusal.turning
+    :still => if @outlet != bin { fail Refusal.misaimed }
+  }
+
+  buckets = List.filled(seconds_to_top, Scoop(0))
+  @motion = :lifting(Run { pit, grain: load.grain, kg_to_scoop: load.kg, buckets })
+}
+
+// The lift runs on until its buckets are empty.
+pub fn Elevator.close_pit(edit self) {
+  if edit @motion is :lifting(run) { run.kg_to_scoop = 0 }
+}
+
+pub fn Elevator.run_one_second(edit self) -> Flow? {
+  // In a second when grain flows, the spout stays put, and the lift spills nothing.
+  claim if result is not none { @outlet == old @outlet }
+  claim @kg_in_lift() == old @kg_in_lift() + (result?.scooped else 0) - (result?.poured else 0)
+
+  match edit @motion {
+    :still => none
     :turning(to) => {
       @outlet = next_outlet(@outlet, to)
       if @outlet == to { @motion = :still }
+      none
+    }
+    :lifting(run) => {
+      flow = run.advance()
+      if run.kg_to_scoop == 0 and run.buckets.sum() == 0 { @motion = :still }
+      flow
     }
   }
+}
+
+fn Run.advance(edit self) -> Flow {
+  scooped = min(@kg_to_scoop, lift_kg_per_second)
+  @kg_to_scoop -= scooped
+  @buckets.push(scooped)
+  Flow { pit: @pit, grain: @grain, scooped, poured: @buckets.remove(0) }
 }
 
 // The spout passes one outlet a second, and goes the shorter way around.

@@ -1,4 +1,5 @@
 // These tests run the real main on a simulated network, disk and clock.
+import tasks
 import server/scenarios { checkpoint, power_loss, send_sigterm, start, write_bytes }
 
 with scenarios
@@ -63,5 +64,15 @@ test "a shutdown ends a WAIT, and the spout carries on after a restart" {
     start([])
     expect send("b", "STATUS").lines()[1] == "spout turning at=1 to=13"
     expect send("b", "WAIT spout") == "OK"
+  })
+}
+
+test "when one caller starts the lift as another aims the spout, only one succeeds" {
+  with_server(() => {
+    expect send("a", "BUILD 1 9000\nBUILD 9 9000\nRECEIVE a 1 corn 500 14 0") == "OK\nOK\nOK"
+    replies =
+      simulate(only: [], () => tasks.all(() => send("a", "LIFT 1 1"), () => send("b", "AIM 9")))
+    expect replies == ("OK kg=500", "ERR flowing grain is flowing through the lift and the spout")
+      or replies == ("ERR turning the spout is still turning", "OK")
   })
 }

@@ -3,14 +3,11 @@
 import server/saved_state
 import server/store
 import ./bins { Bin, BinId, Capacity }
-import ./elevator { Elevator }
-import ./grain { Layer, Ticket }
+import ./elevator { Elevator, PitId }
+import ./grain { Kg, Layer, Ticket }
 import ./refusal { Refusal }
 
-const pit_count = 4
-
-pub type PitId = Int where 1 <= it <= pit_count
-pub type Machine = | spout
+pub type Machine = spout | lift
 
 pub type Plant {
   pub readonly deliveries: store.Table<Ticket, Layer> = store.Table(),  // Each as it arrived.
@@ -34,16 +31,22 @@ pub fn Plant.new() -> Plant { Plant {} }
 pub fn Plant.is_busy(self, machine: Machine) -> Bool {
   match machine {
     :spout => @elevator.motion is :turning(_)
+    :lift => @elevator.motion is :lifting(_)
   }
 }
 
 pub fn Plant.is_moving(self) -> Bool { Machine.all.any(machine => @is_busy(machine)) }
 
-pub fn Plant.run_one_second(edit self) { @elevator.run_one_second() }
+pub fn Plant.run_one_second(edit self) { @run_elevator() }
 
 // ## Bins
 
 pub fn Plant.bin(self, id: BinId) -> Bin { @bins.get(id) else fail Refusal.missing }
+
+fn Plant.bin_to_edit(edit self, id: BinId) -> edit Bin {
+  edit bin = @bins.get_to_edit(id) else panic("a bin is never removed")
+  bin
+}
 
 pub fn Plant.build_bin(edit self, id: BinId, capacity: Capacity) {
   if @bins.has(id) { fail Refusal.exists }
@@ -62,4 +65,33 @@ pub fn Plant.receive(edit self, pit: PitId, load: Layer) {
 pub fn Plant.aim(edit self, bin: BinId) {
   if not @bins.has(bin) { fail Refusal.missing }
   @elevator.aim(bin)
+}
+
+// Returns how much will be lifted. Whatever doesn't fit in the bin stays in the pit.
+pub fn Plant.start_lift(edit self, pit: PitId, id: BinId) -> Kg {
+  load = @pits.get(pit) else fail Refusal.pit_empty
+  bin = @bin(id)
+  if not bin.accepts(load.grain.crop) { fail Refusal.other_crop }
+  if bin.is_full() { fail Refusal.bin_full }
+  kg = min(load.kg, bin.room())
+  @elevator.start_lift(pit, Layer { ..load, kg }, id)
+  kg
+}
+
+pub fn Plant.stop_lift(edit self) { @elevator.close_pit() }
+
+fn Plant.run_elevator(edit self) {
+  flow = @elevator.run_one_second() else return
+  if flow.scooped > 0 {
+    load = @pits.get(flow.pit) else panic("a run scoops no more than its pit holds")
+    if load.kg == flow.scooped {
+      @pits.remove(flow.pit)
+    } else {
+      @pits.put(flow.pit, Layer { ..load, kg: load.kg - flow.scooped })
+    }
+  }
+
+  if flow.poured > 0 {
+    @bin_to_edit(@elevator.outlet).pour(Layer { grain: flow.grain, kg: flow.poured })
+  }
 }

@@ -1,7 +1,8 @@
 // Parses a line into a request. README.md lists the commands.
 import ./bins { BinId, Capacity }
+import ./elevator { PitId }
 import ./grain { Crop, Grain, Hundredths, Kg, Layer, Percent, Ticket }
-import ./plant { Machine, PitId }
+import ./plant { Machine }
 import ./refusal { Refusal }
 
 pub type Request = command(Command) | query(Query) | wait(Machine)
@@ -10,8 +11,10 @@ pub type Command =
   | build(bin: BinId, capacity: Capacity)  // Put a bin under one of the spout's outlets.
   | receive(pit: PitId, load: Layer)       // Tip a delivery into a pit.
   | aim(bin: BinId)                        // Start turning the spout.
+  | lift(pit: PitId, bin: BinId)           // Start emptying a pit into the bin under the spout.
+  | stop                                   // Stop taking grain from the pit.
 
-pub type Query = status | bins | pits
+pub type Query = status | bins | bin(BinId) | pits
 
 pub fn parse(line: [u8]) -> Request {
   text = line.utf8() else fail Refusal.unknown
@@ -28,9 +31,12 @@ pub fn parse(line: [u8]) -> Request {
       :command(:receive(parse_pit(pit), Layer { grain: delivered, kg: parse_kg(kg) }))
     }
     ["AIM", bin] => :command(:aim(parse_bin(bin)))
+    ["LIFT", pit, bin] => :command(:lift(parse_pit(pit), parse_bin(bin)))
+    ["STOP"] => :command(:stop)
     ["WAIT", machine] => :wait(Machine.from_name(machine) else fail Refusal.bad)
     ["STATUS"] => :query(:status)
     ["BINS"] => :query(:bins)
+    ["BIN", bin] => :query(:bin(parse_bin(bin)))
     ["PITS"] => :query(:pits)
     [word, ..] if is_command(word) => fail Refusal.args
     else => fail Refusal.unknown
@@ -38,7 +44,8 @@ pub fn parse(line: [u8]) -> Request {
 }
 
 fn is_command(word: Str) -> Bool {
-  word is "BUILD" | "RECEIVE" | "AIM" | "WAIT" | "STATUS" | "BINS" | "PITS"
+  word is "BUILD" | "RECEIVE" | "AIM" | "LIFT" | "STOP" | "WAIT" | "STATUS" | "BINS" | "BIN"
+    | "PITS"
 }
 
 fn parse_number(word: Str) -> Int { word.parse_digits(10) else fail Refusal.bad }

@@ -6,4 +6,10 @@ pub table Refusal | explanation: Str {
   exists          | "that number or ticket is already in use"
   pit_in_use      | "the pit still holds another delivery"
   missing         | "there's no such bin or ticket"
+  pit_empty       | "there's nothing in the pit"
+  flowing         | "grain is flowing through the lift and the spout"
+  turning         | "the spout is still turning"
+  misaimed        | "the spout is over another bin"
+  other_crop      | "the bin holds another crop"
+  bin_full        | "the bin has no room for another layer"
 }

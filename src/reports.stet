@@ -7,8 +7,9 @@ import ./protocol { Query }
 
 pub fn answer(plant: Plant, query: Query) -> Text {
   match query {
-    :status => listing([describe_spout(plant.elevator)])
+    :status => listing([describe_spout(plant.elevator), describe_lift(plant.elevator)])
     :bins => listing(plant.bins.all().to_list().map(((id, bin)) => describe_bin(id, bin)))
+    :bin(id) => listing(plant.bin(id).layers.map(layer => "layer {describe_layer(layer)}"))
     :pits =>
       listing(plant.pits.all().to_list().map(((id, load)) => "pit {id} {describe_layer(load)}"))
   }
@@ -39,4 +40,10 @@ fn describe_bin(id: BinId, bin: Bin) -> Text {
 fn describe_spout(elevator: Elevator) -> Text {
   :turning(to) = elevator.motion else return "spout still at={elevator.outlet}"
   "spout turning at={elevator.outlet} to={to}"
+}
+
+fn describe_lift(elevator: Elevator) -> Text {
+  :lifting(run) = elevator.motion else return "lift still"
+  progress = "to_scoop={run.kg_to_scoop} in_buckets={elevator.kg_in_lift()}"
+  "lift running pit={run.pit} delivery={run.grain.delivery} {progress}"
 }
