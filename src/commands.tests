@@ -1,4 +1,5 @@
 // These tests send lines to a plant, with no network, disk or clock.
+import ./blend { TooWet }
 import ./refusal { Refusal }
 import ./reports
 
@@ -8,12 +9,17 @@ fn Plant.send(edit self, line: Str) -> Text {
   reply = match protocol.parse(line) {
     :query(query) => reports.answer(draft, query)
     :command(command) => run(edit draft, command)
+    :quote(order, chosen) =>
+      reports.describe_blend(blend.plan(draft.stock_for(order, chosen), order))
     :wait(machine) => {
       while draft.is_busy(machine) { draft.run_one_second() }
       "OK"
     }
-  } catch Refusal(reason) {
-    return reason.name
+  } catch e {
+    return match e {
+      Refusal(reason) => reason.name
+      TooWet(_) => "too_wet"
+    }
   }
 
   self = draft
@@ -143,4 +149,31 @@ test "a bin holds a thousand layers" {
   var plant = plant_after(["BUILD 1 9000", "RECEIVE last 2 corn 1 14 0"])
   for i in 0..1_000 { plant.store(1, "d{i}", "corn 1 14 0") }
   expect plant.send("LIFT 2 1") == "bin_full"
+}
+
+fn stocked_plant() -> Plant {
+  var plant = plant_after(["BUILD 1 50000", "BUILD 2 50000", "BUILD 3 50000", "BUILD 4 50000"])
+  plant.store(1, "dry", "corn 3000 12 1")
+  plant.store(1, "fair", "corn 9000 13 2")
+  plant.store(2, "wet", "corn 9000 18 6")
+  plant.store(3, "wheat", "wheat 9000 9 0")
+  plant
+}
+
+test "a quote uses the chosen bins, or else every bin of the crop" {
+  var plant = stocked_plant()
+  quote = plant.send("QUOTE corn 10000 14")
+  expect quote == """
+    OK 3
+    blend crop=corn kg=10000 moisture=14.00 damage=2.74
+    bin 1 crop=corn kg=7400 moisture=12.60 damage=1.60
+    bin 2 crop=corn kg=2600 moisture=18.00 damage=6.00
+    """
+  expect plant.send("QUOTE corn 10000 14 4 2 1") == quote
+  expect plant.send("QUOTE corn 1000 14 2") == "too_wet"
+  expect plant.send("QUOTE corn 1000 11") == "too_wet"
+  expect plant.send("QUOTE corn 1000 14 1 3") == "other_crop"
+  expect plant.send("QUOTE corn 1000 14 1 5") == "missing"
+  expect plant.send("QUOTE corn 12001 14 1 1") == "short"
+  expect plant.send("QUOTE oats 1 14") == "short"
 }

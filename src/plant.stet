@@ -3,6 +3,7 @@
 import server/saved_state
 import server/store
 import ./bins { Bin, BinId, Capacity }
+import ./blend { Draw, Order }
 import ./elevator { Elevator, PitId }
 import ./grain { Kg, Layer, Ticket }
 import ./refusal { Refusal }
@@ -94,4 +95,23 @@ fn Plant.run_elevator(edit self) {
   if flow.poured > 0 {
     @bin_to_edit(@elevator.outlet).pour(Layer { grain: flow.grain, kg: flow.poured })
   }
+}
+
+// ## Shipping
+
+// Returns as much of each bin as the order could reach. If no bins are chosen, that's every bin
+// that holds the crop.
+pub fn Plant.stock_for(self, order: Order, chosen: [BinId]) -> List<Draw> {
+  for id in chosen {
+    if not @bin(id).accepts(order.crop) { fail Refusal.other_crop }
+  }
+
+  var stock = List<Draw>()
+  for (id, bin) in @bins.all().to_list() {
+    if bin.crop() == order.crop and (chosen.is_empty() or chosen.has(id)) {
+      stock.push(Draw { bin: id, layers: grain.bottom(bin.layers, order.kg) })
+    }
+  }
+
+  stock
 }

@@ -1,11 +1,16 @@
 // Parses a line into a request. README.md lists the commands.
 import ./bins { BinId, Capacity }
+import ./blend { Order }
 import ./elevator { PitId }
 import ./grain { Crop, Grain, Hundredths, Kg, Layer, Percent, Ticket }
 import ./plant { Machine }
 import ./refusal { Refusal }
 
-pub type Request = command(Command) | query(Query) | wait(Machine)
+pub type Request =
+  | command(Command)
+  | query(Query)
+  | wait(Machine)
+  | quote(order: Order, bins: List<BinId>)
 
 pub type Command =
   | build(bin: BinId, capacity: Capacity)  // Put a bin under one of the spout's outlets.
@@ -18,7 +23,8 @@ pub type Query = status | bins | bin(BinId) | pits
 
 pub fn parse(line: [u8]) -> Request {
   text = line.utf8() else fail Refusal.unknown
-  match text.words().list()[..] {
+  words = text.words().list()
+  match words[..] {
     ["BUILD", bin, capacity] => :command(:build(parse_bin(bin), parse_capacity(capacity)))
     ["RECEIVE", ticket, pit, crop, kg, moisture, damage] => {
       delivered = Grain {
@@ -33,6 +39,8 @@ pub fn parse(line: [u8]) -> Request {
     ["AIM", bin] => :command(:aim(parse_bin(bin)))
     ["LIFT", pit, bin] => :command(:lift(parse_pit(pit), parse_bin(bin)))
     ["STOP"] => :command(:stop)
+    ["QUOTE", crop, kg, moisture, ..] =>
+      :quote(parse_order(crop, kg, moisture), words[4..].map(parse_bin))
     ["WAIT", machine] => :wait(Machine.from_name(machine) else fail Refusal.bad)
     ["STATUS"] => :query(:status)
     ["BINS"] => :query(:bins)
@@ -44,8 +52,12 @@ pub fn parse(line: [u8]) -> Request {
 }
 
 fn is_command(word: Str) -> Bool {
-  word is "BUILD" | "RECEIVE" | "AIM" | "LIFT" | "STOP" | "WAIT" | "STATUS" | "BINS" | "BIN"
-    | "PITS"
+  word is "BUILD" | "RECEIVE" | "AIM" | "LIFT" | "STOP" | "QUOTE" | "WAIT" | "STATUS" | "BINS"
+    | "BIN" | "PITS"
+}
+
+fn parse_order(crop: Str, kg: Str, moisture: Str) -> Order {
+  Order { crop: parse_crop(crop), kg: parse_kg(kg), moisture: parse_percent(moisture) }
 }
 
 fn parse_number(word: Str) -> Int { word.parse_digits(10) else fail Refusal.bad }

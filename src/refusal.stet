@@ -12,4 +12,5 @@ pub table Refusal | explanation: Str {
   misaimed        | "the spout is over another bin"
   other_crop      | "the bin holds another crop"
   bin_full        | "the bin has no room for another layer"
+  short           | "the bins don't hold that much of the crop"
 }

@@ -1,5 +1,6 @@
 // The replies to requests that only read.
 import ./bins { Bin, BinId }
+import ./blend { Draw }
 import ./elevator { Elevator }
 import ./grain { Layer }
 import ./plant { Plant }
@@ -13,6 +14,13 @@ pub fn answer(plant: Plant, query: Query) -> Text {
     :pits =>
       listing(plant.pits.all().to_list().map(((id, load)) => "pit {id} {describe_layer(load)}"))
   }
+}
+
+pub fn describe_blend(draws: [Draw]) -> Text {
+  var lines: List<Text> = ["blend {describe_mix(blend.all_layers(draws))}"]
+  for draw in draws { lines.push("bin {draw.bin} {describe_mix(draw.layers)}") }
+
+  listing(lines)
 }
 
 fn listing(lines: [Text]) -> Text {

@@ -1,8 +1,11 @@
 // Handles one connection. A change gets its reply only once it's on disk.
+import cores
 import error
 import net
+import tasks
 import server/listener
 import server/rules
+import ./blend { Draw, Order, TooWet }
 import ./commands
 import ./plant { Machine, database }
 import ./protocol
@@ -14,6 +17,8 @@ const max_line_size = 1_024
 pub const options: listener.Options = listener.Options {
   files_per_connection: 0,
   shutdown_timeout: 4s,
+  // The hardest blend, with every bin full of thin layers, can outlast the usual ten seconds.
+  limits: tasks.Limits { cpu: :per_slice(2m) },
 }
 
 pub fn handle_connection(edit connection: listener.Connection) {
@@ -25,6 +30,7 @@ pub fn handle_connection(edit connection: listener.Connection) {
         // The caller may be speaking another protocol, so its later lines mustn't run as commands.
         Refusal(:unknown) => return connection.send("{refuse(:unknown)}\n")
         Refusal(reason) => refuse(reason)
+        TooWet(refusal) => "ERR too_wet the driest blend would be {refusal.driest}"
         listener.EndReason(reason) => fail reason
         error.Error(failure) => {
           Log.line("can't finish a request: {failure}")
@@ -52,11 +58,22 @@ fn respond(edit connection: listener.Connection, line: [u8]) -> Text {
     :query(query) => reports.answer(database.state(), query)
     :command(command) =>
       database.change(rules.no_caller(), (plant, _) => commands.run(edit plant, command))
+    :quote(order, chosen) => {
+      stock = database.state().stock_for(order, chosen)
+      reports.describe_blend(find_blend(edit connection, stock, order))
+    }
     :wait(machine) => {
       wait_until_idle(edit connection, machine)
       "OK"
     }
   }
+}
+
+// A search through many thin layers is slow, so it runs on another thread, and outside any change.
+fn find_blend(edit connection: listener.Connection, stock: [Draw], order: Order) -> List<Draw> {
+  connection.flush()
+  connection.reserve_memory(blend.memory_needed(stock, order))
+  cores.compute(() => blend.plan(stock, order)) else fail listener.EndReason.aborted
 }
 
 // A caller that has closed its sending side, as a piped script does, still gets its reply.

@@ -1,0 +1,163 @@
+// Decides how much to draw from each bin.
+//
+// A layer can be reached only by drawing all that's below it, so taking the driest grain in sight
+// can miss a blend that works. The search here is exact instead. It finds the driest and the
+// wettest loads that the bins could give, and then a load between them at the ordered moisture.
+import ./bins { BinId }
+import ./grain { Crop, Kg, Layer, Percent, bottom, water, weight }
+import ./refusal { Refusal }
+
+// `moisture` is both what to aim for and the limit.
+pub data Order { crop: Crop, kg: Kg, moisture: Percent }
+
+pub fn Order.max_water(self) -> Int { @kg * @moisture.units }
+
+// The lowest layers of a bin, from the bottom up.
+pub data Draw { bin: BinId, layers: List<Layer> }
+
+pub data TooWet { driest: Percent }
+
+// About how many bytes `plan` needs.
+pub fn memory_needed(stock: [Draw], order: Order) -> Int { (stock.size + 4) * order.kg * 8 }
+
+// `stock` is the most that may be drawn from each bin.
+pub fn plan(stock: [Draw], order: Order) -> List<Draw> {
+  if stock.sum(draw => weight(draw.layers)) < order.kg { fail Refusal.short }
+
+  driest = extreme_load(stock, order.kg, :driest)
+  driest_layers = all_layers(draws_for(stock, driest))
+  if water(driest_layers) > order.max_water() {
+    fail TooWet { driest: grain.moisture(driest_layers) }
+  }
+
+  wettest = extreme_load(stock, order.kg, :wettest)
+  wettest_draws = draws_for(stock, wettest)
+  if water(all_layers(wettest_draws)) <= order.max_water() { return wettest_draws }
+
+  draws_for(stock, move_toward(stock, driest, wettest, order.max_water() - water(driest_layers)))
+}
+
+pub fn all_layers(draws: [Draw]) -> List<Layer> { draws.flat_map(draw => draw.layers) }
+
+// Here and below, a load is a list of how many kilograms to take from each of the stock's bins.
+fn draws_for(stock: [Draw], load: [Int]) -> List<Draw> {
+  var draws = List<Draw>()
+  for i, kg in load {
+    if kg > 0 {
+      draws.push(Draw { bin: stock[i].bin, layers: bottom(stock[i].layers, kg) })
+    }
+  }
+
+  draws
+}
+
+// ## The driest and wettest loads
+
+// The search finds the cheapest load, so the wettest is found by giving water a negative cost.
+table Extreme | cost_of_water: Int {
+  driest      | 1
+  wettest     | -1
+}
+
+fn Extreme.cost_per_kg(self, layer: Layer) -> Int { @cost_of_water * layer.grain.moisture.units }
+
+// The time that this takes is proportional to `kg` times the number of layers.
+fn extreme_load(stock: [Draw], kg: Kg, extreme: Extreme) -> List<Int> {
+  // cheapest[n][k] is the least that k kilograms from the first n bins can cost.
+  var cheapest: List<List<Int>> = [[0]]
+  for n, draw in stock {
+    cheapest.push(add_bin(cheapest[n], draw.layers, kg, extreme))
+  }
+
+  var load = List.filled(stock.size, 0), kg_left = Int(kg)
+  for n, draw in reverse stock {
+    load[n] = find_share(cheapest[n], draw.layers, kg_left, cheapest[n + 1][kg_left], extreme)
+    kg_left -= load[n]
+  }
+
+  load
+}
+
+// Given the least cost of each weight from the earlier bins, returns the same with one more bin.
+fn add_bin(earlier: [Int], layers: [Layer], kg: Kg, extreme: Extreme) -> List<Int> {
+  var costs = copy earlier
+  costs.grow_to(min(earlier.size + weight(layers), kg + 1), Int.max_value())
+
+  var kg_below = 0, cost_below = 0
+  for layer in bottom(layers, kg) {
+    price = extreme.cost_per_kg(layer)
+    try_stopping_in_layer(edit costs[kg_below..], earlier, cost_below, layer.kg, price)
+    kg_below += layer.kg
+    cost_below += layer.kg * price
+  }
+
+  costs
+}
+
+// Lowers each costs[k] to the best that can be done with j kilograms from the earlier bins, and the
+// other k - j from this layer. The best j has the lowest `earlier[j] - j * price` in a window that
+// slides along with k, so the candidates are kept in a queue with the best one at its front.
+fn try_stopping_in_layer(
+  edit costs: [Int],
+  earlier: [Int],
+  cost_below: Int,
+  thickness: Kg,
+  price: Int,
+) {
+  var window = Deque<Candidate>()
+  for k in 0..min(costs.size, earlier.size + thickness) {
+    if k < earlier.size {
+      extra_cost = earlier[k] - k * price
+      while window.last() is some(last) and last.extra_cost >= extra_cost { _ = window.pop_back() }
+      window.push_back(Candidate { kg: k, extra_cost })
+    }
+
+    if window[0].kg < k - thickness { _ = window.pop_front() }
+    costs[k] = min(costs[k], cost_below + k * price + window[0].extra_cost)
+  }
+}
+
+// A weight to take from the earlier bins, and how much more it costs there than in this layer.
+data Candidate { kg: Int, extra_cost: Int }
+
+// Returns how many of `kg` have to come from these layers for the whole to cost `total`.
+fn find_share(earlier: [Int], layers: [Layer], kg: Int, total: Int, extreme: Extreme) -> Int {
+  var share = 0, cost = 0
+  for layer in layers {
+    for _ in 0..layer.kg {
+      if earlier.get(kg - share) == total - cost { return share }
+      share += 1
+      cost += extreme.cost_per_kg(layer)
+    }
+  }
+
+  share
+}
+
+// ## A load in between
+
+// Turns `load` into `goal` a kilogram at a time, and stops just before it has gained more than
+// `spare_water`. The goal has to be wetter than that.
+fn move_toward(stock: [Draw], take load: List<Int>, goal: [Int], spare_water: Int) -> List<Int> {
+  var from = 0, to = 0, gained = 0
+  loop {
+    while load[from] <= goal[from] { from += 1 }
+    while load[to] >= goal[to] { to += 1 }
+
+    gained += water_at(stock[to].layers, load[to]) - water_at(stock[from].layers, load[from] - 1)
+    if gained > spare_water { return load }
+    load[from] -= 1
+    load[to] += 1
+  }
+}
+
+// The water in the kilogram that has `kg_below` under it.
+fn water_at(layers: [Layer], kg_below: Int) -> Int {
+  var top = 0
+  for layer in layers {
+    top += layer.kg
+    if kg_below < top { return layer.grain.moisture.units }
+  }
+
+  panic("a load takes no more than a bin holds")
+}
