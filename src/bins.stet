@@ -60,7 +60,5 @@ pub fn Bin.draw(edit self, kg: Kg) -> Layer {
 
   claim @layers.last_items(old @layers.size - 1) == (old @layers)[1..]
 
-  if kg == @layers[0].kg { return @layers.remove(0) }
-  @layers[0].kg -= kg
-  Layer { ..@layers[0], kg }
+  grain.take_from_bottom(edit @layers, kg)
 }

@@ -55,6 +55,15 @@ pub fn bottom(layers: [Layer], kg: Size) -> List<Layer> {
   found
 }
 
+// Removes some or all of a stack's lowest layer.
+pub fn take_from_bottom(edit layers: List<Layer>, kg: Kg) -> Layer {
+  require not layers.is_empty() and kg <= layers[0].kg
+
+  if kg == layers[0].kg { return layers.remove(0) }
+  layers[0].kg -= kg
+  Layer { ..layers[0], kg }
+}
+
 pub spec fn kg_of(layers: [Layer], grain: Grain) -> Int {
   layers.sum(layer => if layer.grain == grain { layer.kg } else { 0 })
 }

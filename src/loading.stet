@@ -1,0 +1,89 @@
+// A truck that's being loaded through the gates of several bins at once.
+import server/store
+import ./bins { BinId }
+import ./blend { Draw, Order }
+import ./grain { Kg, Layer, Ticket }
+import ./metering
+
+const belt_kg_per_second = 100
+
+// Some grain that passes through one bin's gate.
+pub data Portion { bin: BinId, layer: Layer }
+
+pub type Loading {
+  pub readonly shipment: Ticket,
+  pub readonly order: Order,
+  pub readonly loaded_kg: Size = 0,
+  pub readonly loaded_water: Size = 0,
+  pub readonly draws: List<Draw>,  // What's still to come from each bin.
+  shares: List<Size> = [],  // How much of each draw is to pass before the gates are next adjusted.
+}
+  // What's on the truck and what's still to come make up the order, and are within its limit.
+  claim @loaded_kg + @draws.sum(draw => draw.layers.sum(layer => layer.kg)) == @order.kg
+  claim @loaded_water
+      + @draws.sum(draw => draw.layers.sum(layer => layer.kg * layer.grain.moisture.units))
+    <= @order.kg * @order.moisture.units
+  claim every draw in @draws {
+    every layer in draw.layers { layer.grain.crop == @order.crop }
+  }
+
+pub Loading is store.Row
+
+// Returns none unless the draws fill the order, so nothing here depends on how they were chosen.
+pub fn Loading.start(shipment: Ticket, order: Order, draws: List<Draw>) -> Loading? {
+  if draws.sum(draw => grain.weight(draw.layers)) != order.kg { return none }
+  if draws.sum(draw => grain.water(draw.layers)) > order.max_water() { return none }
+  if draws.any(draw => draw.layers.any(layer => layer.grain.crop != order.crop)) { return none }
+  Loading { shipment, order, draws }
+}
+
+pub fn Loading.is_done(self) -> Bool {
+  // No truck leaves short, overweight or too wet.
+  claim if result {
+    @loaded_kg == @order.kg and @loaded_water <= @loaded_kg * @order.moisture.units
+  }
+
+  @draws.all(draw => draw.layers.is_empty())
+}
+
+// Sets the gates at the start, and whenever a layer has run out. Returns all that will pass through
+// them at the new setting, or none if they stay as they are.
+pub fn Loading.adjust_gates(edit self) -> List<Portion>? {
+  require not @is_done()
+
+  if @shares.any(share => share > 0) { return none }
+  @shares = metering.shares_until_next_layer(@draws)
+
+  var setting = List<Portion>()
+  for i, draw in @draws {
+    if @shares[i] > 0 {
+      setting.push(Portion { bin: draw.bin, layer: Layer { ..draw.layers[0], kg: @shares[i] } })
+    }
+  }
+
+  setting
+}
+
+// Returns the grain that reached the truck.
+pub fn Loading.run_one_second(edit self) -> List<Portion> {
+  claim @order == old @order
+  claim @loaded_kg == old @loaded_kg + result.sum(it => it.layer.kg)
+  claim @loaded_water
+    == old @loaded_water + result.sum(it => it.layer.kg * it.layer.grain.moisture.units)
+  claim every portion in result { portion.layer.grain.crop == @order.crop }
+
+  var portions = List<Portion>()
+  for gate, kg in metering.scale_down(@shares, belt_kg_per_second) {
+    if kg > 0 { portions.push(@pass(gate, kg)) }
+  }
+
+  portions
+}
+
+fn Loading.pass(edit self, gate: Size, kg: Kg) -> Portion {
+  layer = grain.take_from_bottom(edit @draws[gate].layers, kg)
+  @shares[gate] -= kg
+  @loaded_kg += kg
+  @loaded_water += kg * layer.grain.moisture.units
+  Portion { bin: @draws[gate].bin, layer }
+}
