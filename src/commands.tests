@@ -11,6 +11,11 @@ fn Plant.send(edit self, line: Str) -> Text {
     :command(command) => run(edit draft, command)
     :quote(order, chosen) =>
       reports.describe_blend(blend.plan(draft.stock_for(order, chosen), order))
+    :ship(shipment, order, chosen) => {
+      draws = blend.plan(draft.stock_to_ship(shipment, order, chosen), order)
+      draft.start_shipment(shipment, order, draws)
+      "OK"
+    }
     :wait(machine) => {
       while draft.is_busy(machine) { draft.run_one_second() }
       "OK"
@@ -176,4 +181,44 @@ test "a quote uses the chosen bins, or else every bin of the crop" {
   expect plant.send("QUOTE corn 1000 14 1 5") == "missing"
   expect plant.send("QUOTE corn 12001 14 1 1") == "short"
   expect plant.send("QUOTE oats 1 14") == "short"
+}
+
+test "a shipment reports its moisture and the deliveries that it came from" {
+  var plant = stocked_plant()
+  expect plant.send("SHIPMENT t") == "missing"
+  expect plant.send("SHIP t corn 10000 14") == "OK"
+  expect plant.send("SHIPMENT t").ends_with("\nloading kg=0")
+  plant.run_for(7)
+  expect plant.send("STATUS").lines()[3] == "truck loading shipment=t kg=700 of=10000"
+  expect plant.send("SHIP u wheat 10 14") == "bay_in_use"
+  expect plant.send("WAIT truck") == "OK"
+  expect plant.send("SHIPMENT t") == """
+    OK 5
+    order crop=corn kg=10000 moisture=14.00
+    loaded crop=corn kg=10000 moisture=14.00 damage=2.74
+    from delivery=dry crop=corn kg=3000 moisture=12.00 damage=1.00
+    from delivery=fair crop=corn kg=4400 moisture=13.00 damage=2.00
+    from delivery=wet crop=corn kg=2600 moisture=18.00 damage=6.00
+    """
+  expect plant.send("BIN 1")
+    == "OK 1\nlayer delivery=fair crop=corn kg=4600 moisture=13.00 damage=2.00"
+  expect plant.send("SHIP t wheat 10 14") == "exists"
+}
+
+test "wet grain that's poured into a bin while it's drawn doesn't reach the truck" {
+  var plant = stocked_plant()
+  for line in ["RECEIVE soggy 1 wheat 9000 30 0", "SHIP t wheat 9000 9", "LIFT 1 3", "WAIT lift"] {
+    expect plant.send(line).starts_with("OK")
+  }
+
+  expect plant.send("SHIPMENT t").lines()[2]
+    == "loaded crop=wheat kg=9000 moisture=9.00 damage=0.00"
+}
+
+test "a blend is refused if another truck took its layers after it was planned" {
+  var plant = stocked_plant()
+  order = blend.Order { crop: "corn", kg: 3_000, moisture: 12 }
+  draws = blend.plan(plant.stock_for(order, []), order)
+  expect plant.send("SHIP quick corn 1 12") == "OK" and plant.send("WAIT truck") == "OK"
+  expect plant.start_shipment("slow", order, draws) fails Refusal.changed
 }

@@ -1,6 +1,8 @@
 // These tests run the real main on a simulated network, disk and clock.
 import tasks
-import server/scenarios { checkpoint, power_loss, send_sigterm, start, write_bytes }
+import server/scenarios {
+  checkpoint, power_loss, send_sigterm, set_disk_fault, start, wait, write_bytes,
+}
 
 with scenarios
 
@@ -74,5 +76,79 @@ test "when one caller starts the lift as another aims the spout, only one succee
       simulate(only: [], () => tasks.all(() => send("a", "LIFT 1 1"), () => send("b", "AIM 9")))
     expect replies == ("OK kg=500", "ERR flowing grain is flowing through the lift and the spout")
       or replies == ("ERR turning the spout is still turning", "OK")
+  })
+}
+
+// Leaves 300 kg of dry corn in bin 1, and 300 kg of wet corn in bin 2.
+fn stock_bins() {
+  for (bin, name, moisture) in [(1, "dry", 12), (2, "wet", 20)] {
+    for request in [
+      "BUILD {bin} 9000",
+      "RECEIVE {name} 1 corn 300 {moisture} 0",
+      "AIM {bin}",
+      "WAIT spout",
+      "LIFT 1 {bin}",
+      "WAIT lift",
+    ] {
+      expect send("stocker", request).starts_with("OK")
+    }
+  }
+}
+
+const blended_truck = """
+  OK 4
+  order crop=corn kg=400 moisture=14.00
+  loaded crop=corn kg=400 moisture=14.00 damage=0.00
+  from delivery=dry crop=corn kg=300 moisture=12.00 damage=0.00
+  from delivery=wet crop=corn kg=100 moisture=20.00 damage=0.00
+  """
+
+test "when two callers order the same grain at once, only one truck gets it" {
+  with_server(() => {
+    stock_bins()
+    replies =
+      simulate(only: [], () => tasks.map_index(2, i => send("caller-{i}", "SHIP t{i} corn 400 14")))
+    expect replies.count(reply => reply == "ERR bay_in_use another truck is being loaded") == 1
+    winner = replies.find_where(reply => reply.starts_with("OK")) else panic("both were refused")
+
+    expect send("a", "WAIT truck") == "OK"
+    expect send("a", "SHIPMENT t{winner}") == blended_truck
+    expect send("a", "SHIP t{winner} corn 400 14").starts_with("ERR exists")
+    expect send("a", "SHIP t{1 - winner} corn 200 14")
+      == "ERR too_wet the driest blend would be 20.00"
+  })
+}
+
+// This runs many times, with a crash, a power loss or a bad disk at each write in turn.
+test "whatever fails, a truck is loaded once and in full" {
+  with_server(() => {
+    stock_bins()
+    reply = simulate(() => {
+      first_reply = send("a", "SHIP t corn 400 14")
+      wait(5s)
+      first_reply
+    })
+
+    retried = send("b", "SHIP t corn 400 14")
+    expect retried.starts_with("ERR exists")
+      or (retried.starts_with("OK") and not reply.starts_with("OK"))
+    expect send("b", "WAIT truck") == "OK"
+    expect send("b", "SHIPMENT t") == blended_truck
+    expect send("b", "BIN 1") == "OK 0" and send("b", "BIN 2").contains(" kg=200 ")
+  })
+}
+
+test "the gates pause while the disk is full, and then carry on" {
+  with_server(() => {
+    stock_bins()
+    expect send("a", "SHIP t corn 400 14").starts_with("OK")
+    set_disk_fault(:full)
+    wait(20s)
+    expect send("a", "STATUS").lines()[3] == "truck loading shipment=t kg=0 of=400"
+    expect send("b", "BUILD 3 10").starts_with("ERR down")
+
+    set_disk_fault(:ok)
+    expect send("a", "WAIT truck") == "OK"
+    expect send("a", "SHIPMENT t") == blended_truck
   })
 }

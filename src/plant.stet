@@ -6,15 +6,22 @@ import ./bins { Bin, BinId, Capacity }
 import ./blend { Draw, Order }
 import ./elevator { Elevator, PitId }
 import ./grain { Kg, Layer, Ticket }
+import ./loading { Loading, Portion }
 import ./refusal { Refusal }
 
-pub type Machine = spout | lift
+pub type Machine = spout | lift | truck
+
+// How much of one delivery is on one truck is kept under the shipment's ticket and the delivery's.
+pub type CargoKey = (Ticket, Ticket)
 
 pub type Plant {
   pub readonly deliveries: store.Table<Ticket, Layer> = store.Table(),  // Each as it arrived.
   pub readonly pits: store.Table<PitId, Layer> = store.Table(),         // An empty pit has no row.
   pub readonly bins: store.Table<BinId, Bin> = store.Table(),
   pub readonly elevator: Elevator = Elevator(),
+  pub readonly bay: Loading? = none,
+  pub readonly shipments: store.Table<Ticket, Order> = store.Table(),
+  pub readonly cargo: store.Table<CargoKey, Layer> = store.Table(),
 }
 
 pub Plant is store.Tables
@@ -33,12 +40,16 @@ pub fn Plant.is_busy(self, machine: Machine) -> Bool {
   match machine {
     :spout => @elevator.motion is :turning(_)
     :lift => @elevator.motion is :lifting(_)
+    :truck => @bay is not none
   }
 }
 
 pub fn Plant.is_moving(self) -> Bool { Machine.all.any(machine => @is_busy(machine)) }
 
-pub fn Plant.run_one_second(edit self) { @run_elevator() }
+pub fn Plant.run_one_second(edit self) {
+  @run_elevator()
+  @run_gates()
+}
 
 // ## Bins
 
@@ -114,4 +125,50 @@ pub fn Plant.stock_for(self, order: Order, chosen: [BinId]) -> List<Draw> {
   }
 
   stock
+}
+
+// The ticket is checked first, so that a retry is told it's a repeat even if the grain has gone.
+pub fn Plant.stock_to_ship(self, shipment: Ticket, order: Order, chosen: [BinId]) -> List<Draw> {
+  @check_can_ship(shipment)
+  @stock_for(order, chosen)
+}
+
+fn Plant.check_can_ship(self, shipment: Ticket) {
+  if @shipments.has(shipment) { fail Refusal.exists }
+  if @bay is not none { fail Refusal.bay_in_use }
+}
+
+// The blend was planned before this change began, so its layers may have left since. From here on
+// they're safe, because only the truck in the bay draws, and the lift only adds on top.
+pub fn Plant.start_shipment(edit self, shipment: Ticket, order: Order, draws: List<Draw>) {
+  @check_can_ship(shipment)
+  for draw in draws {
+    in_bin = grain.bottom(@bin(draw.bin).layers, grain.weight(draw.layers))
+    if in_bin != draw.layers { fail Refusal.changed }
+  }
+
+  @bay = Loading.start(shipment, order, draws) else panic("a planned blend fills its order")
+  @shipments.insert(shipment, order)
+}
+
+// Returns one layer for each delivery.
+pub fn Plant.cargo_of(self, shipment: Ticket) -> List<Layer> {
+  @cargo.all().under(shipment).values()
+}
+
+fn Plant.run_gates(edit self) {
+  var loading = @bay.take() else return
+  _ = loading.adjust_gates()
+  for portion in loading.run_one_second() { @move_to_truck(loading.shipment, portion) }
+  if not loading.is_done() { @bay = loading }
+}
+
+fn Plant.move_to_truck(edit self, shipment: Ticket, portion: Portion) {
+  drawn = @bin_to_edit(portion.bin).draw(portion.layer.kg)
+  if drawn != portion.layer {
+    panic("a bin gives the layers that its blend was planned on")
+  }
+
+  key: CargoKey = (shipment, drawn.grain.delivery)
+  @cargo.put(key, Layer { ..drawn, kg: (@cargo.get(key)?.kg else 0) + drawn.kg })
 }

@@ -11,6 +11,7 @@ pub type Request =
   | query(Query)
   | wait(Machine)
   | quote(order: Order, bins: List<BinId>)
+  | ship(shipment: Ticket, order: Order, bins: List<BinId>)
 
 pub type Command =
   | build(bin: BinId, capacity: Capacity)  // Put a bin under one of the spout's outlets.
@@ -19,7 +20,7 @@ pub type Command =
   | lift(pit: PitId, bin: BinId)           // Start emptying a pit into the bin under the spout.
   | stop                                   // Stop taking grain from the pit.
 
-pub type Query = status | bins | bin(BinId) | pits
+pub type Query = status | bins | bin(BinId) | pits | shipment(Ticket)
 
 pub fn parse(line: [u8]) -> Request {
   text = line.utf8() else fail Refusal.unknown
@@ -41,19 +42,22 @@ pub fn parse(line: [u8]) -> Request {
     ["STOP"] => :command(:stop)
     ["QUOTE", crop, kg, moisture, ..] =>
       :quote(parse_order(crop, kg, moisture), words[4..].map(parse_bin))
+    ["SHIP", ticket, crop, kg, moisture, ..] =>
+      :ship(parse_ticket(ticket), parse_order(crop, kg, moisture), words[5..].map(parse_bin))
     ["WAIT", machine] => :wait(Machine.from_name(machine) else fail Refusal.bad)
     ["STATUS"] => :query(:status)
     ["BINS"] => :query(:bins)
     ["BIN", bin] => :query(:bin(parse_bin(bin)))
     ["PITS"] => :query(:pits)
+    ["SHIPMENT", ticket] => :query(:shipment(parse_ticket(ticket)))
     [word, ..] if is_command(word) => fail Refusal.args
     else => fail Refusal.unknown
   }
 }
 
 fn is_command(word: Str) -> Bool {
-  word is "BUILD" | "RECEIVE" | "AIM" | "LIFT" | "STOP" | "QUOTE" | "WAIT" | "STATUS" | "BINS"
-    | "BIN" | "PITS"
+  word is "BUILD" | "RECEIVE" | "AIM" | "LIFT" | "STOP" | "QUOTE" | "SHIP" | "WAIT" | "STATUS"
+    | "BINS" | "BIN" | "PITS" | "SHIPMENT"
 }
 
 fn parse_order(crop: Str, kg: Str, moisture: Str) -> Order {

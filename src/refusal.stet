@@ -13,4 +13,6 @@ pub table Refusal | explanation: Str {
   other_crop      | "the bin holds another crop"
   bin_full        | "the bin has no room for another layer"
   short           | "the bins don't hold that much of the crop"
+  bay_in_use      | "another truck is being loaded"
+  changed         | "another truck took some of this blend's grain, so ask again"
 }

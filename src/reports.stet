@@ -2,17 +2,20 @@
 import ./bins { Bin, BinId }
 import ./blend { Draw }
 import ./elevator { Elevator }
-import ./grain { Layer }
+import ./grain { Layer, Ticket }
 import ./plant { Plant }
 import ./protocol { Query }
+import ./refusal { Refusal }
 
 pub fn answer(plant: Plant, query: Query) -> Text {
   match query {
-    :status => listing([describe_spout(plant.elevator), describe_lift(plant.elevator)])
+    :status =>
+      listing([describe_spout(plant.elevator), describe_lift(plant.elevator), describe_bay(plant)])
     :bins => listing(plant.bins.all().to_list().map(((id, bin)) => describe_bin(id, bin)))
     :bin(id) => listing(plant.bin(id).layers.map(layer => "layer {describe_layer(layer)}"))
     :pits =>
       listing(plant.pits.all().to_list().map(((id, load)) => "pit {id} {describe_layer(load)}"))
+    :shipment(ticket) => report_shipment(plant, ticket)
   }
 }
 
@@ -54,4 +57,21 @@ fn describe_lift(elevator: Elevator) -> Text {
   :lifting(run) = elevator.motion else return "lift still"
   progress = "to_scoop={run.kg_to_scoop} in_buckets={elevator.kg_in_lift()}"
   "lift running pit={run.pit} delivery={run.grain.delivery} {progress}"
+}
+
+fn describe_bay(plant: Plant) -> Text {
+  loading = plant.bay else return "truck none"
+  "truck loading shipment={loading.shipment} kg={loading.loaded_kg} of={loading.order.kg}"
+}
+
+fn report_shipment(plant: Plant, shipment: Ticket) -> Text {
+  order = plant.shipments.get(shipment) else fail Refusal.missing
+  stage = if plant.bay?.shipment == shipment { "loading" } else { "loaded" }
+  cargo = plant.cargo_of(shipment)
+  heading: List<Text> = [
+    "order crop={order.crop} kg={order.kg} moisture={order.moisture}",
+    "{stage} {describe_mix(cargo)}",
+  ]
+
+  listing(heading + cargo.map(layer => "from {describe_layer(layer)}"))
 }

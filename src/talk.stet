@@ -62,6 +62,12 @@ fn respond(edit connection: listener.Connection, line: [u8]) -> Text {
       stock = database.state().stock_for(order, chosen)
       reports.describe_blend(find_blend(edit connection, stock, order))
     }
+    :ship(shipment, order, chosen) => {
+      stock = database.state().stock_to_ship(shipment, order, chosen)
+      draws = find_blend(edit connection, stock, order)
+      database.change(rules.no_caller(), (plant, _) => plant.start_shipment(shipment, order, draws))
+      reports.describe_blend(draws)
+    }
     :wait(machine) => {
       wait_until_idle(edit connection, machine)
       "OK"
