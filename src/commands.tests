@@ -222,3 +222,42 @@ test "a blend is refused if another truck took its layers after it was planned" 
   expect plant.send("SHIP quick corn 1 12") == "OK" and plant.send("WAIT truck") == "OK"
   expect plant.start_shipment("slow", order, draws) fails Refusal.changed
 }
+
+test "the gates' log shows them adjusting when a new layer emerges" {
+  var plant = stocked_plant()
+  expect plant.send("GATES t") == "missing"
+  expect plant.send("SHIP t corn 10000 14") == "OK" and plant.send("WAIT truck") == "OK"
+  expect plant.send("GATES t") == """
+    OK 2
+    setting 1 crop=corn kg=4500 moisture=14.00 damage=2.67 gates=1:3000,2:1500
+    setting 2 crop=corn kg=5500 moisture=14.00 damage=2.80 gates=1:4400,2:1100
+    """
+}
+
+test "a delivery is traced to every place that it has reached" {
+  var plant = plant_after([
+    "BUILD 1 300",
+    "BUILD 2 9000",
+    "RECEIVE a 3 corn 2000 14 0",
+    "LIFT 3 1",
+    "WAIT lift",
+    "SHIP t corn 100 14",
+    "WAIT truck",
+    "SHIP t2 corn 20 14",
+    "AIM 2",
+    "WAIT spout",
+    "LIFT 3 2",
+  ])
+  plant.run_for(12)
+  expect plant.send("DELIVERY b") == "missing"
+  expect plant.send("DELIVERY a") == """
+    OK 7
+    received crop=corn kg=2000 moisture=14.00 damage=0.00
+    pit 3 kg=1100
+    lift kg=500
+    bin 1 kg=180
+    bin 2 kg=100
+    shipment t kg=100
+    shipment t2 kg=20
+    """
+}

@@ -44,6 +44,11 @@ pub fn Elevator.kg_in_lift(self) -> Int {
   if @motion is :lifting(run) { run.buckets.sum() } else { 0 }
 }
 
+pub fn Elevator.grain_in_lift(self) -> Layer? {
+  :lifting(run) = @motion else return none
+  if @kg_in_lift() == 0 { none } else { Layer { grain: run.grain, kg: @kg_in_lift() } }
+}
+
 pub fn Elevator.aim(edit self, to: BinId) {
   claim fails == (old @motion is :lifting(_))
 

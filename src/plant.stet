@@ -13,6 +13,11 @@ pub type Machine = spout | lift | truck
 
 // How much of one delivery is on one truck is kept under the shipment's ticket and the delivery's.
 pub type CargoKey = (Ticket, Ticket)
+pub data CargoIndexes { delivery: store.Index<Ticket> }
+
+pub CargoIndexes is store.Indexes<CargoKey, Layer> {
+  fn add_keys(edit self, _key: CargoKey, layer: Layer) { @delivery.add(layer.grain.delivery) }
+}
 
 pub type Plant {
   pub readonly deliveries: store.Table<Ticket, Layer> = store.Table(),  // Each as it arrived.
@@ -21,7 +26,9 @@ pub type Plant {
   pub readonly elevator: Elevator = Elevator(),
   pub readonly bay: Loading? = none,
   pub readonly shipments: store.Table<Ticket, Order> = store.Table(),
-  pub readonly cargo: store.Table<CargoKey, Layer> = store.Table(),
+  pub readonly cargo: store.Table<CargoKey, Layer, store.InMemory, CargoIndexes> = store.Table(),
+  // Each shipment's settings of the gates, numbered from 1.
+  pub readonly gate_log: store.Table<(Ticket, Int), List<Portion>> = store.Table(),
 }
 
 pub Plant is store.Tables
@@ -158,7 +165,10 @@ pub fn Plant.cargo_of(self, shipment: Ticket) -> List<Layer> {
 
 fn Plant.run_gates(edit self) {
   var loading = @bay.take() else return
-  _ = loading.adjust_gates()
+  if loading.adjust_gates() is some(setting) {
+    @gate_log.insert((loading.shipment, @gate_log.count_under(loading.shipment) + 1), setting)
+  }
+
   for portion in loading.run_one_second() { @move_to_truck(loading.shipment, portion) }
   if not loading.is_done() { @bay = loading }
 }

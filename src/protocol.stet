@@ -20,7 +20,14 @@ pub type Command =
   | lift(pit: PitId, bin: BinId)           // Start emptying a pit into the bin under the spout.
   | stop                                   // Stop taking grain from the pit.
 
-pub type Query = status | bins | bin(BinId) | pits | shipment(Ticket)
+pub type Query =
+  | status
+  | bins
+  | bin(BinId)
+  | pits
+  | shipment(Ticket)
+  | gates(Ticket)
+  | delivery(Ticket)
 
 pub fn parse(line: [u8]) -> Request {
   text = line.utf8() else fail Refusal.unknown
@@ -50,6 +57,8 @@ pub fn parse(line: [u8]) -> Request {
     ["BIN", bin] => :query(:bin(parse_bin(bin)))
     ["PITS"] => :query(:pits)
     ["SHIPMENT", ticket] => :query(:shipment(parse_ticket(ticket)))
+    ["GATES", ticket] => :query(:gates(parse_ticket(ticket)))
+    ["DELIVERY", ticket] => :query(:delivery(parse_ticket(ticket)))
     [word, ..] if is_command(word) => fail Refusal.args
     else => fail Refusal.unknown
   }
@@ -57,7 +66,7 @@ pub fn parse(line: [u8]) -> Request {
 
 fn is_command(word: Str) -> Bool {
   word is "BUILD" | "RECEIVE" | "AIM" | "LIFT" | "STOP" | "QUOTE" | "SHIP" | "WAIT" | "STATUS"
-    | "BINS" | "BIN" | "PITS" | "SHIPMENT"
+    | "BINS" | "BIN" | "PITS" | "SHIPMENT" | "GATES" | "DELIVERY"
 }
 
 fn parse_order(crop: Str, kg: Str, moisture: Str) -> Order {

@@ -16,6 +16,8 @@ pub fn answer(plant: Plant, query: Query) -> Text {
     :pits =>
       listing(plant.pits.all().to_list().map(((id, load)) => "pit {id} {describe_layer(load)}"))
     :shipment(ticket) => report_shipment(plant, ticket)
+    :gates(ticket) => report_gates(plant, ticket)
+    :delivery(ticket) => trace_delivery(plant, ticket)
   }
 }
 
@@ -74,4 +76,41 @@ fn report_shipment(plant: Plant, shipment: Ticket) -> Text {
   ]
 
   listing(heading + cargo.map(layer => "from {describe_layer(layer)}"))
+}
+
+fn report_gates(plant: Plant, shipment: Ticket) -> Text {
+  if not plant.shipments.has(shipment) { fail Refusal.missing }
+  var lines = List<Text>()
+  for row in plant.gate_log.all().under(shipment) {
+    portions = row.value()
+    stream = describe_mix(portions.map(it => it.layer))
+    gates = portions.map(it => "{it.bin}:{it.layer.kg}").join(",")
+    lines.push("setting {row.key().1} {stream} gates={gates}")
+  }
+
+  listing(lines)
+}
+
+// Says where every kilogram of a delivery is now.
+fn trace_delivery(plant: Plant, delivery: Ticket) -> Text {
+  received = plant.deliveries.get(delivery) else fail Refusal.missing
+  var lines: List<Text> = ["received {describe_mix([received])}"]
+  for (id, load) in plant.pits.all().to_list() {
+    if load.grain.delivery == delivery { lines.push("pit {id} kg={load.kg}") }
+  }
+
+  if plant.elevator.grain_in_lift() is some(load) and load.grain.delivery == delivery {
+    lines.push("lift kg={load.kg}")
+  }
+
+  for (id, bin) in plant.bins.all().to_list() {
+    kg = grain.weight(bin.layers.filter(layer => layer.grain.delivery == delivery))
+    if kg > 0 { lines.push("bin {id} kg={kg}") }
+  }
+
+  for row in plant.cargo.all_with_key(it => it.delivery, delivery) {
+    lines.push("shipment {row.key().0} kg={row.value().kg}")
+  }
+
+  listing(lines)
 }
