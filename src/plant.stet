@@ -2,6 +2,7 @@
 // edits a draft, which is discarded if the step fails.
 import server/saved_state
 import server/store
+import ./audit
 import ./bins { Bin, BinId, Capacity }
 import ./blend { Draw, Order }
 import ./elevator { Elevator, PitId }
@@ -34,7 +35,11 @@ pub type Plant {
 pub Plant is store.Tables
 
 pub Plant is saved_state.Stored {
-  fn rules(_before: Plant, _after: Plant, edit _tx: saved_state.Tx) {}
+  fn rules(before: Plant, after: Plant, edit tx: saved_state.Tx) {
+    tx.guard_rule("every kilogram traces to its delivery", audit.conserves_grain(before, after))
+    tx.guard_rule("history is never rewritten", audit.keeps_history(before, after))
+    tx.guard_rule("a truck leaves with what was ordered", audit.fills_orders(before, after))
+  }
 }
 
 pub const database = saved_state.Database<Plant>.new()

@@ -1,0 +1,44 @@
+// These tests break each of the store's rules on purpose, which the commands never do.
+import ./samples { load }
+
+// Returns the rule that an edit breaks, in a plant whose truck has 100 kg of the 200 it ordered.
+fn broken_rule(make_edit: fn(edit Plant) fails Refusal) -> Text {
+  var before = Plant()
+  before.build_bin(1, 1_000)
+  before.receive(1, load("a", 300))
+  _ = before.start_lift(1, 1)
+  while before.is_moving() { before.run_one_second() }
+
+  order = Order { crop: "corn", kg: 200, moisture: 14 }
+  before.start_shipment("t", order, before.stock_for(order, []))
+  before.run_one_second()
+
+  var after = copy before, tx = saved_state.fake_tx("", Moment.epoch())
+  make_edit(edit after)
+  saved_state.run_rules(before, after, edit tx)
+  if tx.broken_rule is some(rule) { "{rule}" } else { "none" }
+}
+
+test "ordinary changes break no rule" {
+  expect broken_rule(plant => plant.run_one_second()) == "none"
+  expect broken_rule(plant => plant.receive(2, load("b", 5))) == "none"
+}
+
+test "grain can't vanish, appear or be relabeled" {
+  rule = "every kilogram traces to its delivery"
+  expect broken_rule(plant => { _ = plant.bin_to_edit(1).draw(1) }) == rule
+  expect broken_rule(plant => plant.pits.put(2, load("a", 1))) == rule
+  expect broken_rule(plant => plant.cargo.put(("t", "a"), load("b", 100))) == rule
+  expect broken_rule(plant => plant.cargo.put(("t", "a"), load("a", 100, 13))) == rule
+}
+
+test "an order can't be erased, and grain can't go to a truck that isn't in the bay" {
+  rule = "history is never rewritten"
+  expect broken_rule(plant => plant.shipments.remove("t")) == rule
+  portion = Portion { bin: 1, layer: load("a", 1) }
+  expect broken_rule(plant => plant.move_to_truck("other", portion)) == rule
+}
+
+test "a truck can't leave half loaded" {
+  expect broken_rule(plant => { plant.bay = none }) == "a truck leaves with what was ordered"
+}
