@@ -1,5 +1,8 @@
 // These tests send lines to a plant, with no network, disk or clock.
+import random
+import ./audit
 import ./blend { TooWet }
+import ./grain { Layer }
 import ./refusal { Refusal }
 import ./reports
 
@@ -260,4 +263,79 @@ test "a delivery is traced to every place that it has reached" {
     shipment t kg=100
     shipment t2 kg=20
     """
+}
+
+// ## Random days at the plant
+
+// A model that follows each kilogram, by its delivery's ticket. It learns how much moved by
+// watching the bins' weights, and works out for itself which grain that must have been.
+type Model { bins: List<List<Text>> = [[], [], []], trucks: Map<Text, List<Text>> = Map() }
+
+fn by_kilogram(layers: [Layer]) -> List<Text> {
+  layers.flat_map(layer => List.filled(layer.kg, "{layer.grain.delivery}"))
+}
+
+fn Model.follow_second(edit self, before: Plant, after: Plant) {
+  var poured = List<Text>()
+  if before.elevator.grain_in_lift() is some(load) {
+    expect after.elevator.outlet == before.elevator.outlet
+    poured = List.filled(kg_outside_bins(before) - kg_outside_bins(after), "{load.grain.delivery}")
+  }
+
+  for id in 1..=3 {
+    edit kilograms = @bins[id - 1]
+    if id == before.elevator.outlet { kilograms.extend(poured) }
+    bin = after.bin(id)
+    while kilograms.size > bin.layers.sum(layer => layer.kg) {
+      truck = before.bay?.shipment else panic("grain left a bin with no truck in the bay")
+      @trucks.get_or_insert(truck, []).push(kilograms.remove(0))
+    }
+
+    expect by_kilogram(bin.layers) == kilograms
+    expect kilograms.size <= bin.capacity
+    expect Set.of(bin.layers.map(layer => layer.grain.crop)).size <= 1
+  }
+}
+
+fn kg_outside_bins(plant: Plant) -> Int {
+  plant.pits.all().values().sum(load => load.kg) + plant.elevator.kg_in_lift()
+}
+
+fn random_request(edit rng: random.Rng, ticket: Int, outlet: Int) -> Text {
+  (pit, bin) = (1 + rng.below(4), 1 + rng.below(3))
+  crop = if rng.below(5) == 4 { "oats" } else { "corn" }
+  load = "{crop} {1 + rng.below(250)} {10 + rng.below(11)}"
+  match rng.below(9) {
+    0 | 1 => "RECEIVE d{ticket} {pit} {load} 0"
+    2 => "AIM {bin}"
+    3 => "LIFT {pit} {bin}"
+    4 | 5 => "LIFT {pit} {outlet}"
+    6 => "STOP"
+    7 => "SHIP t{ticket} {load}"
+    else => "SHIP t{ticket} {load} {bin} {outlet}"
+  }
+}
+
+test "whatever callers ask and whenever, each kilogram goes where it should" (seed: u32) {
+  var rng = random.new(seed)
+  var plant = plant_after(["BUILD 1 200", "BUILD 2 400", "BUILD 3 900"]), model = Model {}
+  for ticket in 0..120 {
+    _ = plant.send(random_request(edit rng, ticket, plant.elevator.outlet))
+    for _ in 0..[0, 1, 2, 15][rng.below(4)] {
+      before = copy plant
+      plant.run_one_second()
+      model.follow_second(before, plant)
+      expect audit.conserves_grain(before, plant)
+    }
+  }
+
+  for shipment, kilograms in model.trucks {
+    expect by_kilogram(plant.cargo_of(shipment)) == kilograms.sorted()
+    if plant.bay?.shipment == shipment { continue }
+
+    order = plant.shipments.get(shipment) else panic("a truck has no order")
+    sources = kilograms.filter_map(ticket => plant.deliveries.get(ticket)?.grain)
+    expect sources.size == order.kg and sources.all(it => it.crop == order.crop)
+    expect sources.sum(it => it.moisture.units) <= order.kg * order.moisture.units
+  }
 }
