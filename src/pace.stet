@@ -4,12 +4,13 @@ import tasks
 import server/rules
 import ./plant { database }
 
-const max_ticks_per_second = 10
+const usual_ticks_per_second = 10
+const max_seconds_per_tick = 20  // Callers' changes wait for a tick, so it has to stay short.
 
-pub type Speed = Int where 1 <= it <= 1_000  // The plant's seconds in each real one.
+pub type Speed = Int where 1 <= it <= 10_000  // The plant's seconds in each real one.
 
 pub fn run_machinery(speed: Speed) {
-  seconds_per_tick = speed.ceil_div(max_ticks_per_second)
+  seconds_per_tick = min(speed.ceil_div(usual_ticks_per_second), max_seconds_per_tick)
   while not tasks.is_canceled() {
     tick(seconds_per_tick, 1s * seconds_per_tick / speed) catch e {
       Log.line("the machinery is paused: {e}")

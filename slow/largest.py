@@ -1,0 +1,82 @@
+#!/usr/bin/env python3
+"""Fills every bin with as many thin layers as it takes, ships the largest truck, and prints timings.
+
+Usage: slow/largest.py PROGRAM
+"""
+import random
+import resource
+import socket
+import subprocess
+import sys
+import tempfile
+import time
+
+
+class Caller:
+    def __init__(self, port):
+        self.socket = socket.create_connection(("127.0.0.1", port), timeout=300)
+        self.replies = self.socket.makefile()
+
+    def send(self, request):
+        self.socket.sendall(f"{request}\n".encode())
+
+    def receive(self):
+        words = self.replies.readline().split()
+        assert words[:1] == ["OK"], words
+        count = int(words[-1]) if words[-1].isdigit() else 0
+        return [self.replies.readline().strip() for _ in range(count)]
+
+    def ask(self, request):
+        self.send(request)
+        return self.receive()
+
+    def timed(self, request):
+        start = time.monotonic()
+        lines = self.ask(request)
+        print(f"{request}: {len(lines)} lines in {time.monotonic() - start:.3f} s", flush=True)
+        return lines
+
+
+def fill(caller):
+    rng = random.Random(1)
+    for outlet in range(1, 25):
+        for request in [f"BUILD {outlet} 1000000000", f"AIM {outlet}", "WAIT spout"]:
+            caller.ask(request)
+        for layer in range(1000):
+            moisture = 10 + outlet / 4 + rng.uniform(0, 4)
+            caller.ask(f"RECEIVE {outlet:016}{layer:016} 1 corn 100 {moisture:.2f} 1")
+            caller.ask(f"LIFT 1 {outlet}")
+            caller.ask("WAIT lift")
+
+
+def total_kg(lines):
+    return sum(int(line.split(" kg=")[1].split()[0]) for line in lines)
+
+
+def exercise(port):
+    caller = Caller(port)
+    fill(caller)
+    for request in ["BINS", "BIN 1", f"DELIVERY {1:016}{0:016}", "QUOTE corn 100000 15"]:
+        caller.timed(request)
+
+    # Other callers are served while the blend is worked out.
+    caller.send("SHIP t corn 100000 15")
+    time.sleep(0.5)
+    assert Caller(port).timed("STATUS")[2] == "truck none"
+    caller.receive()
+
+    caller.timed("WAIT truck")
+    _, loaded, *sources = caller.timed("SHIPMENT t")
+    assert loaded == "loaded crop=corn kg=100000 moisture=15.00 damage=1.00", loaded
+    assert total_kg(sources) == total_kg(caller.timed("GATES t")) == 100000
+
+
+with tempfile.TemporaryDirectory() as folder:
+    command = [sys.argv[1], "--port", "0", "--data", folder, "--speed", "10000"]
+    with subprocess.Popen(command, stdout=subprocess.PIPE, text=True) as server:
+        try:
+            exercise(int(server.stdout.readline().split(":")[-1]))
+        finally:
+            server.terminate()
+
+print(f"peak memory: {resource.getrusage(resource.RUSAGE_CHILDREN).ru_maxrss // 1024} MB")
