@@ -208,6 +208,14 @@ test "a shipment reports its moisture and the deliveries that it came from" {
   expect plant.send("SHIP t wheat 10 14") == "exists"
 }
 
+test "a quote leaves out the grain that's promised to the truck in the bay" {
+  var plant = stocked_plant()
+  expect plant.send("SHIP t corn 2000 12") == "OK"
+  plant.run_for(each(0, 3))
+  expect plant.send("QUOTE corn 1000 12").starts_with("OK")
+  expect plant.send("QUOTE corn 1001 12") == "too_wet"
+}
+
 test "wet grain that's poured into a bin while it's drawn doesn't reach the truck" {
   var plant = stocked_plant()
   for line in ["RECEIVE soggy 1 wheat 9000 30 0", "SHIP t wheat 9000 9", "LIFT 1 3", "WAIT lift"] {

@@ -132,11 +132,20 @@ pub fn Plant.stock_for(self, order: Order, chosen: [BinId]) -> List<Draw> {
   var stock = List<Draw>()
   for (id, bin) in @bins.all().to_list() {
     if bin.crop() == order.crop and (chosen.is_empty() or chosen.has(id)) {
-      stock.push(Draw { bin: id, layers: grain.bottom(bin.layers, order.kg) })
+      stock.push(Draw { bin: id, layers: grain.bottom(@unpromised_layers(id, bin), order.kg) })
     }
   }
 
   stock
+}
+
+// What a bin will still hold once the truck in the bay has had its share.
+fn Plant.unpromised_layers(self, id: BinId, take bin: Bin) -> List<Layer> {
+  loading = @bay else return bin.layers
+  promised = loading.draws.first_where(draw => draw.bin == id) else return bin.layers
+  for layer in promised.layers { _ = bin.draw(layer.kg) }
+
+  bin.layers
 }
 
 // The ticket is checked first, so that a retry is told it's a repeat even if the grain has gone.
