@@ -1,7 +1,7 @@
 # Notes
 
 ## Open questions
-- **Is the requested moisture also the blend's limit?** SPEC.md speaks of both. Here they're one number: the plant gets as close to it as it can without going over. If all the grain is drier than that, the truck is loaded with the wettest blend there is, and isn't refused.
+- **Is the requested moisture also the blend's limit?** SPEC.md speaks of both. Here they're one number: the plant aims for it, to within the swap of one kilogram, and never goes over. If all the grain is drier than that, the truck is loaded with the wettest blend there is, and isn't refused.
 - **Does the limit apply to the whole truck, or to every moment of loading?** Here it's the whole truck, by weight. So a wet layer may be drawn to reach a dry one above it.
 - **What is "quality"?** Here it's the percentage of damaged kernels. It's kept for each layer and reported for each shipment, but no blend is refused for it.
 - **Who may call?** SPEC.md names no users, so there's no sign-in, and the server listens only on the loopback address.
@@ -14,3 +14,16 @@
 5. No truck leaves wetter than its limit, or with another crop or weight than was ordered.
 6. A blend is refused as too wet only when no way of drawing from the bins could meet its limit.
 7. A bin never overflows.
+
+## Other rules
+- A pit holds one delivery at a time. What doesn't fit in a bin when `LIFT` starts, or is left by `STOP`, stays in the pit and can go to another bin.
+- A bin takes any crop once it's empty. It holds at most 1,000 layers, and is never removed or resized.
+- The spout goes the shorter way around, and can be aimed elsewhere while it turns.
+- One truck is loaded at a time. Loading can't be canceled, since a part of a blend may be over the limit.
+- A bin can be filled while it's drawn. A blend counts only grain that's already in the bins, and not promised to the truck in the bay.
+- A quote reserves nothing. `SHIP` gets `ERR changed` if another truck took its layers while its blend was being worked out.
+- Deliveries and shipments have separate tickets, and their records are kept for good.
+- Reported averages of moisture and damage are rounded up to two places. So ordering at the moisture that `ERR too_wet` names will work, if the bins haven't changed.
+- The machinery stands still while the server is down or can't save, and that time isn't made up.
+- `WAIT` is for the machine and not for one job, so it may go on waiting if another caller starts that machine again at once.
+- The server closes a connection after `ERR down`, a line that isn't a command, a line of over 1,024 bytes, or a minute of silence between requests. A shutdown closes it with no reply to a `WAIT`.
