@@ -35,6 +35,10 @@ pub type Elevator {
   }
   // Grain enters and leaves the lift only as a Flow.
   claim every method except [run_one_second] { @kg_in_lift() == old @kg_in_lift() }
+  // Only `start_lift` starts the lift, so its checks can't be skipped.
+  claim every method except [start_lift] {
+    if @motion is :lifting(_) { old @motion is :lifting(_) }
+  }
 
 pub Elevator is store.Row
 

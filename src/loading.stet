@@ -26,11 +26,23 @@ pub type Loading {
   claim every draw in @draws {
     every layer in draw.layers { layer.grain.crop == @order.crop }
   }
+  // The order never changes, and only grain that's released counts as loaded.
+  claim every method { @order == old @order }
+  claim every method except [run_one_second, pass] {
+    @loaded_kg == old @loaded_kg and @loaded_water == old @loaded_water
+  }
 
 pub Loading is store.Row
 
 // Returns none unless the draws fill the order, so nothing here depends on how they were chosen.
 pub fn Loading.start(shipment: Ticket, order: Order, draws: List<Draw>) -> Loading? {
+  claim if result is some(loading) {
+    loading.order == order
+      and loading.draws == draws
+      and loading.loaded_kg == 0
+      and loading.loaded_water == 0
+  }
+
   if draws.sum(draw => grain.weight(draw.layers)) != order.kg { return none }
   if draws.sum(draw => grain.water(draw.layers)) > order.max_water() { return none }
   if draws.any(draw => draw.layers.any(layer => layer.grain.crop != order.crop)) { return none }
@@ -66,7 +78,6 @@ pub fn Loading.adjust_gates(edit self) -> List<Portion>? {
 
 // Returns the grain that reached the truck.
 pub fn Loading.run_one_second(edit self) -> List<Portion> {
-  claim @order == old @order
   claim @loaded_kg == old @loaded_kg + result.sum(it => it.layer.kg)
   claim @loaded_water
     == old @loaded_water + result.sum(it => it.layer.kg * it.layer.grain.moisture.units)
