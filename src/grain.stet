@@ -30,13 +30,14 @@ pub fn water(layers: [Layer]) -> Int { layers.sum(layer => layer.kg * layer.grai
 // Averages are rounded up, so that grain never sounds drier or sounder than it is.
 pub fn moisture(layers: [Layer]) -> Percent {
   require not layers.is_empty()
-  claim (result.units - 1) * weight(layers) < water(layers) <= result.units * weight(layers)
+  claim (result.units - 1) * kg_in(layers) < water_in(layers) <= result.units * kg_in(layers)
 
   Hundredths.units(water(layers).ceil_div(weight(layers)))
 }
 
 pub fn damage(layers: [Layer]) -> Percent {
   require not layers.is_empty()
+  claim (result.units - 1) * kg_in(layers) < damage_in(layers) <= result.units * kg_in(layers)
 
   damaged = layers.sum(layer => layer.kg * layer.grain.damage.units)
   Hundredths.units(damaged.ceil_div(weight(layers)))
@@ -44,8 +45,15 @@ pub fn damage(layers: [Layer]) -> Percent {
 
 // Returns the first `kg` of a stack of layers, or the whole stack if it weighs less.
 pub fn bottom(layers: [Layer], kg: Size) -> List<Layer> {
+  claim is_bottom_of(result, layers)
+  claim kg_in(result) == min(kg, kg_in(layers))
+
   var found = List<Layer>(), wanted = kg
-  for layer in layers {
+  for at, layer in layers {
+    invariant found.size == at and is_bottom_of(found, layers) and kg_in(found) + wanted == kg
+    invariant if wanted > 0 { found == layers[..at] }
+    invariant kg_in(found) <= kg_in(layers[..at])
+
     if wanted == 0 { break }
     part = min(wanted, layer.kg)
     found.push(Layer { ..layer, kg: part })
@@ -62,6 +70,27 @@ pub fn take_from_bottom(edit layers: List<Layer>, kg: Kg) -> Layer {
   if kg == layers[0].kg { return layers.remove(0) }
   layers[0].kg -= kg
   Layer { ..layers[0], kg }
+}
+
+// ## Terms for claims
+
+pub spec fn kg_in(layers: [Layer]) -> Int { layers.sum(layer => layer.kg) }
+
+pub spec fn water_in(layers: [Layer]) -> Int {
+  layers.sum(layer => layer.kg * layer.grain.moisture.units)
+}
+
+pub spec fn damage_in(layers: [Layer]) -> Int {
+  layers.sum(layer => layer.kg * layer.grain.damage.units)
+}
+
+// `part` is the stack's lowest layers, in order, and only the last of them may be cut short.
+pub spec fn is_bottom_of(part: [Layer], stack: [Layer]) -> Bool {
+  part.size <= stack.size and every i in 0..part.size {
+    part[i].grain == stack[i].grain
+      and part[i].kg <= stack[i].kg
+      and (i == part.size - 1 or part[i].kg == stack[i].kg)
+  }
 }
 
 pub spec fn kg_of(layers: [Layer], grain: Grain) -> Int {

@@ -2,8 +2,14 @@
 import ./blend { Draw }
 import ./grain { Crop, Grain, Hundredths, Kg, Layer, Percent, Ticket }
 
-pub fn load(delivery: Ticket, kg: Kg, moisture: Percent = 14, crop: Crop = "corn") -> Layer {
-  Layer { grain: Grain { delivery, crop, moisture, damage: 0 }, kg }
+pub fn load(
+  delivery: Ticket,
+  kg: Kg,
+  moisture: Percent = 14,
+  crop: Crop = "corn",
+  damage: Percent = 0,
+) -> Layer {
+  Layer { grain: Grain { delivery, crop, moisture, damage }, kg }
 }
 
 // Small bins with few moistures, so that generated cases often tie.
