@@ -1,5 +1,6 @@
-import ./grain { moisture, weight }
-import ./samples { SmallBins, load, stock_of }
+import random
+import ./grain { Percent, moisture, weight }
+import ./samples { SmallBins, load, stock_of, uneven_stock }
 
 // Loads a truck, and returns each setting of the gates and what passed in each second.
 fn load_truck(draws: List<Draw>) -> (List<List<Portion>>, List<List<Portion>>) {
@@ -45,22 +46,47 @@ test "draws that don't fill the order aren't loaded" {
   }
 }
 
-fn by_kilogram(layers: [Layer]) -> List<Ticket> {
-  layers.flat_map(layer => List.filled(layer.kg, layer.grain.delivery))
+// Joins each run of the same grain into one layer.
+fn joined(layers: [Layer]) -> List<Layer> {
+  var stack = List<Layer>()
+  for layer in layers {
+    if stack.last()?.grain == layer.grain {
+      stack[stack.size - 1].kg += layer.kg
+    } else {
+      stack.push(layer)
+    }
+  }
+
+  stack
+}
+
+fn expect_loaded_as_planned(draws: List<Draw>) {
+  (settings, seconds) = load_truck(draws)
+  expect settings.size <= blend.all_layers(draws).size
+  for record in [settings, seconds] {
+    for draw in draws {
+      passed = record.flat_map(portions => portions.filter(it => it.bin == draw.bin))
+      expect joined(passed.map(it => it.layer)) == draw.layers
+    }
+  }
 }
 
 test "each gate passes just what was planned, in order, and as its settings said" (
   bins: SmallBins,
 ) {
   draws = stock_of(bins, scale: each(1, 37))
-  if blend.all_layers(draws).is_empty() { return }
+  if not blend.all_layers(draws).is_empty() { expect_loaded_as_planned(draws) }
+}
 
-  (settings, seconds) = load_truck(draws)
-  expect settings.size <= blend.all_layers(draws).size
-  for record in [settings, seconds] {
-    for draw in draws {
-      passed = record.flat_map(portions => portions.filter(it => it.bin == draw.bin))
-      expect by_kilogram(passed.map(it => it.layer)) == by_kilogram(draw.layers)
-    }
-  }
+test "a kilogram is metered beside 99,999, however close or far apart their moistures are" {
+  moistures: List<Percent> = [0, 14, 14.01, 100]
+  expect_loaded_as_planned([
+    Draw { bin: 1, layers: [load("speck", 1, each(moistures))] },
+    Draw { bin: 2, layers: [load("bulk", 99_999, each(moistures))] },
+  ])
+}
+
+test "as many as 24 gates load a truck from very uneven layers" (seed: u32) {
+  var rng = random.new(seed)
+  expect_loaded_as_planned(uneven_stock(edit rng, each(24, 100_000)))
 }

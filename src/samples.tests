@@ -1,4 +1,5 @@
 // Grain for the other tests.
+import random
 import ./blend { Draw }
 import ./grain { Crop, Grain, Hundredths, Kg, Layer, Percent, Ticket }
 
@@ -28,4 +29,22 @@ pub fn stock_of(bins: SmallBins, scale: Int = 1) -> List<Draw> {
 
     Draw { bin: b + 1, layers }
   })
+}
+
+// Spreads `kg` over as many as 24 bins. A kilogram may lie beside nearly all the rest, and
+// moistures may be 0.01 apart, or at the two ends of the scale.
+pub fn uneven_stock(edit rng: random.Rng, kg: Int) -> List<Draw> {
+  var stock = List.filled_by([24, 2, 3, 24][rng.below(4)], b => Draw { bin: b + 1, layers: [] })
+  var kg_left = kg
+  for later in reverse 0..min(kg, stock.size + rng.below(2 * stock.size)) {
+    most = min(kg_left - later, 100_000)
+    thickness = if later == 0 { most } else { [1, 1 + rng.below(most), most][rng.below(3)] }
+    moisture = [0, 1_399, 1_400, 1_401, 10_000, rng.below(10_001)][rng.below(6)]
+    edit layers = stock[later % stock.size].layers
+    layer = load("d{later}", thickness, Hundredths.units(moisture))
+    layers.insert(rng.below(layers.size + 1), layer)
+    kg_left -= thickness
+  }
+
+  stock
 }
