@@ -4,7 +4,7 @@
 // can miss a blend that works. The search here is exact instead. It finds the driest and the
 // wettest loads that the bins could give, and then a load between them at the ordered moisture.
 import ./bins { BinId }
-import ./grain { Crop, Kg, Layer, Percent, bottom, water, weight }
+import ./grain { Crop, Kg, Layer, Percent, bottom, kg_in, water, water_in, weight }
 import ./refusal { Refusal }
 
 // `moisture` is both what to aim for and the limit.
@@ -37,7 +37,15 @@ pub fn plan(stock: [Draw], order: Order) -> List<Draw> {
   draws_for(stock, move_toward(stock, driest, wettest, order.max_water() - water(driest_layers)))
 }
 
-pub fn all_layers(draws: [Draw]) -> List<Layer> { draws.flat_map(draw => draw.layers) }
+pub fn all_layers(draws: [Draw]) -> List<Layer> {
+  claim kg_in(result) == kg_drawn(draws) and water_in(result) == water_drawn(draws)
+
+  draws.flat_map(draw => draw.layers)
+}
+
+pub spec fn kg_drawn(draws: [Draw]) -> Int { draws.sum(draw => kg_in(draw.layers)) }
+
+pub spec fn water_drawn(draws: [Draw]) -> Int { draws.sum(draw => water_in(draw.layers)) }
 
 // Here and below, a load is a list of how many kilograms to take from each of the stock's bins.
 fn draws_for(stock: [Draw], load: [Int]) -> List<Draw> {

@@ -22,10 +22,18 @@ pub data Grain { delivery: Ticket, crop: Crop, moisture: Percent, damage: Percen
 // Some of the grain of one delivery.
 pub data Layer { grain: Grain, kg: Kg }
 
-pub fn weight(layers: [Layer]) -> Int { layers.sum(layer => layer.kg) }
+pub fn weight(layers: [Layer]) -> Int {
+  claim result == kg_in(layers)
+
+  layers.sum(layer => layer.kg)
+}
 
 // Water is counted in units of 0.1 g, which is 0.01% of a kilogram.
-pub fn water(layers: [Layer]) -> Int { layers.sum(layer => layer.kg * layer.grain.moisture.units) }
+pub fn water(layers: [Layer]) -> Int {
+  claim result == water_in(layers)
+
+  layers.sum(layer => layer.kg * layer.grain.moisture.units)
+}
 
 // Averages are rounded up, so that grain never sounds drier or sounder than it is.
 pub fn moisture(layers: [Layer]) -> Percent {
@@ -74,9 +82,15 @@ pub fn take_from_bottom(edit layers: List<Layer>, kg: Kg) -> Layer {
 
 // ## Terms for claims
 
-pub spec fn kg_in(layers: [Layer]) -> Int { layers.sum(layer => layer.kg) }
+pub spec fn kg_in(layers: [Layer]) -> Int {
+  claim result >= layers.size
+
+  layers.sum(layer => layer.kg)
+}
 
 pub spec fn water_in(layers: [Layer]) -> Int {
+  claim 0 <= result <= 10_000 * kg_in(layers)
+
   layers.sum(layer => layer.kg * layer.grain.moisture.units)
 }
 
