@@ -47,6 +47,23 @@ pub spec fn kg_drawn(draws: [Draw]) -> Int { draws.sum(draw => kg_in(draw.layers
 
 pub spec fn water_drawn(draws: [Draw]) -> Int { draws.sum(draw => water_in(draw.layers)) }
 
+// The draws have the ordered weight and crop, and are within the moisture limit.
+pub spec fn fills(draws: [Draw], order: Order) -> Bool {
+  kg_drawn(draws) == order.kg
+    and water_drawn(draws) <= order.kg * order.moisture.units
+    and is_stock_of(draws, order.crop)
+}
+
+// The draws are all of that crop, and each is from a different bin.
+pub spec fn is_stock_of(draws: [Draw], crop: Crop) -> Bool {
+  (every draw in draws {
+    every layer in draw.layers { layer.grain.crop == crop }
+  })
+    and every j in 0..draws.size {
+      every i in 0..j { draws[i].bin != draws[j].bin }
+    }
+}
+
 // Here and below, a load is a list of how many kilograms to take from each of the stock's bins.
 fn draws_for(stock: [Draw], load: [Int]) -> List<Draw> {
   var draws = List<Draw>()

@@ -1,9 +1,9 @@
 // A truck that's being loaded through the gates of several bins at once.
 import server/store
 import ./bins { BinId }
-import ./blend { Draw, Order }
+import ./blend { Draw, Order, kg_drawn }
 import ./grain { Kg, Layer, Ticket }
-import ./metering
+import ./metering { kg_at_gate }
 
 const belt_kg_per_second = 100
 
@@ -26,8 +26,15 @@ pub type Loading {
   claim every draw in @draws {
     every layer in draw.layers { layer.grain.crop == @order.crop }
   }
+  // Each bin has one gate, and no gate is set to pass more than the layer that's at it.
+  // allow(slow-guard): there are at most 24 draws.
+  claim every j in 0..@draws.size {
+    every i in 0..j { @draws[i].bin != @draws[j].bin }
+  }
+  claim @shares.size <= @draws.size
+    and every gate, share in @shares { share <= kg_at_gate(@draws[gate]) }
   // The order never changes, and only grain that's released counts as loaded.
-  claim every method { @order == old @order }
+  claim every method { @order == old @order and @shipment == old @shipment }
   claim every method except [run_one_second, pass] {
     @loaded_kg == old @loaded_kg and @loaded_water == old @loaded_water
   }
@@ -36,6 +43,7 @@ pub Loading is store.Row
 
 // Returns none unless the draws fill the order, so nothing here depends on how they were chosen.
 pub fn Loading.start(shipment: Ticket, order: Order, draws: List<Draw>) -> Loading? {
+  claim (result is not none) == blend.fills(draws, order)
   claim if result is some(loading) {
     loading.order == order
       and loading.draws == draws
@@ -46,7 +54,14 @@ pub fn Loading.start(shipment: Ticket, order: Order, draws: List<Draw>) -> Loadi
   if draws.sum(draw => grain.weight(draw.layers)) != order.kg { return none }
   if draws.sum(draw => grain.water(draw.layers)) > order.max_water() { return none }
   if draws.any(draw => draw.layers.any(layer => layer.grain.crop != order.crop)) { return none }
+  if not uses_each_bin_once(draws) { return none }
   Loading { shipment, order, draws }
+}
+
+fn uses_each_bin_once(draws: [Draw]) -> Bool {
+  every j in 0..draws.size {
+    every i in 0..j { draws[i].bin != draws[j].bin }
+  }
 }
 
 pub fn Loading.is_done(self) -> Bool {
@@ -55,13 +70,22 @@ pub fn Loading.is_done(self) -> Bool {
     @loaded_kg == @order.kg and @loaded_water <= @loaded_kg * @order.moisture.units
   }
 
+  // A full truck isn't kept waiting.
+  claim result == (@loaded_kg == @order.kg)
+
   @draws.all(draw => draw.layers.is_empty())
+}
+
+pub spec fn Loading.has_open_gate(self) -> Bool {
+  any share in @shares { share > 0 }
 }
 
 // Sets the gates at the start, and whenever a layer has run out. Returns all that will pass through
 // them at the new setting, or none if they stay as they are.
 pub fn Loading.adjust_gates(edit self) -> List<Portion>? {
   require not @is_done()
+  claim never panics
+  claim @has_open_gate() and @draws == old @draws
 
   if @shares.any(share => share > 0) { return none }
   @shares = metering.shares_until_next_layer(@draws)
@@ -83,8 +107,24 @@ pub fn Loading.run_one_second(edit self) -> List<Portion> {
     == old @loaded_water + result.sum(it => it.layer.kg * it.layer.grain.moisture.units)
   claim every portion in result { portion.layer.grain.crop == @order.crop }
 
+  // Loading never stalls.
+  claim never panics
+  claim if old @has_open_gate() { @loaded_kg > old @loaded_kg }
+
+  prove every n in 0..@shares.size + 1 { @shares[..n].sum() <= kg_drawn(@draws[..n]) }
+  prove @shares.sum() <= kg_drawn(@draws[..@shares.size]) <= kg_drawn(@draws)
+  parts = metering.scale_down(@shares, belt_kg_per_second)
   var portions = List<Portion>()
-  for gate, kg in metering.scale_down(@shares, belt_kg_per_second) {
+  for gate, kg in parts {
+    invariant @shares.size == parts.size
+      and every later in gate..parts.size { parts[later] <= @shares[later] }
+    invariant @loaded_kg == old @loaded_kg + parts[..gate].sum()
+    invariant @loaded_kg == old @loaded_kg + portions.sum(it => it.layer.kg)
+    invariant @loaded_water
+      == old @loaded_water + portions.sum(it => it.layer.kg * it.layer.grain.moisture.units)
+    invariant @order == old @order and @shipment == old @shipment
+    invariant every portion in portions { portion.layer.grain.crop == @order.crop }
+
     if kg > 0 { portions.push(@pass(gate, kg)) }
   }
 
@@ -92,6 +132,13 @@ pub fn Loading.run_one_second(edit self) -> List<Portion> {
 }
 
 fn Loading.pass(edit self, gate: Size, kg: Kg) -> Portion {
+  proved require gate < @shares.size and kg <= @shares[gate]
+  claim never panics
+  claim result.layer.kg == kg and result.layer.grain.crop == @order.crop
+  claim @loaded_kg == old @loaded_kg + kg
+  claim @loaded_water == old @loaded_water + kg * result.layer.grain.moisture.units
+  claim @shares == (old @shares).with_item_at(gate, (old @shares)[gate] - kg)
+
   layer = grain.take_from_bottom(edit @draws[gate].layers, kg)
   @shares[gate] -= kg
   @loaded_kg += kg

@@ -46,6 +46,11 @@ test "draws that don't fill the order aren't loaded" {
   }
 }
 
+test "a blend can't count the same bin twice" {
+  draw = Draw { bin: 1, layers: [load("a", 5)] }
+  expect Loading.start("truck", Order { crop: "corn", kg: 10, moisture: 14 }, [draw, draw]) is none
+}
+
 // Joins each run of the same grain into one layer.
 fn joined(layers: [Layer]) -> List<Layer> {
   var stack = List<Layer>()
