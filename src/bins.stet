@@ -1,6 +1,6 @@
 // One storage bin. Grain lands on the top and leaves from the bottom, and its layers don't mix.
 import server/store
-import ./grain { Crop, Grain, Kg, Layer, kg_of, weight }
+import ./grain { Crop, Grain, Kg, Layer, is_bottom_of, is_taken, kg_in, kg_of, weight }
 
 pub const outlet_count = 24  // The spout's outlets, each of which can have a bin below it.
 const max_capacity = 1_000_000_000
@@ -17,6 +17,7 @@ pub type Bin {
   claim every layer in @layers { layer.grain.crop == @layers[0].grain.crop }
   // A bin never overflows.
   claim @layers.sum(layer => layer.kg) <= @capacity
+  claim every method { @capacity == old @capacity }
 
 pub Bin is store.Row
 
@@ -40,6 +41,7 @@ pub fn Bin.pour(edit self, poured: Layer) {
 
   claim @layers.last()?.grain == poured.grain
   claim every i in 0..@layers.size - 1 { (old @layers).get(i) == @layers[i] }
+  claim is_bottom_of(old @layers, @layers) and kg_in(@layers) == kg_in(old @layers) + poured.kg
 
   if @layers.last()?.grain == poured.grain {
     @layers[@layers.size - 1].kg += poured.kg
@@ -59,6 +61,7 @@ pub fn Bin.draw(edit self, kg: Kg) -> Layer {
   }
 
   claim @layers.last_items(old @layers.size - 1) == (old @layers)[1..]
+  claim is_taken(result, old @layers, @layers)
 
   grain.take_from_bottom(edit @layers, kg)
 }

@@ -47,6 +47,12 @@ pub spec fn kg_drawn(draws: [Draw]) -> Int { draws.sum(draw => kg_in(draw.layers
 
 pub spec fn water_drawn(draws: [Draw]) -> Int { draws.sum(draw => water_in(draw.layers)) }
 
+// What the draws take from one bin.
+pub spec fn layers_from(draws: [Draw], bin: BinId) -> [Layer] {
+  at = draws.find_where(draw => draw.bin == bin) else return []
+  draws[at].layers
+}
+
 // The draws have the ordered weight and crop, and are within the moisture limit.
 pub spec fn fills(draws: [Draw], order: Order) -> Bool {
   kg_drawn(draws) == order.kg

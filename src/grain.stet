@@ -74,6 +74,7 @@ pub fn bottom(layers: [Layer], kg: Size) -> List<Layer> {
 // Removes some or all of a stack's lowest layer.
 pub fn take_from_bottom(edit layers: List<Layer>, kg: Kg) -> Layer {
   require not layers.is_empty() and kg <= layers[0].kg
+  claim result.kg == kg and is_taken(result, old layers, layers)
 
   if kg == layers[0].kg { return layers.remove(0) }
   layers[0].kg -= kg
@@ -107,6 +108,18 @@ pub spec fn is_bottom_of(part: [Layer], stack: [Layer]) -> Bool {
   }
 }
 
+// `part` is some or all of the lowest layer of `stack`, and `rest` is what that leaves.
+pub spec fn is_taken(part: Layer, stack: [Layer], rest: [Layer]) -> Bool {
+  if stack.size == 0 or part.grain != stack[0].grain { return false }
+  if part.kg == stack[0].kg { return rest == stack[1..] }
+  rest.size == stack.size
+    and rest[1..] == stack[1..]
+    and rest[0].grain == part.grain
+    and rest[0].kg == stack[0].kg - part.kg
+}
+
 pub spec fn kg_of(layers: [Layer], grain: Grain) -> Int {
+  claim result >= 0
+
   layers.sum(layer => if layer.grain == grain { layer.kg } else { 0 })
 }

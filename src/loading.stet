@@ -1,8 +1,8 @@
 // A truck that's being loaded through the gates of several bins at once.
 import server/store
 import ./bins { BinId }
-import ./blend { Draw, Order, kg_drawn }
-import ./grain { Kg, Layer, Ticket }
+import ./blend { Draw, Order, kg_drawn, layers_from }
+import ./grain { Kg, Layer, Ticket, is_taken }
 import ./metering { kg_at_gate }
 
 const belt_kg_per_second = 100
@@ -107,6 +107,9 @@ pub fn Loading.run_one_second(edit self) -> List<Portion> {
     == old @loaded_water + result.sum(it => it.layer.kg * it.layer.grain.moisture.units)
   claim every portion in result { portion.layer.grain.crop == @order.crop }
 
+  // Each portion comes off the bottom of what was due from its bin, and nothing else does.
+  claim are_passed(result, old @draws, @draws)
+
   // Loading never stalls.
   claim never panics
   claim if old @has_open_gate() { @loaded_kg > old @loaded_kg }
@@ -123,6 +126,13 @@ pub fn Loading.run_one_second(edit self) -> List<Portion> {
     invariant @loaded_water
       == old @loaded_water + portions.sum(it => it.layer.kg * it.layer.grain.moisture.units)
     invariant @order == old @order and @shipment == old @shipment
+    invariant @draws.size == old @draws.size
+      and every i, draw in @draws { draw.bin == (old @draws)[i].bin }
+    invariant every portion in portions {
+      every later in gate..@draws.size { portion.bin != @draws[later].bin }
+    }
+
+    invariant are_passed(portions, old @draws, @draws)
     invariant every portion in portions { portion.layer.grain.crop == @order.crop }
 
     if kg > 0 { portions.push(@pass(gate, kg)) }
@@ -138,10 +148,30 @@ fn Loading.pass(edit self, gate: Size, kg: Kg) -> Portion {
   claim @loaded_kg == old @loaded_kg + kg
   claim @loaded_water == old @loaded_water + kg * result.layer.grain.moisture.units
   claim @shares == (old @shares).with_item_at(gate, (old @shares)[gate] - kg)
+  claim @draws.size == old @draws.size
+    and every i, draw in @draws { draw.bin == (old @draws)[i].bin }
+  claim result.bin == @draws[gate].bin
+  claim is_taken(result.layer, layers_from(old @draws, result.bin), layers_from(@draws, result.bin))
+  claim every bin: BinId {
+    bin == result.bin or layers_from(@draws, bin) == layers_from(old @draws, bin)
+  }
 
   layer = grain.take_from_bottom(edit @draws[gate].layers, kg)
   @shares[gate] -= kg
   @loaded_kg += kg
   @loaded_water += kg * layer.grain.moisture.units
   Portion { bin: @draws[gate].bin, layer }
+}
+
+// `after` is `before` less the portions, of which each bin gave at most one.
+pub spec fn are_passed(portions: [Portion], before: [Draw], after: [Draw]) -> Bool {
+  (every j in 0..portions.size {
+    every i in 0..j { portions[i].bin != portions[j].bin }
+  })
+    and (every it in portions {
+      is_taken(it.layer, layers_from(before, it.bin), layers_from(after, it.bin))
+    })
+    and every bin: BinId {
+      (any it in portions { it.bin == bin }) or layers_from(after, bin) == layers_from(before, bin)
+    }
 }
