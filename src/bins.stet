@@ -31,8 +31,32 @@ pub fn Bin.is_full(self) -> Bool { @room() == 0 or @layers.size >= max_layers }
 
 pub fn Bin.accepts(self, crop: Crop) -> Bool { @layers.is_empty() or @crop() == crop }
 
+pub fn Bin.can_take(self, poured: Layer) -> Bool {
+  claim never panics
+
+  if not @accepts(poured.grain.crop) or poured.kg > @room() { return false }
+  top = @layers.last() else return true
+  top.grain != poured.grain or top.kg + poured.kg <= grain.max_truckload
+}
+
+pub fn Bin.can_give(self, wanted: Layer) -> Bool {
+  @layers.first() is some(lowest) and lowest.grain == wanted.grain and wanted.kg <= lowest.kg
+}
+
+pub spec fn Bin.is_after_pour(self, was: Bin, poured: Layer) -> Bool {
+  @capacity == was.capacity
+    and is_bottom_of(was.layers, @layers)
+    and kg_in(@layers) == kg_in(was.layers) + poured.kg
+    and @layers.size > 0
+    and @layers[0].grain.crop == poured.grain.crop
+    and every kind: Grain {
+      kg_of(@layers, kind) == kg_of(was.layers, kind) + kg_of([poured], kind)
+    }
+}
+
 pub fn Bin.pour(edit self, poured: Layer) {
-  require @accepts(poured.grain.crop) and poured.kg <= @room()
+  proved require @can_take(poured)
+  claim never panics
 
   // The bin gains just what was poured. That lands on top, and what's below stays as it was.
   claim every kind: Grain {
@@ -41,7 +65,7 @@ pub fn Bin.pour(edit self, poured: Layer) {
 
   claim @layers.last()?.grain == poured.grain
   claim every i in 0..@layers.size - 1 { (old @layers).get(i) == @layers[i] }
-  claim is_bottom_of(old @layers, @layers) and kg_in(@layers) == kg_in(old @layers) + poured.kg
+  claim @is_after_pour(old self, poured)
 
   if @layers.last()?.grain == poured.grain {
     @layers[@layers.size - 1].kg += poured.kg

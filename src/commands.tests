@@ -34,10 +34,6 @@ fn Plant.send(edit self, line: Str) -> Text {
   reply
 }
 
-fn Plant.run_for(edit self, seconds: Int) {
-  for _ in 0..seconds { @run_one_second() }
-}
-
 // Takes a delivery through pit 1 into a bin. `load` is its crop, weight, moisture and damage.
 fn Plant.store(edit self, bin: Int, ticket: Str, load: Str) {
   expect @send("RECEIVE {ticket} 1 {load}") == "OK"

@@ -25,7 +25,5 @@ fn tick(seconds: Int, real_time: Duration) {
   if not news.key.wait_until(forever, () => news.is_due()) { return }
   if tasks.sleep(real_time) is not :woke { return }
 
-  database.change(rules.no_caller(), (plant, _) => {
-    for _ in 0..seconds { plant.run_one_second() }
-  })
+  database.change(rules.no_caller(), (plant, _) => plant.run_for(seconds))
 }

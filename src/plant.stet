@@ -4,11 +4,14 @@ import server/saved_state
 import server/store
 import ./audit
 import ./bins { Bin, BinId, Capacity }
-import ./blend { Draw, Order }
+import ./blend { Draw, Order, layers_from }
 import ./elevator { Elevator, PitId }
-import ./grain { Kg, Layer, Ticket }
+import ./grain { Kg, Layer, Ticket, is_bottom_of, is_taken }
 import ./loading { Loading, Portion }
 import ./refusal { Refusal }
+import ./soundness {
+  are_at_gates, bin_takes_lift, books_balance, is_sound, layers_in, log_is_numbered,
+}
 
 pub type Machine = spout | lift | truck
 
@@ -39,6 +42,9 @@ pub Plant is saved_state.Stored {
     tx.guard_rule("every kilogram traces to its delivery", audit.conserves_grain(before, after))
     tx.guard_rule("history is never rewritten", audit.keeps_history(before, after))
     tx.guard_rule("a truck leaves with what was ordered", audit.fills_orders(before, after))
+    if not tx.skips_proof {
+      proved require if is_sound(before) { is_sound(after) }
+    }
   }
 }
 
@@ -58,21 +64,44 @@ pub fn Plant.is_busy(self, machine: Machine) -> Bool {
 
 pub fn Plant.is_moving(self) -> Bool { Machine.all.any(machine => @is_busy(machine)) }
 
+pub fn Plant.run_for(edit self, seconds: Int) {
+  // A job that a caller was told OK for never jams, and nothing else here can panic, apart from the
+  // store's own checks on the types of keys.
+  claim if is_sound(old self) { jam never called }
+  claim never panics except [jam, store.Range.bounds, store.panic_key_has_wrong_type]
+  claim terminates
+  claim if is_sound(old self) { is_sound(self) }
+
+  for _ in 0..seconds {
+    invariant if is_sound(old self) { is_sound(self) }
+
+    @run_one_second()
+  }
+}
+
 pub fn Plant.run_one_second(edit self) {
+  claim if is_sound(old self) { is_sound(self) }
+  claim if is_sound(old self) { jam never called }
+
   @run_elevator()
   @run_gates()
 }
+
+// Every check of the machinery fails through here, so that a claim can say that none does.
+fn jam(broken_promise: Str) -> never { panic("{broken_promise}") }
 
 // ## Bins
 
 pub fn Plant.bin(self, id: BinId) -> Bin { @bins.get(id) else fail Refusal.missing }
 
 fn Plant.bin_to_edit(edit self, id: BinId) -> edit Bin {
-  edit bin = @bins.get_to_edit(id) else panic("a bin is never removed")
+  edit bin = @bins.get_to_edit(id) else jam("a bin is never removed")
   bin
 }
 
 pub fn Plant.build_bin(edit self, id: BinId, capacity: Capacity) {
+  claim if is_sound(old self) { is_sound(self) }
+
   if @bins.has(id) { fail Refusal.exists }
   @bins.insert(id, Bin(capacity))
 }
@@ -80,6 +109,8 @@ pub fn Plant.build_bin(edit self, id: BinId, capacity: Capacity) {
 // ## Receiving
 
 pub fn Plant.receive(edit self, pit: PitId, load: Layer) {
+  claim if is_sound(old self) { is_sound(self) }
+
   if @deliveries.has(load.grain.delivery) { fail Refusal.exists }
   if @pits.has(pit) { fail Refusal.pit_in_use }
   @deliveries.insert(load.grain.delivery, load)
@@ -87,12 +118,16 @@ pub fn Plant.receive(edit self, pit: PitId, load: Layer) {
 }
 
 pub fn Plant.aim(edit self, bin: BinId) {
+  claim if is_sound(old self) { is_sound(self) }
+
   if not @bins.has(bin) { fail Refusal.missing }
   @elevator.aim(bin)
 }
 
 // Returns how much will be lifted. Whatever doesn't fit in the bin stays in the pit.
 pub fn Plant.start_lift(edit self, pit: PitId, id: BinId) -> Kg {
+  claim if is_sound(old self) { is_sound(self) }
+
   load = @pits.get(pit) else fail Refusal.pit_empty
   bin = @bin(id)
   if not bin.accepts(load.grain.crop) { fail Refusal.other_crop }
@@ -105,19 +140,39 @@ pub fn Plant.start_lift(edit self, pit: PitId, id: BinId) -> Kg {
 pub fn Plant.stop_lift(edit self) { @elevator.close_pit() }
 
 fn Plant.run_elevator(edit self) {
+  claim if is_sound(old self) { is_sound(self) }
+  claim if is_sound(old self) { jam never called }
+
+  proof soundness.top_layer_has_room(self)
   flow = @elevator.run_one_second() else return
-  if flow.scooped > 0 {
-    load = @pits.get(flow.pit) else panic("a run scoops no more than its pit holds")
-    if load.kg == flow.scooped {
-      @pits.remove(flow.pit)
-    } else {
-      @pits.put(flow.pit, Layer { ..load, kg: load.kg - flow.scooped })
-    }
+  if flow.scooped > 0 { @scoop(flow.pit, flow.scooped) }
+  if flow.poured > 0 {
+    @pour(@elevator.outlet, Layer { grain: flow.grain, kg: flow.poured })
   }
 
-  if flow.poured > 0 {
-    @bin_to_edit(@elevator.outlet).pour(Layer { grain: flow.grain, kg: flow.poured })
+  prove every id: BinId { is_bottom_of(layers_in(old @bins, id), layers_in(@bins, id)) } by {
+    cases id == @elevator.outlet
   }
+
+  proof soundness.pouring_keeps_blend(old self, self)
+}
+
+fn Plant.scoop(edit self, pit: PitId, kg: Kg) {
+  load = @pits.get(pit) else jam("a pit isn't emptied before its run ends")
+  if load.kg < kg { jam("a run scoops no more than its pit holds") }
+  if load.kg == kg { @pits.remove(pit) } else { @pits.put(pit, Layer { ..load, kg: load.kg - kg }) }
+}
+
+fn Plant.pour(edit self, id: BinId, poured: Layer) {
+  claim @bins.differs_only_at(old @bins, id)
+  claim (old @bins).row(id) is some(was)
+    and @bins.row(id) is some(now)
+    and now.is_after_pour(was, poured)
+  claim if (old @bins).row(id) is some(was) and was.can_take(poured) { jam never called }
+
+  edit bin = @bin_to_edit(id)
+  if not bin.can_take(poured) { jam("a bin takes all that its lift was started for") }
+  bin.pour(poured)
 }
 
 // ## Shipping
@@ -162,8 +217,14 @@ fn Plant.check_can_ship(self, shipment: Ticket) {
 // The blend was planned before this change began, so its layers may have left since. From here on
 // they're safe, because only the truck in the bay draws, and the lift only adds on top.
 pub fn Plant.start_shipment(edit self, shipment: Ticket, order: Order, draws: List<Draw>) {
+  claim if is_sound(old self) { is_sound(self) }
+
   @check_can_ship(shipment)
-  for draw in draws {
+  for at, draw in draws {
+    invariant every i in 0..at {
+      is_bottom_of(draws[i].layers, layers_in(@bins, draws[i].bin))
+    }
+
     in_bin = grain.bottom(@bin(draw.bin).layers, grain.weight(draw.layers))
     if in_bin != draw.layers { fail Refusal.changed }
   }
@@ -178,21 +239,65 @@ pub fn Plant.cargo_of(self, shipment: Ticket) -> List<Layer> {
 }
 
 fn Plant.run_gates(edit self) {
-  var loading = @bay.take() else return
-  if loading.adjust_gates() is some(setting) {
-    @gate_log.insert((loading.shipment, @gate_log.count_under(loading.shipment) + 1), setting)
-  }
+  claim if is_sound(old self) { is_sound(self) }
+  claim if is_sound(old self) { jam never called }
 
-  for portion in loading.run_one_second() { @move_to_truck(loading.shipment, portion) }
+  var loading = @bay.take() else return
+  if loading.is_done() { jam("a full truck has left the bay") }
+  if loading.adjust_gates() is some(setting) { @log_setting(loading.shipment, setting) }
+  prove if is_sound(old self) { books_balance(self) and are_at_gates(loading.draws, @bins) }
+  @run_belt(edit loading)
   if not loading.is_done() { @bay = loading }
 }
 
-fn Plant.move_to_truck(edit self, shipment: Ticket, portion: Portion) {
-  drawn = @bin_to_edit(portion.bin).draw(portion.layer.kg)
-  if drawn != portion.layer {
-    panic("a bin gives the layers that its blend was planned on")
+fn Plant.log_setting(edit self, shipment: Ticket, take setting: List<Portion>) {
+  claim if log_is_numbered(old @gate_log) { log_is_numbered(@gate_log) }
+  claim if log_is_numbered(old @gate_log) { jam never called }
+
+  key: (Ticket, Int) = (shipment, @gate_log.count_under(shipment) + 1)
+  if @gate_log.has(key) { jam("a shipment's settings are numbered in turn") }
+  @gate_log.insert(key, setting)
+}
+
+fn Plant.run_belt(edit self, edit loading: Loading) {
+  claim if books_balance(old self) { books_balance(self) }
+  claim if bin_takes_lift(old self) { bin_takes_lift(self) }
+  claim if are_at_gates(old loading.draws, old @bins) { are_at_gates(loading.draws, @bins) }
+  claim if books_balance(old self) and are_at_gates(old loading.draws, old @bins) {
+    jam never called
   }
 
-  key: CargoKey = (shipment, drawn.grain.delivery)
-  @cargo.put(key, Layer { ..drawn, kg: (@cargo.get(key)?.kg else 0) + drawn.kg })
+  portions = loading.run_one_second()
+  proof soundness.portions_are_at_gates(portions, old loading.draws, loading.draws, @bins)
+  for at, portion in portions {
+    invariant if books_balance(old self) { books_balance(self) }
+    invariant if bin_takes_lift(old self) { bin_takes_lift(self) }
+    invariant if are_at_gates(old loading.draws, old @bins) {
+      soundness.are_next_at_gates(portions[at..], loading.draws, @bins)
+    }
+
+    spec before = @bins
+    @move_to_truck(loading.shipment, portion)
+    proof soundness.next_portions_follow(portions[at..], loading.draws, before, @bins)
+  }
+}
+
+fn Plant.move_to_truck(edit self, shipment: Ticket, portion: Portion) {
+  claim if books_balance(old self) { books_balance(self) }
+  claim if bin_takes_lift(old self) { bin_takes_lift(self) }
+  claim is_taken(portion.layer, layers_in(old @bins, portion.bin), layers_in(@bins, portion.bin))
+  claim @bins.differs_only_at(old @bins, portion.bin)
+  claim if books_balance(old self)
+      and is_bottom_of([portion.layer], layers_in(old @bins, portion.bin)) {
+    jam never called
+  }
+
+  key: CargoKey = (shipment, portion.layer.grain.delivery)
+  proof soundness.cargo_matches_bin(self, portion.bin, key)
+  edit bin = @bin_to_edit(portion.bin)
+  if not bin.can_give(portion.layer) { jam("a bin gives the layers that its blend was planned on") }
+  drawn = bin.draw(portion.layer.kg)
+
+  kg = Kg.of((@cargo.get(key)?.kg else 0) + drawn.kg) else jam("a delivery is one truckload")
+  @cargo.put(key, Layer { ..drawn, kg })
 }

@@ -1,0 +1,242 @@
+// For proofs: how the parts of the plant agree with each other. A new plant is sound, and
+// `Plant.rules` has every change prove that it stays so. None of this runs.
+import server/store
+import ./bins { Bin, BinId }
+import ./blend { Draw, layers_from }
+import ./elevator { Elevator }
+import ./grain { Grain, Layer, Ticket, is_bottom_of, is_taken, kg_in, kg_of, max_truckload }
+import ./loading { Portion, are_passed }
+import ./plant { CargoKey, Plant }
+
+pub spec fn is_sound(plant: Plant) -> Bool {
+  books_balance(plant)
+    and pit_feeds_lift(plant)
+    and bin_takes_lift(plant)
+    and bins_hold_blend(plant)
+    and log_is_numbered(plant.gate_log)
+}
+
+pub proof fn new_plant_is_sound() { claim is_sound(Plant()) }
+
+// ## The books
+
+// What's in the pits, the lift, the bins and the trucks adds up to each delivery that was received.
+// Grain that differs from its delivery in any way is another kind, of which none was received.
+pub spec fn books_balance(plant: Plant) -> Bool {
+  (every kind: Grain { kg_held(plant, kind) == kg_received(plant, kind) }) and every key: CargoKey {
+    if plant.cargo.row(key) is some(layer) { layer.grain.delivery == key.1 }
+  }
+}
+
+pub spec fn kg_received(plant: Plant, kind: Grain) -> Int {
+  if plant.deliveries.row(kind.delivery) is some(load) { kg_if(load, kind) } else { 0 }
+}
+
+pub spec fn kg_held(plant: Plant, kind: Grain) -> Int {
+  plant.pits.sum(load => kg_if(load, kind))
+    + kg_lifted(plant.elevator, kind)
+    + plant.bins.sum(bin => kg_of(bin.layers, kind))
+    + plant.cargo.sum(load => kg_if(load, kind))
+}
+
+spec fn kg_if(layer: Layer, kind: Grain) -> Int {
+  if layer.grain == kind { layer.kg } else { 0 }
+}
+
+spec fn kg_lifted(elevator: Elevator, kind: Grain) -> Int {
+  if elevator.motion is :lifting(run) and run.grain == kind { run.buckets.sum() } else { 0 }
+}
+
+// If a truck already has some of the delivery that's at a bin's gate, it's the same grain, and the
+// two together are no more than a truckload.
+pub proof fn cargo_matches_bin(plant: Plant, id: BinId, key: CargoKey) {
+  claim if books_balance(plant)
+      and plant.bins.row(id) is some(bin)
+      and bin.layers.first() is some(lowest)
+      and lowest.grain.delivery == key.1
+      and plant.cargo.row(key) is some(loaded) {
+    loaded.grain == lowest.grain and loaded.kg + lowest.kg <= max_truckload
+  }
+
+  if books_balance(plant)
+      and plant.bins.row(id) is some(bin)
+      and bin.layers.first() is some(lowest)
+      and plant.cargo.row(key) is some(loaded) {
+    no_place_holds_more(plant, lowest.grain)
+    no_place_holds_more(plant, loaded.grain)
+    prove kg_of(bin.layers, lowest.grain) >= lowest.kg
+  }
+}
+
+proof fn no_place_holds_more(plant: Plant, kind: Grain) {
+  require books_balance(plant)
+  claim every id: BinId {
+    every key: CargoKey {
+      if plant.cargo.row(key) is some(loaded) {
+        kg_of(layers_in(plant.bins, id), kind) + kg_if(loaded, kind) <= kg_received(plant, kind)
+      }
+    }
+  }
+
+  prove kg_held(plant, kind) == kg_received(plant, kind)
+  prove plant.pits.sum(load => kg_if(load, kind)) >= 0
+  prove plant.cargo.sum(load => kg_if(load, kind)) >= 0
+  prove kg_lifted(plant.elevator, kind) >= 0
+}
+
+// ## The lift
+
+// The pit still holds all that the lift has yet to scoop.
+pub spec fn pit_feeds_lift(plant: Plant) -> Bool {
+  :lifting(run) = plant.elevator.motion else return true
+  if run.kg_to_scoop == 0 { return true }
+  plant.pits.row(run.pit) is some(load) and load.grain == run.grain and load.kg >= run.kg_to_scoop
+}
+
+// The bin under the spout has no other crop, and has room for all that's still to be poured.
+pub spec fn bin_takes_lift(plant: Plant) -> Bool {
+  :lifting(run) = plant.elevator.motion else return true
+  bin = plant.bins.row(plant.elevator.outlet) else return false
+  (bin.layers.size == 0 or bin.layers[0].grain.crop == run.grain.crop)
+    and kg_in(bin.layers) + run.buckets.sum() + run.kg_to_scoop <= bin.capacity
+}
+
+// A layer that's being poured never grows past a truckload, since it's all from one delivery.
+pub proof fn top_layer_has_room(plant: Plant) {
+  claim if books_balance(plant)
+      and pit_feeds_lift(plant)
+      and plant.elevator.motion is :lifting(run)
+      and layers_in(plant.bins, plant.elevator.outlet).last() is some(top)
+      and top.grain == run.grain {
+    top.kg + run.buckets.sum() + run.kg_to_scoop <= max_truckload
+  }
+
+  if books_balance(plant)
+      and pit_feeds_lift(plant)
+      and plant.elevator.motion is :lifting(run)
+      and plant.bins.row(plant.elevator.outlet) is some(bin)
+      and bin.layers.last() is some(top) {
+    kind = run.grain
+    prove kg_held(plant, kind) == kg_received(plant, kind)
+    prove plant.pits.sum(load => kg_if(load, kind)) >= run.kg_to_scoop
+    prove plant.bins.sum(it => kg_of(it.layers, kind))
+      >= kg_of(bin.layers, kind)
+      >= kg_if(top, kind)
+    prove plant.cargo.sum(load => kg_if(load, kind)) >= 0
+  }
+}
+
+// ## The gates
+
+// The truck in the bay isn't full yet, and the bins hold the rest of its blend.
+pub spec fn bins_hold_blend(plant: Plant) -> Bool {
+  loading = plant.bay else return true
+  loading.loaded_kg < loading.order.kg and are_at_gates(loading.draws, plant.bins)
+}
+
+// Each draw is what lies at the bottom of its bin.
+pub spec fn are_at_gates(draws: [Draw], bins: store.Table<BinId, Bin>) -> Bool {
+  every id: BinId { is_bottom_of(layers_from(draws, id), layers_in(bins, id)) }
+}
+
+pub spec fn layers_in(bins: store.Table<BinId, Bin>, id: BinId) -> [Layer] {
+  if bins.row(id) is some(bin) { bin.layers } else { [] }
+}
+
+// The next number in a shipment's log of settings is free.
+pub spec fn log_is_numbered(log: store.Table<(Ticket, Int), List<Portion>>) -> Bool {
+  every key: (Ticket, Int) {
+    if log.row(key) is not none { key.1 <= log.count_in(:under(key.0)) }
+  }
+}
+
+// Partway through a second: the portions are at their gates, and the draws lie just above them.
+pub spec fn are_next_at_gates(
+  portions: [Portion],
+  draws: [Draw],
+  bins: store.Table<BinId, Bin>,
+) -> Bool {
+  (every j in 0..portions.size {
+    every i in 0..j { portions[i].bin != portions[j].bin }
+  })
+    and (every it in portions {
+      lies_under(it.layer, layers_from(draws, it.bin), layers_in(bins, it.bin))
+    })
+    and every id: BinId {
+      (any it in portions { it.bin == id })
+        or is_bottom_of(layers_from(draws, id), layers_in(bins, id))
+    }
+}
+
+// The stack begins with `part`, and goes on with `due`.
+spec fn lies_under(part: Layer, due: [Layer], stack: [Layer]) -> Bool {
+  if stack.size == 0 or part.grain != stack[0].grain or part.kg > stack[0].kg { return false }
+  if part.kg == stack[0].kg { return is_bottom_of(due, stack[1..]) }
+  is_bottom_of(due, stack.with_item_at(0, Layer { ..part, kg: stack[0].kg - part.kg }))
+}
+
+proof fn taken_lies_under(part: Layer, due: [Layer], rest: [Layer], stack: [Layer]) {
+  claim if is_bottom_of(due, stack) and is_taken(part, due, rest) { lies_under(part, rest, stack) }
+}
+
+proof fn taking_uncovers(part: Layer, due: [Layer], stack: [Layer], rest: [Layer]) {
+  claim if lies_under(part, due, stack) and is_taken(part, stack, rest) { is_bottom_of(due, rest) }
+}
+
+pub proof fn portions_are_at_gates(
+  portions: [Portion],
+  before: [Draw],
+  after: [Draw],
+  bins: store.Table<BinId, Bin>,
+) {
+  require are_passed(portions, before, after)
+  claim if are_at_gates(before, bins) { are_next_at_gates(portions, after, bins) }
+
+  if are_at_gates(before, bins) {
+    prove every it in portions {
+      lies_under(it.layer, layers_from(after, it.bin), layers_in(bins, it.bin))
+    } by {
+      taken_lies_under(
+        it.layer,
+        layers_from(before, it.bin),
+        layers_from(after, it.bin),
+        layers_in(bins, it.bin),
+      )
+    }
+  }
+}
+
+pub proof fn next_portions_follow(
+  portions: [Portion],
+  draws: [Draw],
+  before: store.Table<BinId, Bin>,
+  after: store.Table<BinId, Bin>,
+) {
+  require portions.size > 0, after.differs_only_at(before, portions[0].bin)
+  require is_taken(
+    portions[0].layer,
+    layers_in(before, portions[0].bin),
+    layers_in(after, portions[0].bin),
+  )
+  claim if are_next_at_gates(portions, draws, before) {
+    are_next_at_gates(portions[1..], draws, after)
+  }
+
+  drawn = portions[0].bin
+  taking_uncovers(
+    portions[0].layer,
+    layers_from(draws, drawn),
+    layers_in(before, drawn),
+    layers_in(after, drawn),
+  )
+  prove every id: BinId { id == drawn or layers_in(after, id) == layers_in(before, id) }
+}
+
+pub proof fn pouring_keeps_blend(before: Plant, after: Plant) {
+  require after.bay == before.bay
+  require every id: BinId {
+    is_bottom_of(layers_in(before.bins, id), layers_in(after.bins, id))
+  }
+
+  claim if bins_hold_blend(before) { bins_hold_blend(after) }
+}
