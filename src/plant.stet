@@ -10,7 +10,8 @@ import ./grain { Kg, Layer, Ticket, is_bottom_of, is_taken }
 import ./loading { Loading, Portion }
 import ./refusal { Refusal }
 import ./soundness {
-  are_at_gates, bin_takes_lift, books_balance, is_sound, layers_in, log_is_numbered,
+  are_at_gates, bin_takes_lift, books_balance, cargo_was_ordered, has_gained, is_sound, layers_in,
+  log_is_numbered,
 }
 
 pub type Machine = spout | lift | truck
@@ -263,6 +264,19 @@ fn Plant.run_belt(edit self, edit loading: Loading) {
   claim if books_balance(old self) { books_balance(self) }
   claim if bin_takes_lift(old self) { bin_takes_lift(self) }
   claim if are_at_gates(old loading.draws, old @bins) { are_at_gates(loading.draws, @bins) }
+  claim loading.shipment == old loading.shipment and loading.order == old loading.order
+  claim has_gained(
+    old @cargo,
+    @cargo,
+    loading.shipment,
+    loading.loaded_kg - old loading.loaded_kg,
+    loading.loaded_water - old loading.loaded_water,
+  )
+  claim if cargo_was_ordered(old @cargo, @shipments)
+      and @shipments.row(loading.shipment) == loading.order {
+    cargo_was_ordered(@cargo, @shipments)
+  }
+
   claim if books_balance(old self) and are_at_gates(old loading.draws, old @bins) {
     jam never called
   }
@@ -272,6 +286,18 @@ fn Plant.run_belt(edit self, edit loading: Loading) {
   for at, portion in portions {
     invariant if books_balance(old self) { books_balance(self) }
     invariant if bin_takes_lift(old self) { bin_takes_lift(self) }
+    invariant has_gained(
+      old @cargo,
+      @cargo,
+      loading.shipment,
+      portions[..at].sum(it => it.layer.kg),
+      portions[..at].sum(it => it.layer.kg * it.layer.grain.moisture.units),
+    )
+    invariant if cargo_was_ordered(old @cargo, @shipments)
+        and @shipments.row(loading.shipment) == loading.order {
+      cargo_was_ordered(@cargo, @shipments)
+    }
+
     invariant if are_at_gates(old loading.draws, old @bins) {
       soundness.are_next_at_gates(portions[at..], loading.draws, @bins)
     }
@@ -287,6 +313,18 @@ fn Plant.move_to_truck(edit self, shipment: Ticket, portion: Portion) {
   claim if bin_takes_lift(old self) { bin_takes_lift(self) }
   claim is_taken(portion.layer, layers_in(old @bins, portion.bin), layers_in(@bins, portion.bin))
   claim @bins.differs_only_at(old @bins, portion.bin)
+  claim has_gained(
+    old @cargo,
+    @cargo,
+    shipment,
+    portion.layer.kg,
+    portion.layer.kg * portion.layer.grain.moisture.units,
+  )
+  claim if cargo_was_ordered(old @cargo, @shipments)
+      and @shipments.row(shipment)?.crop == portion.layer.grain.crop {
+    cargo_was_ordered(@cargo, @shipments)
+  }
+
   claim if books_balance(old self)
       and is_bottom_of([portion.layer], layers_in(old @bins, portion.bin)) {
     jam never called
@@ -297,7 +335,14 @@ fn Plant.move_to_truck(edit self, shipment: Ticket, portion: Portion) {
   edit bin = @bin_to_edit(portion.bin)
   if not bin.can_give(portion.layer) { jam("a bin gives the layers that its blend was planned on") }
   drawn = bin.draw(portion.layer.kg)
+  @add_cargo(key, drawn)
+}
 
-  kg = Kg.of((@cargo.get(key)?.kg else 0) + drawn.kg) else jam("a delivery is one truckload")
-  @cargo.put(key, Layer { ..drawn, kg })
+fn Plant.add_cargo(edit self, key: CargoKey, added: Layer) {
+  claim has_gained(old @cargo, @cargo, key.0, added.kg, added.kg * added.grain.moisture.units)
+
+  loaded = @cargo.get(key) else return @cargo.put(key, added)
+  if loaded.grain != added.grain { jam("all of a delivery's grain is alike") }
+  kg = Kg.of(loaded.kg + added.kg) else jam("a delivery is one truckload")
+  @cargo.put(key, Layer { ..added, kg })
 }

@@ -2,11 +2,13 @@
 // `Plant.rules` has every change prove that it stays so. None of this runs.
 import server/store
 import ./bins { Bin, BinId }
-import ./blend { Draw, layers_from }
+import ./blend { Draw, Order, layers_from }
 import ./elevator { Elevator }
 import ./grain { Grain, Layer, Ticket, is_bottom_of, is_taken, kg_in, kg_of, max_truckload }
 import ./loading { Portion, are_passed }
-import ./plant { CargoKey, Plant }
+import ./plant { CargoIndexes, CargoKey, Plant }
+
+pub type Cargo = store.Table<CargoKey, Layer, store.InMemory, CargoIndexes>
 
 pub spec fn is_sound(plant: Plant) -> Bool {
   books_balance(plant)
@@ -14,6 +16,7 @@ pub spec fn is_sound(plant: Plant) -> Bool {
     and bin_takes_lift(plant)
     and bins_hold_blend(plant)
     and log_is_numbered(plant.gate_log)
+    and trucks_match_orders(plant)
 }
 
 pub proof fn new_plant_is_sound() { claim is_sound(Plant()) }
@@ -239,4 +242,51 @@ pub proof fn pouring_keeps_blend(before: Plant, after: Plant) {
   }
 
   claim if bins_hold_blend(before) { bins_hold_blend(after) }
+}
+
+// ## The trucks
+
+// The truck in the bay holds just what its loading has counted. Each other truck has left with the
+// ordered weight, and within the limit. All cargo was ordered, and is of the ordered crop.
+pub spec fn trucks_match_orders(plant: Plant) -> Bool {
+  cargo_was_ordered(plant.cargo, plant.shipments)
+    and every shipment: Ticket { truck_matches_order(plant, shipment) }
+}
+
+pub spec fn truck_matches_order(plant: Plant, shipment: Ticket) -> Bool {
+  (kg, water) = (kg_on(plant.cargo, shipment), water_on(plant.cargo, shipment))
+  if plant.bay is some(loading) and loading.shipment == shipment {
+    return plant.shipments.row(shipment) == loading.order
+      and kg == loading.loaded_kg
+      and water == loading.loaded_water
+  }
+
+  order = plant.shipments.row(shipment) else return kg == 0 and water == 0
+  kg == order.kg and water <= kg * order.moisture.units
+}
+
+pub spec fn cargo_was_ordered(cargo: Cargo, shipments: store.Table<Ticket, Order>) -> Bool {
+  every key: CargoKey {
+    if cargo.row(key) is some(layer) {
+      shipments.row(key.0) is some(order) and order.crop == layer.grain.crop
+    }
+  }
+}
+
+pub spec fn kg_on(cargo: Cargo, shipment: Ticket) -> Int {
+  cargo.entries().sum(row => if row.0.0 == shipment { row.1.kg } else { 0 })
+}
+
+pub spec fn water_on(cargo: Cargo, shipment: Ticket) -> Int {
+  cargo.entries()
+    .sum(row => if row.0.0 == shipment { row.1.kg * row.1.grain.moisture.units } else { 0 })
+}
+
+// One truck has gained that much, and the others nothing.
+pub spec fn has_gained(before: Cargo, after: Cargo, shipment: Ticket, kg: Int, water: Int) -> Bool {
+  every truck: Ticket {
+    kg_on(after, truck) == kg_on(before, truck) + (if truck == shipment { kg } else { 0 })
+      and water_on(after, truck)
+        == water_on(before, truck) + (if truck == shipment { water } else { 0 })
+  }
 }
