@@ -123,3 +123,13 @@ pub spec fn kg_of(layers: [Layer], grain: Grain) -> Int {
 
   layers.sum(layer => if layer.grain == grain { layer.kg } else { 0 })
 }
+
+// A stack has just one bottom of each weight, up to its own.
+pub proof fn weight_decides_bottom(a: [Layer], b: [Layer], stack: [Layer]) {
+  claim if is_bottom_of(b, stack) { kg_in(b) <= kg_in(stack) }
+  claim if is_bottom_of(a, stack) and is_bottom_of(b, stack) and kg_in(a) == kg_in(b) { a == b }
+
+  if b.size > 0 and stack.size > 0 {
+    weight_decides_bottom(a[min(a.size, 1)..], b[1..], stack[1..])
+  }
+}

@@ -6,12 +6,12 @@ import ./audit
 import ./bins { Bin, BinId, Capacity }
 import ./blend { Draw, Order, layers_from }
 import ./elevator { Elevator, PitId }
-import ./grain { Kg, Layer, Ticket, is_bottom_of, is_taken }
+import ./grain { Kg, Layer, Ticket, is_bottom_of, is_taken, kg_in }
 import ./loading { Loading, Portion }
 import ./refusal { Refusal }
 import ./soundness {
-  are_at_gates, bin_takes_lift, books_balance, cargo_was_ordered, has_gained, is_sound, layers_in,
-  log_is_numbered,
+  are_at_gates, bin_takes_lift, books_balance, cargo_was_ordered, has_gained, is_sound, kg_to_load,
+  layers_in, loads_only_bay, log_is_numbered,
 }
 
 pub type Machine = spout | lift | truck
@@ -41,7 +41,8 @@ pub Plant is store.Tables
 pub Plant is saved_state.Stored {
   fn rules(before: Plant, after: Plant, edit tx: saved_state.Tx) {
     tx.guard_rule("every kilogram traces to its delivery", audit.conserves_grain(before, after))
-    tx.guard_rule("history is never rewritten", audit.keeps_history(before, after))
+    kept_history = tx.keeps_rule("history is never rewritten", audit.keeps_history(before, after))
+    proved require kept_history
     tx.guard_rule("a truck leaves with what was ordered", audit.fills_orders(before, after))
     if not tx.skips_proof {
       proved require if is_sound(before) { is_sound(after) }
@@ -71,16 +72,24 @@ pub fn Plant.run_for(edit self, seconds: Int) {
   claim if is_sound(old self) { jam never called }
   claim never panics except [jam, store.Range.bounds, store.panic_key_has_wrong_type]
   claim terminates
+  claim loads_only_bay(old self, self)
   claim if is_sound(old self) { is_sound(self) }
 
-  for _ in 0..seconds {
+  // Loading always finishes.
+  claim if is_sound(old self) and seconds >= kg_to_load(old self) { @bay is none }
+
+  for second in 0..seconds {
     invariant if is_sound(old self) { is_sound(self) }
+    invariant loads_only_bay(old self, self)
+    invariant kg_to_load(self) <= max(kg_to_load(old self) - second, 0)
 
     @run_one_second()
   }
 }
 
 pub fn Plant.run_one_second(edit self) {
+  claim loads_only_bay(old self, self)
+  claim kg_to_load(self) <= max(kg_to_load(old self) - 1, 0)
   claim if is_sound(old self) { is_sound(self) }
   claim if is_sound(old self) { jam never called }
 
@@ -110,6 +119,12 @@ pub fn Plant.build_bin(edit self, id: BinId, capacity: Capacity) {
 // ## Receiving
 
 pub fn Plant.receive(edit self, pit: PitId, load: Layer) {
+  claim succeeds
+    == ((old @deliveries).row(load.grain.delivery) is none and (old @pits).row(pit) is none)
+  claim if succeeds {
+    @deliveries.row(load.grain.delivery) == load and @pits.row(pit) == load
+  }
+
   claim if is_sound(old self) { is_sound(self) }
 
   if @deliveries.has(load.grain.delivery) { fail Refusal.exists }
@@ -127,6 +142,24 @@ pub fn Plant.aim(edit self, bin: BinId) {
 
 // Returns how much will be lifted. Whatever doesn't fit in the bin stays in the pit.
 pub fn Plant.start_lift(edit self, pit: PitId, id: BinId) -> Kg {
+  // It's refused only if it has to be, and moves all that fits.
+  claim succeeds
+    == (old @elevator.motion is :still
+      and old @elevator.outlet == id
+      and @pits.row(pit) is some(tipped)
+      and @bins.row(id) is some(target)
+      and (every layer in target.layers { layer.grain.crop == tipped.grain.crop })
+      and kg_in(target.layers) < target.capacity
+      and target.layers.size < 1_000)
+  claim if succeeds {
+    @pits.row(pit) is some(tipped)
+      and @bins.row(id) is some(target)
+      and result == min(tipped.kg, target.capacity - kg_in(target.layers))
+      and @elevator.motion is :lifting(run)
+      and run.pit == pit
+      and run.kg_to_scoop == result
+  }
+
   claim if is_sound(old self) { is_sound(self) }
 
   load = @pits.get(pit) else fail Refusal.pit_empty
@@ -218,15 +251,28 @@ fn Plant.check_can_ship(self, shipment: Ticket) {
 // The blend was planned before this change began, so its layers may have left since. From here on
 // they're safe, because only the truck in the bay draws, and the lift only adds on top.
 pub fn Plant.start_shipment(edit self, shipment: Ticket, order: Order, draws: List<Draw>) {
+  claim succeeds
+    == ((old @shipments).row(shipment) is none and old @bay is none and every draw in draws {
+      @bins.row(draw.bin) is some(bin) and is_bottom_of(draw.layers, bin.layers)
+    })
+
+  claim if succeeds {
+    @shipments.row(shipment) == order
+      and @bay is some(loading)
+      and loading.shipment == shipment
+      and loading.draws == draws
+  }
+
   claim if is_sound(old self) { is_sound(self) }
 
   @check_can_ship(shipment)
   for at, draw in draws {
     invariant every i in 0..at {
-      is_bottom_of(draws[i].layers, layers_in(@bins, draws[i].bin))
+      @bins.row(draws[i].bin) is some(bin) and is_bottom_of(draws[i].layers, bin.layers)
     }
 
     in_bin = grain.bottom(@bin(draw.bin).layers, grain.weight(draw.layers))
+    proof grain.weight_decides_bottom(in_bin, draw.layers, layers_in(@bins, draw.bin))
     if in_bin != draw.layers { fail Refusal.changed }
   }
 
@@ -240,6 +286,8 @@ pub fn Plant.cargo_of(self, shipment: Ticket) -> List<Layer> {
 }
 
 fn Plant.run_gates(edit self) {
+  claim loads_only_bay(old self, self)
+  claim kg_to_load(self) <= max(kg_to_load(old self) - 1, 0)
   claim if is_sound(old self) { is_sound(self) }
   claim if is_sound(old self) { jam never called }
 

@@ -137,6 +137,10 @@ pub spec fn bins_hold_blend(plant: Plant) -> Bool {
   loading.loaded_kg < loading.order.kg and are_at_gates(loading.draws, plant.bins)
 }
 
+pub spec fn kg_to_load(plant: Plant) -> Int {
+  if plant.bay is some(loading) { loading.order.kg - loading.loaded_kg } else { 0 }
+}
+
 // Each draw is what lies at the bottom of its bin.
 pub spec fn are_at_gates(draws: [Draw], bins: store.Table<BinId, Bin>) -> Bool {
   every id: BinId { is_bottom_of(layers_from(draws, id), layers_in(bins, id)) }
@@ -284,9 +288,20 @@ pub spec fn water_on(cargo: Cargo, shipment: Ticket) -> Int {
 
 // One truck has gained that much, and the others nothing.
 pub spec fn has_gained(before: Cargo, after: Cargo, shipment: Ticket, kg: Int, water: Int) -> Bool {
-  every truck: Ticket {
+  differs_only_on(before, after, shipment) and every truck: Ticket {
     kg_on(after, truck) == kg_on(before, truck) + (if truck == shipment { kg } else { 0 })
       and water_on(after, truck)
         == water_on(before, truck) + (if truck == shipment { water } else { 0 })
   }
+}
+
+// No truck has come into the bay, and only the one that was there has had its cargo changed.
+pub spec fn loads_only_bay(before: Plant, after: Plant) -> Bool {
+  (after.bay is none or after.bay?.shipment == before.bay?.shipment)
+    and differs_only_on(before.cargo, after.cargo, before.bay?.shipment)
+}
+
+spec fn differs_only_on(before: Cargo, after: Cargo, shipment: Ticket?) -> Bool {
+  after.has_same_origin(before)
+    and every key: CargoKey { key.0 == shipment or after.row(key) == before.row(key) }
 }
