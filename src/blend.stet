@@ -3,8 +3,11 @@
 // A layer can be reached only by drawing all that's below it, so taking the driest grain in sight
 // can miss a blend that works. The search here is exact instead. It finds the driest and the
 // wettest loads that the bins could give, and then a load between them at the ordered moisture.
+part proofs/blend
+
 import ./bins { BinId }
 import ./grain { Crop, Kg, Layer, Percent, bottom, kg_in, water, water_in, weight }
+import ./loads { fits, is_load, water_below, water_from, water_of }
 import ./refusal { Refusal }
 
 // `moisture` is both what to aim for and the limit.
@@ -94,16 +97,45 @@ fn Extreme.cost_per_kg(self, layer: Layer) -> Int { @cost_of_water * layer.grain
 
 // The time that this takes is proportional to `kg` times the number of layers.
 fn extreme_load(stock: [Draw], kg: Kg, extreme: Extreme) -> List<Int> {
+  proved require kg <= kg_drawn(stock)
+  claim is_load(stock, result, kg)
+  claim every other: List<Int> {
+    if is_load(stock, other, kg) {
+      extreme.cost_of(water_of(stock, result)) <= extreme.cost_of(water_of(stock, other))
+    }
+  }
+
   // cheapest[n][k] is the least that k kilograms from the first n bins can cost.
   var cheapest: List<List<Int>> = [[0]]
   for n, draw in stock {
+    invariant cheapest.size == n + 1 and is_table(cheapest, stock, kg, extreme)
+    invariant cheapest[n].size == min(kg_drawn(stock[..n]), kg) + 1
+
     cheapest.push(add_bin(cheapest[n], draw.layers, kg, extreme))
   }
 
   var load = List.filled(stock.size, 0), kg_left = Int(kg)
   for n, draw in reverse stock {
+    invariant fits(stock, load)
+      and 0 <= kg_left < cheapest[n].size
+      and kg_left + load[n..].sum() == kg
+    invariant cheapest[n][kg_left] + extreme.cost_of(water_from(stock, load, n, stock.size))
+      == cheapest[stock.size][kg]
+
+    spec later_water = water_from(stock, load, n + 1, stock.size)
+    prove is_next_row(cheapest[n + 1], cheapest[n], draw.layers, kg, extreme)
     load[n] = find_share(cheapest[n], draw.layers, kg_left, cheapest[n + 1][kg_left], extreme)
+    prove water_from(stock, load, n + 1, stock.size) == later_water
+    prove water_from(stock, load, n, stock.size) == water_below(draw.layers, load[n]) + later_water
     kg_left -= load[n]
+  }
+
+  prove every other: List<Int> {
+    if is_load(stock, other, kg) {
+      cheapest[stock.size][kg] <= extreme.cost_of(water_of(stock, other))
+    }
+  } by {
+    no_load_is_cheaper(cheapest, stock, kg, extreme, other, stock.size)
   }
 
   load
@@ -111,15 +143,45 @@ fn extreme_load(stock: [Draw], kg: Kg, extreme: Extreme) -> List<Int> {
 
 // Given the least cost of each weight from the earlier bins, returns the same with one more bin.
 fn add_bin(earlier: [Int], layers: [Layer], kg: Kg, extreme: Extreme) -> List<Int> {
+  proved require 1 <= earlier.size <= kg + 1
+  claim result.size == min(earlier.size + kg_in(layers), kg + 1)
+  claim is_next_row(result, earlier, layers, kg, extreme)
+
   var costs = copy earlier
   costs.grow_to(min(earlier.size + weight(layers), kg + 1), Int.max_value())
 
+  reachable = bottom(layers, kg)
   var kg_below = 0, cost_below = 0
-  for layer in bottom(layers, kg) {
+  for at, layer in reachable {
+    invariant kg_below == kg_in(reachable[..at])
+      and cost_below == extreme.cost_of(water_in(reachable[..at]))
+    invariant costs.size == min(earlier.size + kg_in(layers), kg + 1)
+    invariant is_partial_row(costs, earlier, layers, kg_below, extreme)
+
     price = extreme.cost_per_kg(layer)
+    prove every share in kg_below..kg_below + layer.kg + 1 {
+      extreme.cost_below(layers, share) == cost_below + (share - kg_below) * price
+    } by {
+      prove kg_below + layer.kg <= kg_in(reachable)
+      loads.water_within(reachable, at, share - kg_below)
+      loads.water_of_bottom(reachable, layers, share)
+      cases extreme
+    }
+
+    spec before = costs
     try_stopping_in_layer(edit costs[kg_below..], earlier, cost_below, layer.kg, price)
+    proof one_more_layer(
+      before, costs, earlier, layers, extreme, kg_below, cost_below, layer.kg, price,
+    )
     kg_below += layer.kg
     cost_below += layer.kg * price
+  }
+
+  prove kg_below == min(kg, kg_in(layers))
+  prove every k in 0..costs.size {
+    is_least(costs[k], earlier, layers, k, kg_in(layers), extreme)
+  } by {
+    prove is_least(costs[k], earlier, layers, k, kg_below, extreme)
   }
 
   costs
@@ -135,28 +197,95 @@ fn try_stopping_in_layer(
   thickness: Kg,
   price: Int,
 ) {
+  proved require earlier.size >= 1
+  claim are_lowered(old costs, costs, earlier, cost_below, thickness, price)
+
   var window = Deque<Candidate>()
   for k in 0..min(costs.size, earlier.size + thickness) {
-    if k < earlier.size {
-      extra_cost = earlier[k] - k * price
-      while window.last() is some(last) and last.extra_cost >= extra_cost { _ = window.pop_back() }
-      window.push_back(Candidate { kg: k, extra_cost })
+    invariant is_window(
+      window.items(),
+      earlier,
+      price,
+      max(k - 1 - thickness, 0),
+      min(k, earlier.size),
+    )
+    invariant every i in 0..k {
+      is_lowered((old costs)[i], costs[i], earlier, i, cost_below, thickness, price)
     }
 
+    invariant every i in k..costs.size { costs[i] == (old costs)[i] }
+
+    if k < earlier.size {
+      add_candidate(edit window, earlier, price, k, proof_only(max(k - 1 - thickness, 0)))
+    }
+
+    spec widened = window.items()
     if window[0].kg < k - thickness { _ = window.pop_front() }
+    proof window_slides(
+      widened,
+      window.items(),
+      earlier,
+      price,
+      k - thickness,
+      min(k + 1, earlier.size),
+    )
+    prove is_window(window.items(), earlier, price, max(k - thickness, 0), min(k + 1, earlier.size))
     costs[k] = min(costs[k], cost_below + k * price + window[0].extra_cost)
+    prove is_lowered((old costs)[k], costs[k], earlier, k, cost_below, thickness, price)
   }
 }
 
 // A weight to take from the earlier bins, and how much more it costs there than in this layer.
 data Candidate { kg: Int, extra_cost: Int }
 
+inline fn add_candidate(
+  edit window: Deque<Candidate>,
+  earlier: [Int],
+  price: Int,
+  kg: Int,
+  start: ProofOnly<Int>,
+) {
+  proved require 0 <= kg < earlier.size and is_window(window.items(), earlier, price, start, kg)
+  claim is_window(window.items(), earlier, price, start, kg + 1)
+
+  extra_cost = earlier[kg] - kg * price
+  while window.last() is some(last) and last.extra_cost >= extra_cost {
+    invariant are_best(window.items(), earlier, price, start, kg)
+    invariant every j in start..kg {
+      if window.items().size == 0 or window.items()[window.items().size - 1].kg < j {
+        extra_cost <= extra_cost_at(earlier, price, j)
+      }
+    }
+
+    _ = window.pop_back()
+  }
+
+  window.push_back(Candidate { kg, extra_cost })
+}
+
 // Returns how many of `kg` have to come from these layers for the whole to cost `total`.
 fn find_share(earlier: [Int], layers: [Layer], kg: Int, total: Int, extreme: Extreme) -> Int {
+  proved require is_least(total, earlier, layers, kg, kg_in(layers), extreme)
+  claim 0 <= result <= kg_in(layers)
+  claim earlier.get(kg - result) is some(rest)
+    and rest + extreme.cost_below(layers, result) == total
+
   var share = 0, cost = 0
-  for layer in layers {
-    for _ in 0..layer.kg {
+  for at, layer in layers {
+    invariant share == kg_in(layers[..at]) and cost == extreme.cost_below(layers, share)
+    invariant every j in max(kg - share + 1, 0)..min(kg + 1, earlier.size) {
+      total != earlier[j] + extreme.cost_below(layers, kg - j)
+    }
+
+    for taken in 0..layer.kg {
+      invariant share == kg_in(layers[..at]) + taken and cost == extreme.cost_below(layers, share)
+      invariant every j in max(kg - share + 1, 0)..min(kg + 1, earlier.size) {
+        total != earlier[j] + extreme.cost_below(layers, kg - j)
+      }
+
       if earlier.get(kg - share) == total - cost { return share }
+      proof loads.water_within(layers, at, taken)
+      proof loads.water_within(layers, at, taken + 1)
       share += 1
       cost += extreme.cost_per_kg(layer)
     }

@@ -1,0 +1,64 @@
+// For proofs: every way of drawing from some bins. A load is a list of how many kilograms to take
+// from the bottom of each of a stock's bins.
+import ./blend { Draw }
+import ./grain { Layer, is_bottom_of, kg_in, water_in }
+
+pub spec fn is_load(stock: [Draw], load: [Int], kg: Int) -> Bool {
+  fits(stock, load) and load.sum() == kg
+}
+
+pub spec fn fits(stock: [Draw], load: [Int]) -> Bool {
+  load.size == stock.size and every i in 0..load.size { 0 <= load[i] <= kg_in(stock[i].layers) }
+}
+
+pub spec fn water_of(stock: [Draw], load: [Int]) -> Int { water_from(stock, load, 0, stock.size) }
+
+// The water that a load takes from the stock's bins in `start..end`.
+pub spec fn water_from(stock: [Draw], load: [Int], start: Int, end: Int) -> Int {
+  range_list(start, end).sum(i => water_from_bin(stock, load, i))
+}
+
+pub spec fn water_from_bin(stock: [Draw], load: [Int], i: Int) -> Int {
+  if 0 <= i < min(stock.size, load.size) { water_below(stock[i].layers, load[i]) } else { 0 }
+}
+
+// The water in a stack's lowest `kg`.
+pub spec fn water_below(layers: [Layer], kg: Int) -> Int {
+  claim 0 <= result <= 10_000 * max(kg, 0)
+
+  if layers.size == 0 or kg <= 0 { return 0 }
+  min(kg, layers[0].kg) * layers[0].grain.moisture.units
+    + water_below(layers[1..], kg - layers[0].kg)
+}
+
+// Within one layer, each kilogram adds the same water.
+pub proof fn water_within(layers: [Layer], at: Int, kg: Int) {
+  require 0 <= at < layers.size, 0 <= kg <= layers[at].kg
+  claim water_below(layers, kg_in(layers[..at]) + kg)
+    == water_in(layers[..at]) + kg * layers[at].grain.moisture.units
+
+  if at > 0 { water_within(layers[1..], at - 1, kg) }
+}
+
+pub proof fn water_of_bottom(part: [Layer], stack: [Layer], kg: Int) {
+  require is_bottom_of(part, stack), kg <= kg_in(part)
+  claim water_below(part, kg) == water_below(stack, kg)
+  claim if kg == kg_in(part) { water_in(part) == water_below(stack, kg) }
+
+  if part.size > 1 { water_of_bottom(part[1..], stack[1..], kg - part[0].kg) }
+}
+
+pub proof fn changing_one_share(stock: [Draw], load: [Int], at: Int, kg: Int) {
+  require load.size == stock.size, 0 <= at < load.size
+  claim water_of(stock, load.with_item_at(at, kg))
+    == water_of(stock, load)
+      + water_below(stock[at].layers, kg)
+      - water_below(stock[at].layers, load[at])
+
+  sum_differs_at(
+    range_list(0, stock.size),
+    at,
+    i => water_from_bin(stock, load, i),
+    i => water_from_bin(stock, load.with_item_at(at, kg), i),
+  )
+}
