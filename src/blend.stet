@@ -7,7 +7,7 @@ part proofs/blend
 
 import ./bins { BinId }
 import ./grain { Crop, Kg, Layer, Percent, bottom, kg_in, water, water_in, weight }
-import ./loads { fits, is_load, water_below, water_from, water_of }
+import ./loads { fits, has_load, is_load, water_below, water_from, water_of }
 import ./refusal { Refusal }
 
 // `moisture` is both what to aim for and the limit.
@@ -25,6 +25,29 @@ pub fn memory_needed(stock: [Draw], order: Order) -> Int { (stock.size + 4) * or
 
 // `stock` is the most that may be drawn from each bin.
 pub fn plan(stock: [Draw], order: Order) -> List<Draw> {
+  claim (fails Refusal) == (kg_drawn(stock) < order.kg)
+
+  // It's refused as too wet only if every load is over the limit, and it names the least limit that
+  // some load would meet.
+  claim if fails TooWet(refusal) {
+    refusal.driest > order.moisture
+      and has_load(stock, order.kg, refusal.driest.units)
+      and not has_load(stock, order.kg, refusal.driest.units - 1)
+  }
+
+  claim if has_load(stock, order.kg, order.moisture.units) { succeeds }
+
+  // It's within a kilogram of water of the limit, unless no load is wetter.
+  claim if succeeds and water_drawn(result) <= order.kg * order.moisture.units - 10_000 {
+    every load: List<Int> {
+      if is_load(stock, load, order.kg) { water_of(stock, load) <= water_drawn(result) }
+    }
+  }
+
+  // A blend passes the checks before loading.
+  claim if succeeds and is_stock_of(stock, order.crop) { fills(result, order) }
+  claim if succeeds { are_drawn_from(result, stock) }
+
   if stock.sum(draw => weight(draw.layers)) < order.kg { fail Refusal.short }
 
   driest = extreme_load(stock, order.kg, :driest)
@@ -73,12 +96,37 @@ pub spec fn is_stock_of(draws: [Draw], crop: Crop) -> Bool {
     }
 }
 
+// Each draw is the bottom of one of the stock's bins.
+pub spec fn are_drawn_from(draws: [Draw], stock: [Draw]) -> Bool {
+  every draw in draws {
+    any source in stock {
+      source.bin == draw.bin and grain.is_bottom_of(draw.layers, source.layers)
+    }
+  }
+}
+
 // Here and below, a load is a list of how many kilograms to take from each of the stock's bins.
 fn draws_for(stock: [Draw], load: [Int]) -> List<Draw> {
+  proved require fits(stock, load)
+  claim kg_drawn(result) == load.sum() and water_drawn(result) == water_of(stock, load)
+  claim are_drawn_from(result, stock)
+  claim every crop: Crop {
+    if is_stock_of(stock, crop) { is_stock_of(result, crop) }
+  }
+
   var draws = List<Draw>()
   for i, kg in load {
+    invariant kg_drawn(draws) == load[..i].sum()
+      and water_drawn(draws) == water_from(stock, load, 0, i)
+    invariant are_drawn_from(draws, stock[..i])
+    invariant every crop: Crop {
+      if is_stock_of(stock, crop) { is_stock_of(draws, crop) }
+    }
+
     if kg > 0 {
-      draws.push(Draw { bin: stock[i].bin, layers: bottom(stock[i].layers, kg) })
+      layers = bottom(stock[i].layers, kg)
+      proof loads.water_of_bottom(layers, stock[i].layers, kg)
+      draws.push(Draw { bin: stock[i].bin, layers })
     }
   }
 
@@ -299,24 +347,45 @@ fn find_share(earlier: [Int], layers: [Layer], kg: Int, total: Int, extreme: Ext
 // Turns `load` into `goal` a kilogram at a time, and stops just before it has gained more than
 // `spare_water`. The goal has to be wetter than that.
 fn move_toward(stock: [Draw], take load: List<Int>, goal: [Int], spare_water: Int) -> List<Int> {
+  proved require fits(stock, load) and is_load(stock, goal, load.sum())
+  proved require 0 <= spare_water < water_of(stock, goal) - water_of(stock, load)
+  claim is_load(stock, result, (old load).sum())
+  claim spare_water - 10_000 < water_of(stock, result) - water_of(stock, old load) <= spare_water
+
   var from = 0, to = 0, gained = 0
   loop {
+    invariant is_load(stock, load, goal.sum())
+    invariant gained == water_of(stock, load) - water_of(stock, old load) and gained <= spare_water
+
     while load[from] <= goal[from] { from += 1 }
     while load[to] >= goal[to] { to += 1 }
 
     gained += water_at(stock[to].layers, load[to]) - water_at(stock[from].layers, load[from] - 1)
     if gained > spare_water { return load }
+    proof loads.changing_one_share(stock, load, from, load[from] - 1)
     load[from] -= 1
+    proof loads.changing_one_share(stock, load, to, load[to] + 1)
     load[to] += 1
   }
 }
 
 // The water in the kilogram that has `kg_below` under it.
 fn water_at(layers: [Layer], kg_below: Int) -> Int {
+  proved require 0 <= kg_below < kg_in(layers)
+  claim 0 <= result <= 10_000
+  claim result == water_below(layers, kg_below + 1) - water_below(layers, kg_below)
+
   var top = 0
-  for layer in layers {
+  for at, layer in layers {
+    invariant top == kg_in(layers[..at]) and top <= kg_below
+
+    if kg_below < top + layer.kg {
+      proof loads.water_within(layers, at, kg_below - top)
+      proof loads.water_within(layers, at, kg_below - top + 1)
+      return layer.grain.moisture.units
+    }
+
     top += layer.kg
-    if kg_below < top { return layer.grain.moisture.units }
   }
 
   panic("a load takes no more than a bin holds")

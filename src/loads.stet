@@ -3,6 +3,13 @@
 import ./blend { Draw }
 import ./grain { Layer, is_bottom_of, kg_in, water_in }
 
+// Some way of drawing `kg` has an average moisture of at most `limit`, in hundredths of a percent.
+pub spec fn has_load(stock: [Draw], kg: Int, limit: Int) -> Bool {
+  any load: List<Int> {
+    is_load(stock, load, kg) and water_of(stock, load) <= kg * limit
+  }
+}
+
 pub spec fn is_load(stock: [Draw], load: [Int], kg: Int) -> Bool {
   fits(stock, load) and load.sum() == kg
 }
