@@ -6,7 +6,7 @@
 part proofs/blend
 
 import ./bins { BinId }
-import ./grain { Crop, Kg, Layer, Percent, bottom, kg_in, water, water_in, weight }
+import ./grain { Crop, Kg, Layer, Percent, bottom, kg_in, max_truckload, water, water_in, weight }
 import ./loads { fits, has_load, is_load, water_below, water_from, water_of }
 import ./refusal { Refusal }
 
@@ -25,6 +25,9 @@ pub fn memory_needed(stock: [Draw], order: Order) -> Int { (stock.size + 4) * or
 
 // `stock` is the most that may be drawn from each bin.
 pub fn plan(stock: [Draw], order: Order) -> List<Draw> {
+  proved require is_stock_for(stock, order)
+  claim never panics
+  claim terminates
   claim (fails Refusal) == (kg_drawn(stock) < order.kg)
 
   // It's refused as too wet only if every load is over the limit, and it names the least limit that
@@ -45,13 +48,15 @@ pub fn plan(stock: [Draw], order: Order) -> List<Draw> {
   }
 
   // A blend passes the checks before loading.
-  claim if succeeds and is_stock_of(stock, order.crop) { fills(result, order) }
-  claim if succeeds { are_drawn_from(result, stock) }
+  claim if succeeds { fills(result, order) and are_drawn_from(result, stock) }
 
+  proof pigeonhole_in_range(stock, draw => draw.bin, 1, bins.outlet_count + 1)
+  prove kg_drawn(stock) <= bins.outlet_count * max_truckload
   if stock.sum(draw => weight(draw.layers)) < order.kg { fail Refusal.short }
 
   driest = extreme_load(stock, order.kg, :driest)
   driest_layers = all_layers(draws_for(stock, driest))
+  prove kg_in(driest_layers) == order.kg
   if water(driest_layers) > order.max_water() {
     fail TooWet { driest: grain.moisture(driest_layers) }
   }
@@ -86,6 +91,11 @@ pub spec fn fills(draws: [Draw], order: Order) -> Bool {
     and is_stock_of(draws, order.crop)
 }
 
+// The stock is of the ordered crop, and has no more of a bin than the order could reach.
+pub spec fn is_stock_for(stock: [Draw], order: Order) -> Bool {
+  is_stock_of(stock, order.crop) and every draw in stock { kg_in(draw.layers) <= order.kg }
+}
+
 // The draws are all of that crop, and each is from a different bin.
 pub spec fn is_stock_of(draws: [Draw], crop: Crop) -> Bool {
   (every draw in draws {
@@ -107,7 +117,8 @@ pub spec fn are_drawn_from(draws: [Draw], stock: [Draw]) -> Bool {
 
 // Here and below, a load is a list of how many kilograms to take from each of the stock's bins.
 fn draws_for(stock: [Draw], load: [Int]) -> List<Draw> {
-  proved require fits(stock, load)
+  proved require fits(stock, load) and load.sum() <= max_truckload
+  claim never panics
   claim kg_drawn(result) == load.sum() and water_drawn(result) == water_of(stock, load)
   claim are_drawn_from(result, stock)
   claim every crop: Crop {
@@ -145,7 +156,8 @@ fn Extreme.cost_per_kg(self, layer: Layer) -> Int { @cost_of_water * layer.grain
 
 // The time that this takes is proportional to `kg` times the number of layers.
 fn extreme_load(stock: [Draw], kg: Kg, extreme: Extreme) -> List<Int> {
-  proved require kg <= kg_drawn(stock)
+  proved require kg <= kg_drawn(stock) and every draw in stock { kg_in(draw.layers) <= kg }
+  claim never panics
   claim is_load(stock, result, kg)
   claim every other: List<Int> {
     if is_load(stock, other, kg) {
@@ -157,6 +169,7 @@ fn extreme_load(stock: [Draw], kg: Kg, extreme: Extreme) -> List<Int> {
   var cheapest: List<List<Int>> = [[0]]
   for n, draw in stock {
     invariant cheapest.size == n + 1 and is_table(cheapest, stock, kg, extreme)
+    invariant every row in cheapest { is_in_range(row) }
     invariant cheapest[n].size == min(kg_drawn(stock[..n]), kg) + 1
 
     cheapest.push(add_bin(cheapest[n], draw.layers, kg, extreme))
@@ -191,7 +204,9 @@ fn extreme_load(stock: [Draw], kg: Kg, extreme: Extreme) -> List<Int> {
 
 // Given the least cost of each weight from the earlier bins, returns the same with one more bin.
 fn add_bin(earlier: [Int], layers: [Layer], kg: Kg, extreme: Extreme) -> List<Int> {
-  proved require 1 <= earlier.size <= kg + 1
+  proved require 1 <= earlier.size <= kg + 1 and is_in_range(earlier) and kg_in(layers) <= kg
+  claim never panics
+  claim is_in_range(result)
   claim result.size == min(earlier.size + kg_in(layers), kg + 1)
   claim is_next_row(result, earlier, layers, kg, extreme)
 
@@ -232,6 +247,7 @@ fn add_bin(earlier: [Int], layers: [Layer], kg: Kg, extreme: Extreme) -> List<In
     prove is_least(costs[k], earlier, layers, k, kg_below, extreme)
   }
 
+  proof next_row_is_in_range(costs, earlier, layers, kg, extreme)
   costs
 }
 
@@ -245,7 +261,9 @@ fn try_stopping_in_layer(
   thickness: Kg,
   price: Int,
 ) {
-  proved require earlier.size >= 1
+  proved require earlier.size >= 1 and is_in_range(earlier)
+  proved require -10_000 <= price <= 10_000 and -1_000_000_000 <= cost_below <= 1_000_000_000
+  claim never panics
   claim are_lowered(old costs, costs, earlier, cost_below, thickness, price)
 
   var window = Deque<Candidate>()
@@ -294,6 +312,8 @@ inline fn add_candidate(
   start: ProofOnly<Int>,
 ) {
   proved require 0 <= kg < earlier.size and is_window(window.items(), earlier, price, start, kg)
+  proved require is_in_range(earlier) and -10_000 <= price <= 10_000
+  claim never panics
   claim is_window(window.items(), earlier, price, start, kg + 1)
 
   extra_cost = earlier[kg] - kg * price
@@ -314,6 +334,10 @@ inline fn add_candidate(
 // Returns how many of `kg` have to come from these layers for the whole to cost `total`.
 fn find_share(earlier: [Int], layers: [Layer], kg: Int, total: Int, extreme: Extreme) -> Int {
   proved require is_least(total, earlier, layers, kg, kg_in(layers), extreme)
+  proved require 0 <= kg <= max_truckload
+    and kg_in(layers) <= max_truckload
+    and -1_000_000_000 <= total <= 1_000_000_000
+  claim never panics
   claim 0 <= result <= kg_in(layers)
   claim earlier.get(kg - result) is some(rest)
     and rest + extreme.cost_below(layers, result) == total
@@ -349,6 +373,9 @@ fn find_share(earlier: [Int], layers: [Layer], kg: Int, total: Int, extreme: Ext
 fn move_toward(stock: [Draw], take load: List<Int>, goal: [Int], spare_water: Int) -> List<Int> {
   proved require fits(stock, load) and is_load(stock, goal, load.sum())
   proved require 0 <= spare_water < water_of(stock, goal) - water_of(stock, load)
+  proved require load.sum() <= max_truckload
+  claim never panics
+  claim terminates
   claim is_load(stock, result, (old load).sum())
   claim spare_water - 10_000 < water_of(stock, result) - water_of(stock, old load) <= spare_water
 
@@ -356,22 +383,47 @@ fn move_toward(stock: [Draw], take load: List<Int>, goal: [Int], spare_water: In
   loop {
     invariant is_load(stock, load, goal.sum())
     invariant gained == water_of(stock, load) - water_of(stock, old load) and gained <= spare_water
+    invariant 0 <= from <= load.size and every i in 0..from { load[i] <= goal[i] }
+    invariant 0 <= to <= load.size and every i in 0..to { load[i] >= goal[i] }
+    decreases loads.surplus(load, goal)
 
-    while load[from] <= goal[from] { from += 1 }
-    while load[to] >= goal[to] { to += 1 }
+    prove load != goal
+    proof loads.water_is_bounded(stock, old load, stock.size)
+    proof loads.water_is_bounded(stock, load, stock.size)
+    proof loads.water_is_bounded(stock, goal, stock.size)
+    prove -1_000_000_000 <= gained <= 1_000_000_000
+    proof loads.some_share_is_larger(load, goal)
+    proof loads.some_share_is_larger(goal, load)
+    from = next_larger_share(load, goal, from)
+    to = next_larger_share(goal, load, to)
 
     gained += water_at(stock[to].layers, load[to]) - water_at(stock[from].layers, load[from] - 1)
     if gained > spare_water { return load }
-    proof loads.changing_one_share(stock, load, from, load[from] - 1)
+    proof loads.changing_one_share(stock, load, goal, from, load[from] - 1)
     load[from] -= 1
-    proof loads.changing_one_share(stock, load, to, load[to] + 1)
+    proof loads.changing_one_share(stock, load, goal, to, load[to] + 1)
     load[to] += 1
   }
 }
 
+// The first bin that gives more to `load` than to `other`. There's none before `start`.
+fn next_larger_share(load: [Int], other: [Int], start: Int) -> Int {
+  proved require load.size == other.size and any i in 0..load.size { load[i] > other[i] }
+  proved require 0 <= start <= load.size and every i in 0..start { load[i] <= other[i] }
+  claim never panics
+  claim 0 <= result < load.size and load[result] > other[result]
+  claim every i in 0..result { load[i] <= other[i] }
+
+  var at = start
+  while load[at] <= other[at] { at += 1 }
+
+  at
+}
+
 // The water in the kilogram that has `kg_below` under it.
 fn water_at(layers: [Layer], kg_below: Int) -> Int {
-  proved require 0 <= kg_below < kg_in(layers)
+  proved require 0 <= kg_below < min(kg_in(layers), max_truckload)
+  claim never panics
   claim 0 <= result <= 10_000
   claim result == water_below(layers, kg_below + 1) - water_below(layers, kg_below)
 

@@ -55,17 +55,52 @@ pub proof fn water_of_bottom(part: [Layer], stack: [Layer], kg: Int) {
   if part.size > 1 { water_of_bottom(part[1..], stack[1..], kg - part[0].kg) }
 }
 
-pub proof fn changing_one_share(stock: [Draw], load: [Int], at: Int, kg: Int) {
-  require load.size == stock.size, 0 <= at < load.size
+pub proof fn water_is_bounded(stock: [Draw], load: [Int], n: Int) {
+  require fits(stock, load), 0 <= n <= load.size
+  claim 0 <= water_from(stock, load, 0, n) <= 10_000 * load[..n].sum()
+
+  if n > 0 { water_is_bounded(stock, load, n - 1) }
+}
+
+pub proof fn changing_one_share(stock: [Draw], load: [Int], goal: [Int], at: Int, kg: Int) {
+  require load.size == stock.size == goal.size, 0 <= at < load.size
   claim water_of(stock, load.with_item_at(at, kg))
     == water_of(stock, load)
       + water_below(stock[at].layers, kg)
       - water_below(stock[at].layers, load[at])
+  claim surplus(load.with_item_at(at, kg), goal)
+    == surplus(load, goal) + max(kg - goal[at], 0) - max(load[at] - goal[at], 0)
 
+  sum_differs_at(
+    range_list(0, load.size),
+    at,
+    i => surplus_at(load, goal, i),
+    i => surplus_at(load.with_item_at(at, kg), goal, i),
+  )
   sum_differs_at(
     range_list(0, stock.size),
     at,
     i => water_from_bin(stock, load, i),
     i => water_from_bin(stock, load.with_item_at(at, kg), i),
   )
+}
+
+// How many kilograms have to move to other bins to turn `load` into `goal`.
+pub spec fn surplus(load: [Int], goal: [Int]) -> Int {
+  claim result >= 0
+
+  range_list(0, load.size).sum(i => surplus_at(load, goal, i))
+}
+
+spec fn surplus_at(load: [Int], goal: [Int], i: Int) -> Int {
+  max((load.get(i) else 0) - (goal.get(i) else 0), 0)
+}
+
+pub proof fn some_share_is_larger(load: [Int], other: [Int]) {
+  require load.size == other.size
+  claim load == other or load.sum() < other.sum() or any i in 0..load.size { load[i] > other[i] }
+
+  if load.size > 0 {
+    some_share_is_larger(load[..load.size - 1], other[..load.size - 1])
+  }
 }

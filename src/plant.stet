@@ -214,12 +214,37 @@ fn Plant.pour(edit self, id: BinId, poured: Layer) {
 // Returns as much of each bin as the order could reach. If no bins are chosen, that's every bin
 // that holds the crop.
 pub fn Plant.stock_for(self, order: Order, chosen: [BinId]) -> List<Draw> {
+  claim succeeds == every id in chosen {
+    @bins.row(id) is some(bin) and every layer in bin.layers { layer.grain.crop == order.crop }
+  }
+
+  claim if succeeds { blend.is_stock_for(result, order) }
+
+  // With no truck in the bay, nothing that the order could use is left out.
+  claim if succeeds and @bay is none {
+    every row in @bins.entries() { is_offered(row.0, row.1, result, order, chosen) }
+  }
+
+  claim if succeeds {
+    every draw in result { chosen.size == 0 or chosen.has(draw.bin) }
+  }
+
   for id in chosen {
     if not @bin(id).accepts(order.crop) { fail Refusal.other_crop }
   }
 
   var stock = List<Draw>()
-  for (id, bin) in @bins.all().to_list() {
+  rows = @bins.all().to_list()
+  for at, (id, bin) in rows {
+    invariant blend.is_stock_for(stock, order)
+    invariant every draw in stock {
+      any i in 0..at { rows[i].0 == draw.bin }
+    }
+
+    invariant if @bay is none {
+      every i in 0..at { is_offered(rows[i].0, rows[i].1, stock, order, chosen) }
+    }
+
     if bin.crop() == order.crop and (chosen.is_empty() or chosen.has(id)) {
       stock.push(Draw { bin: id, layers: grain.bottom(@unpromised_layers(id, bin), order.kg) })
     }
@@ -228,11 +253,29 @@ pub fn Plant.stock_for(self, order: Order, chosen: [BinId]) -> List<Draw> {
   stock
 }
 
+// If the order may use this bin, the stock has all of it that the order could reach.
+spec fn is_offered(id: BinId, bin: Bin, stock: [Draw], order: Order, chosen: [BinId]) -> Bool {
+  if bin.layers.size == 0 or bin.layers[0].grain.crop != order.crop { return true }
+  if chosen.size > 0 and not chosen.has(id) { return true }
+  any draw in stock {
+    draw.bin == id
+      and is_bottom_of(draw.layers, bin.layers)
+      and kg_in(draw.layers) == min(order.kg, kg_in(bin.layers))
+  }
+}
+
 // What a bin will still hold once the truck in the bay has had its share.
 fn Plant.unpromised_layers(self, id: BinId, take bin: Bin) -> List<Layer> {
+  claim if @bay is none { result == old bin.layers }
+  claim every layer in result { (old bin).crop() == layer.grain.crop }
+
   loading = @bay else return bin.layers
   promised = loading.draws.first_where(draw => draw.bin == id) else return bin.layers
-  for layer in promised.layers { _ = bin.draw(layer.kg) }
+  for layer in promised.layers {
+    invariant every left in bin.layers { (old bin).crop() == left.grain.crop }
+
+    _ = bin.draw(layer.kg)
+  }
 
   bin.layers
 }
@@ -251,6 +294,7 @@ fn Plant.check_can_ship(self, shipment: Ticket) {
 // The blend was planned before this change began, so its layers may have left since. From here on
 // they're safe, because only the truck in the bay draws, and the lift only adds on top.
 pub fn Plant.start_shipment(edit self, shipment: Ticket, order: Order, draws: List<Draw>) {
+  proved require blend.fills(draws, order)
   claim succeeds
     == ((old @shipments).row(shipment) is none and old @bay is none and every draw in draws {
       @bins.row(draw.bin) is some(bin) and is_bottom_of(draw.layers, bin.layers)

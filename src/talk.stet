@@ -77,6 +77,9 @@ fn respond(edit connection: listener.Connection, line: [u8]) -> Text {
 
 // A search through many thin layers is slow, so it runs on another thread, and outside any change.
 fn find_blend(edit connection: listener.Connection, stock: [Draw], order: Order) -> List<Draw> {
+  proved require blend.is_stock_for(stock, order)
+  claim if succeeds { blend.fills(result, order) }
+
   connection.flush()
   connection.reserve_memory(blend.memory_needed(stock, order))
   cores.compute(() => blend.plan(stock, order)) else fail listener.EndReason.aborted

@@ -74,6 +74,27 @@ proof fn no_load_is_cheaper(
   }
 }
 
+// No kilogram costs more than its weight in water, so sums of costs can't overflow.
+spec fn is_in_range(costs: [Int]) -> Bool {
+  costs.size <= max_truckload + 1
+    and every k in 0..costs.size { -10_000 * k <= costs[k] <= 10_000 * k }
+}
+
+proof fn next_row_is_in_range(
+  costs: [Int],
+  earlier: [Int],
+  layers: [Layer],
+  kg: Kg,
+  extreme: Extreme,
+) {
+  require is_in_range(earlier), is_next_row(costs, earlier, layers, kg, extreme)
+  claim is_in_range(costs)
+
+  prove every k in 0..costs.size { -10_000 * k <= costs[k] <= 10_000 * k } by {
+    prove is_least(costs[k], earlier, layers, k, kg_in(layers), extreme)
+  }
+}
+
 // ## One row, a layer at a time
 
 // The row as it stands once shares of up to `max_share` have been tried.
