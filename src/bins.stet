@@ -3,7 +3,7 @@ import server/store
 import ./grain { Crop, Grain, Kg, Layer, is_bottom_of, is_taken, kg_in, kg_of, weight }
 
 pub const outlet_count = 24  // The spout's outlets, each of which can have a bin below it.
-const max_capacity = 1_000_000_000
+pub const max_capacity = 1_000_000_000
 const max_layers = 1_000  // A quota, which bounds the work of finding a blend.
 
 pub type BinId = Int where 1 <= it <= outlet_count

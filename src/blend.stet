@@ -5,7 +5,7 @@
 // wettest loads that the bins could give, and then a load between them at the ordered moisture.
 part proofs/blend
 
-import ./bins { BinId }
+import ./bins { BinId, max_capacity }
 import ./grain { Crop, Kg, Layer, Percent, bottom, kg_in, max_truckload, water, water_in, weight }
 import ./loads { fits, has_load, is_load, water_below, water_from, water_of }
 import ./refusal { Refusal }
@@ -51,7 +51,7 @@ pub fn plan(stock: [Draw], order: Order) -> List<Draw> {
   claim if succeeds { fills(result, order) and are_drawn_from(result, stock) }
 
   proof pigeonhole_in_range(stock, draw => draw.bin, 1, bins.outlet_count + 1)
-  prove kg_drawn(stock) <= bins.outlet_count * max_truckload
+  prove kg_drawn(stock) <= bins.outlet_count * max_capacity
   if stock.sum(draw => weight(draw.layers)) < order.kg { fail Refusal.short }
 
   driest = extreme_load(stock, order.kg, :driest)
@@ -91,9 +91,9 @@ pub spec fn fills(draws: [Draw], order: Order) -> Bool {
     and is_stock_of(draws, order.crop)
 }
 
-// The stock is of the ordered crop, and has no more of a bin than the order could reach.
+// The stock is of the ordered crop, and has no more from each bin than a bin can hold.
 pub spec fn is_stock_for(stock: [Draw], order: Order) -> Bool {
-  is_stock_of(stock, order.crop) and every draw in stock { kg_in(draw.layers) <= order.kg }
+  is_stock_of(stock, order.crop) and every draw in stock { kg_in(draw.layers) <= max_capacity }
 }
 
 // The draws are all of that crop, and each is from a different bin.
@@ -156,7 +156,8 @@ fn Extreme.cost_per_kg(self, layer: Layer) -> Int { @cost_of_water * layer.grain
 
 // The time that this takes is proportional to `kg` times the number of layers.
 fn extreme_load(stock: [Draw], kg: Kg, extreme: Extreme) -> List<Int> {
-  proved require kg <= kg_drawn(stock) and every draw in stock { kg_in(draw.layers) <= kg }
+  proved require kg <= kg_drawn(stock)
+    and every draw in stock { kg_in(draw.layers) <= max_capacity }
   claim never panics
   claim is_load(stock, result, kg)
   claim every other: List<Int> {
@@ -204,7 +205,9 @@ fn extreme_load(stock: [Draw], kg: Kg, extreme: Extreme) -> List<Int> {
 
 // Given the least cost of each weight from the earlier bins, returns the same with one more bin.
 fn add_bin(earlier: [Int], layers: [Layer], kg: Kg, extreme: Extreme) -> List<Int> {
-  proved require 1 <= earlier.size <= kg + 1 and is_in_range(earlier) and kg_in(layers) <= kg
+  proved require 1 <= earlier.size <= kg + 1
+    and is_in_range(earlier)
+    and kg_in(layers) <= max_capacity
   claim never panics
   claim is_in_range(result)
   claim result.size == min(earlier.size + kg_in(layers), kg + 1)
@@ -335,7 +338,7 @@ inline fn add_candidate(
 fn find_share(earlier: [Int], layers: [Layer], kg: Int, total: Int, extreme: Extreme) -> Int {
   proved require is_least(total, earlier, layers, kg, kg_in(layers), extreme)
   proved require 0 <= kg <= max_truckload
-    and kg_in(layers) <= max_truckload
+    and kg_in(layers) <= max_capacity
     and -1_000_000_000 <= total <= 1_000_000_000
   claim never panics
   claim 0 <= result <= kg_in(layers)
