@@ -212,6 +212,25 @@ test "a quote leaves out the grain that's promised to the truck in the bay" {
   expect plant.send("QUOTE corn 1001 12") == "too_wet"
 }
 
+test "a quote during loading is the one that's given once the truck has left" {
+  var plant = stocked_plant()
+  expect plant.send("SHIP t corn 10000 14") == "OK"
+  plant.run_for(each(0, 44, 45, 46, 99))  // The dry layer runs out after 45 seconds.
+  request = "QUOTE corn {each(1, 11_000, 11_001)} 16"
+  quote = plant.send(request)
+  expect plant.is_busy(:truck) and plant.send("WAIT truck") == "OK"
+  expect plant.send(request) == quote
+}
+
+test "a bin that a truck empties still takes no other crop while its own is in the lift" {
+  var plant = plant_after(["BUILD 1 100", "RECEIVE w 2 wheat 10 12 0"])
+  plant.store(1, "a", "corn 99 14 0")
+  expect plant.send("RECEIVE b 1 corn 50 14 0") == "OK" and plant.send("LIFT 1 1") == "OK kg=1"
+  expect plant.send("SHIP t corn 99 14") == "OK" and plant.send("WAIT truck") == "OK"
+  expect plant.send("BIN 1") == "OK 0" and plant.send("LIFT 2 1") == "flowing"
+  expect plant.send("WAIT lift") == "OK" and plant.send("LIFT 2 1") == "other_crop"
+}
+
 test "wet grain that's poured into a bin while it's drawn doesn't reach the truck" {
   var plant = stocked_plant()
   for line in ["RECEIVE soggy 1 wheat 9000 30 0", "SHIP t wheat 9000 9", "LIFT 1 3", "WAIT lift"] {
@@ -341,5 +360,35 @@ test "whatever callers ask and whenever, each kilogram goes where it should" (se
     sources = kilograms.filter_map(ticket => plant.deliveries.get(ticket)?.grain)
     expect sources.size == order.kg and sources.all(it => it.crop == order.crop)
     expect sources.sum(it => it.moisture.units) <= order.kg * order.moisture.units
+  }
+}
+
+// The weight on each line of a listing.
+fn weights_in(reply: Str) -> List<Int> {
+  reply.words().filter_map(word => word.strip_prefix("kg=")?.to_int())
+}
+
+test "whatever callers ask, the reports add up and the machinery comes to rest" (seed: u32) {
+  var rng = random.new(seed)
+  var plant = plant_after(["BUILD 1 200", "BUILD 2 400", "BUILD 3 900"])
+  for ticket in 0..80 {
+    _ = plant.send(random_request(edit rng, ticket, plant.elevator.outlet))
+    plant.run_for([0, 1, 2, 15][rng.below(4)])
+    for (delivery, load) in plant.deliveries.all().to_list() {
+      weights = weights_in(plant.send("DELIVERY {delivery}"))
+      expect weights[0] == load.kg and weights[1..].sum() == load.kg
+    }
+
+    // The longest job is lifting 250 kg, which takes 5 seconds to scoop and 10 to reach the top.
+    var later = copy plant
+    later.run_for(15)
+    expect not later.is_moving()
+  }
+
+  plant.run_for(15)
+  for (shipment, order) in plant.shipments.all().to_list() {
+    weights = weights_in(plant.send("SHIPMENT {shipment}"))
+    expect weights[0] == order.kg and weights[1] == order.kg and weights[2..].sum() == order.kg
+    expect weights_in(plant.send("GATES {shipment}")).sum() == order.kg
   }
 }

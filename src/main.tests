@@ -79,6 +79,33 @@ test "when one caller starts the lift as another aims the spout, only one succee
   })
 }
 
+test "when two callers lift different crops into one empty bin at once, only one gets in" {
+  with_server(() => {
+    expect send("a", "BUILD 1 9000\nRECEIVE d0 1 corn 90 14 0\nRECEIVE d1 2 oats 90 14 0")
+      == "OK\nOK\nOK"
+    replies =
+      simulate(only: [], () => tasks.map_index(2, i => send("caller-{i}", "LIFT {i + 1} 1")))
+    winner = replies.find("OK kg=90") else panic("both were refused")
+    expect replies[1 - winner] == "ERR flowing grain is flowing through the lift and the spout"
+
+    expect send("a", "WAIT lift") == "OK"
+    expect send("a", "LIFT {2 - winner} 1") == "ERR other_crop the bin holds another crop"
+    expect send("a", "DELIVERY d{winner}").lines()[2..] == ["bin 1 kg=90"]
+    expect send("a", "DELIVERY d{1 - winner}").lines()[2..] == ["pit {2 - winner} kg=90"]
+  })
+}
+
+test "whatever fails, the grain that's riding up the lift reaches its bin once" {
+  with_server(() => {
+    expect send("a", "BUILD 1 120\nRECEIVE a 1 corn 200 14 0") == "OK\nOK"
+    expect send("a", "LIFT 1 1") == "OK kg=120"
+    simulate(() => wait(14s))
+
+    expect send("b", "WAIT lift") == "OK"
+    expect send("b", "DELIVERY a").lines()[2..] == ["pit 1 kg=80", "bin 1 kg=120"]
+  })
+}
+
 // Leaves 300 kg of dry corn in bin 1, and 300 kg of wet corn in bin 2.
 fn stock_bins() {
   for (bin, name, moisture) in [(1, "dry", 12), (2, "wet", 20)] {
