@@ -20,3 +20,10 @@ test "a bin takes another crop only once its last kilogram has left" {
   _ = bin.draw(1)
   expect bin.accepts("wheat")
 }
+
+test "a bin takes its own crop up to the last kilogram, and no other" {
+  var bin = Bin(100)
+  bin.pour(load("a", 99))
+  expect bin.can_take(load("b", 1)) and not bin.can_take(load("b", 2))
+  expect not bin.can_take(load("b", 1, crop: "oats"))
+}

@@ -58,6 +58,11 @@ test "a malformed request is told why" {
     ("BUILD 25 5", "bad"),
     ("BUILD 1 0", "bad"),
     ("BUILD 1 99999999999999999999", "bad"),
+    ("WAIT belt", "bad"),
+    ("QUOTE corn 0 14", "bad"),
+    ("SHIP t corn 100001 14", "bad"),
+    ("SHIP t corn 10 14 25", "bad"),
+    ("SHIP t corn 10", "args"),
     ("RECEIVE a 5 corn 10 14 0", "bad"),
     ("RECEIVE a 1 Corn 10 14 0", "bad"),
     ("RECEIVE é 1 corn 10 14 0", "bad"),

@@ -130,6 +130,20 @@ const blended_truck = """
   from delivery=wet crop=corn kg=100 moisture=20.00 damage=0.00
   """
 
+test "QUOTE and SHIP keep to the named bins, and a quote reserves nothing" {
+  with_server(() => {
+    stock_bins()
+    for request in ["QUOTE corn 100 14 2", "SHIP t corn 100 14 2"] {
+      expect send("a", request) == "ERR too_wet the driest blend would be 20.00"
+    }
+
+    quote = send("a", "QUOTE corn 400 14")
+    expect quote.lines()[1] == "blend crop=corn kg=400 moisture=14.00 damage=0.00"
+    expect send("a", "STATUS").lines()[3] == "truck none"
+    expect send("b", "SHIP t corn 400 14") == quote
+  })
+}
+
 test "when two callers order the same grain at once, only one truck gets it" {
   with_server(() => {
     stock_bins()

@@ -42,3 +42,19 @@ test "an order can't be erased, and grain can't go to a truck that isn't in the 
 test "a truck can't leave half loaded" {
   expect broken_rule(plant => { plant.bay = none }) == "a truck leaves with what was ordered"
 }
+
+test "a truck can't leave too wet, or with another crop" {
+  order = Order { crop: "corn", kg: 10, moisture: 14 }
+  var before = Plant()
+  before.bay = Loading.start("t", order, [Draw { bin: 1, layers: [load("a", 10)] }])
+  for (cargo, may_leave) in [
+    (load("a", 10), true),
+    (load("a", 10, 14.01), false),
+    (load("a", 10, crop: "oats"), false),
+  ] {
+    var after = Plant()
+    after.shipments.put("t", order)
+    after.cargo.put(("t", "a"), cargo)
+    expect audit.fills_orders(before, after) == may_leave
+  }
+}
