@@ -43,6 +43,7 @@ pub fn Bin.can_give(self, wanted: Layer) -> Bool {
   @layers.first() is some(lowest) and lowest.grain == wanted.grain and wanted.kg <= lowest.kg
 }
 
+// This bin is `was` with `poured` added above all that it held.
 pub spec fn Bin.is_after_pour(self, was: Bin, poured: Layer) -> Bool {
   @capacity == was.capacity
     and is_bottom_of(was.layers, @layers)

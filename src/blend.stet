@@ -130,9 +130,6 @@ fn draws_for(stock: [Draw], load: [Int]) -> List<Draw> {
     invariant kg_drawn(draws) == load[..i].sum()
       and water_drawn(draws) == water_from(stock, load, 0, i)
     invariant are_drawn_from(draws, stock[..i])
-    invariant every crop: Crop {
-      if is_stock_of(stock, crop) { is_stock_of(draws, crop) }
-    }
 
     if kg > 0 {
       layers = bottom(stock[i].layers, kg)
@@ -185,10 +182,8 @@ fn extreme_load(stock: [Draw], kg: Kg, extreme: Extreme) -> List<Int> {
       == cheapest[stock.size][kg]
 
     spec later_water = water_from(stock, load, n + 1, stock.size)
-    prove is_next_row(cheapest[n + 1], cheapest[n], draw.layers, kg, extreme)
     load[n] = find_share(cheapest[n], draw.layers, kg_left, cheapest[n + 1][kg_left], extreme)
     prove water_from(stock, load, n + 1, stock.size) == later_water
-    prove water_from(stock, load, n, stock.size) == water_below(draw.layers, load[n]) + later_water
     kg_left -= load[n]
   }
 
@@ -282,8 +277,6 @@ fn try_stopping_in_layer(
       is_lowered((old costs)[i], costs[i], earlier, i, cost_below, thickness, price)
     }
 
-    invariant every i in k..costs.size { costs[i] == (old costs)[i] }
-
     if k < earlier.size {
       add_candidate(edit window, earlier, price, k, proof_only(max(k - 1 - thickness, 0)))
     }
@@ -298,15 +291,14 @@ fn try_stopping_in_layer(
       k - thickness,
       min(k + 1, earlier.size),
     )
-    prove is_window(window.items(), earlier, price, max(k - thickness, 0), min(k + 1, earlier.size))
     costs[k] = min(costs[k], cost_below + k * price + window[0].extra_cost)
-    prove is_lowered((old costs)[k], costs[k], earlier, k, cost_below, thickness, price)
   }
 }
 
 // A weight to take from the earlier bins, and how much more it costs there than in this layer.
 data Candidate { kg: Int, extra_cost: Int }
 
+// A weight displaces the earlier ones that are no better, since it will outlast them in the window.
 inline fn add_candidate(
   edit window: Deque<Candidate>,
   earlier: [Int],
@@ -354,9 +346,6 @@ fn find_share(earlier: [Int], layers: [Layer], kg: Int, total: Int, extreme: Ext
 
     for taken in 0..layer.kg {
       invariant share == kg_in(layers[..at]) + taken and cost == extreme.cost_below(layers, share)
-      invariant every j in max(kg - share + 1, 0)..min(kg + 1, earlier.size) {
-        total != earlier[j] + extreme.cost_below(layers, kg - j)
-      }
 
       if earlier.get(kg - share) == total - cost { return share }
       proof loads.water_within(layers, at, taken)

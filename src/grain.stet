@@ -60,7 +60,6 @@ pub fn bottom(layers: [Layer], kg: Size) -> List<Layer> {
   for at, layer in layers {
     invariant found.size == at and is_bottom_of(found, layers) and kg_in(found) + wanted == kg
     invariant if wanted > 0 { found == layers[..at] }
-    invariant kg_in(found) <= kg_in(layers[..at])
 
     if wanted == 0 { break }
     part = min(wanted, layer.kg)

@@ -77,12 +77,6 @@ pub proof fn changing_one_share(stock: [Draw], load: [Int], goal: [Int], at: Int
     i => surplus_at(load, goal, i),
     i => surplus_at(load.with_item_at(at, kg), goal, i),
   )
-  sum_differs_at(
-    range_list(0, stock.size),
-    at,
-    i => water_from_bin(stock, load, i),
-    i => water_from_bin(stock, load.with_item_at(at, kg), i),
-  )
 }
 
 // How many kilograms have to move to other bins to turn `load` into `goal`.

@@ -38,19 +38,11 @@ pub fn shares_until_next_layer(draws: [Draw]) -> List<Size> {
     layer = draw.layers.first() else continue
     until_empty = Interval { kg: layer.kg, opening: openings[i] }
     if until_empty.is_shorter_than(shortest) {
-      prove every j in 0..i {
-        until_empty.kg * openings[j] <= kg_at_gate(draws[j]) * until_empty.opening
-      } by {
-        less_passes_sooner(until_empty, shortest, openings[j], kg_at_gate(draws[j]))
-      }
-
       shortest = until_empty
       spec first = i
     }
   }
 
-  prove shortest.opening > 0
-  prove every opening in openings { shortest.kg * opening <= max_truckload * shortest.opening }
   openings.map(opening => shortest.kg_through(opening))
 }
 
@@ -68,11 +60,6 @@ fn Interval.kg_through(self, opening: Opening) -> Size {
   claim never panics
 
   Size((@kg * opening + @opening / 2) / @opening)
-}
-
-proof fn less_passes_sooner(short: Interval, long: Interval, opening: Int, kg: Int) {
-  require short.is_shorter_than(long), opening >= 0, kg >= 0, long.kg * opening <= kg * long.opening
-  claim short.kg * opening <= kg * short.opening
 }
 
 // Each gate opens in proportion to what it has left to give. Then the wet gates are weighed against

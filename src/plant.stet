@@ -4,7 +4,7 @@ import server/saved_state
 import server/store
 import ./audit
 import ./bins { Bin, BinId, Capacity }
-import ./blend { Draw, Order, layers_from }
+import ./blend { Draw, Order }
 import ./elevator { Elevator, PitId }
 import ./grain { Kg, Layer, Ticket, is_bottom_of, is_taken, kg_in }
 import ./loading { Loading, Portion }
@@ -44,6 +44,8 @@ pub Plant is saved_state.Stored {
     kept_history = tx.keeps_rule("history is never rewritten", audit.keeps_history(before, after))
     proved require kept_history
     tx.guard_rule("a truck leaves with what was ordered", audit.fills_orders(before, after))
+
+    // Only tests may skip this, as package.stet says.
     if not tx.skips_proof {
       proved require if is_sound(before) { is_sound(after) }
     }
@@ -79,8 +81,8 @@ pub fn Plant.run_for(edit self, seconds: Int) {
   claim if is_sound(old self) and seconds >= kg_to_load(old self) { @bay is none }
 
   for second in 0..seconds {
+    // Each second starts from a sound plant, and loads at least a kilogram of what's left.
     invariant if is_sound(old self) { is_sound(self) }
-    invariant loads_only_bay(old self, self)
     invariant kg_to_load(self) <= max(kg_to_load(old self) - second, 0)
 
     @run_one_second()
@@ -236,7 +238,6 @@ pub fn Plant.stock_for(self, order: Order, chosen: [BinId]) -> List<Draw> {
   var stock = List<Draw>()
   rows = @bins.all().to_list()
   for at, (id, bin) in rows {
-    invariant blend.is_stock_for(stock, order)
     invariant every draw in stock {
       any i in 0..at { rows[i].0 == draw.bin }
     }
@@ -271,11 +272,7 @@ fn Plant.unpromised_layers(self, id: BinId, take bin: Bin) -> List<Layer> {
 
   loading = @bay else return bin.layers
   promised = loading.draws.first_where(draw => draw.bin == id) else return bin.layers
-  for layer in promised.layers {
-    invariant every left in bin.layers { (old bin).crop() == left.grain.crop }
-
-    _ = bin.draw(layer.kg)
-  }
+  for layer in promised.layers { _ = bin.draw(layer.kg) }
 
   bin.layers
 }
@@ -310,11 +307,7 @@ pub fn Plant.start_shipment(edit self, shipment: Ticket, order: Order, draws: Li
   claim if is_sound(old self) { is_sound(self) }
 
   @check_can_ship(shipment)
-  for at, draw in draws {
-    invariant every i in 0..at {
-      @bins.row(draws[i].bin) is some(bin) and is_bottom_of(draws[i].layers, bin.layers)
-    }
-
+  for draw in draws {
     in_bin = grain.bottom(@bin(draw.bin).layers, grain.weight(draw.layers))
     proof grain.weight_decides_bottom(in_bin, draw.layers, layers_in(@bins, draw.bin))
     if in_bin != draw.layers { fail Refusal.changed }

@@ -67,7 +67,6 @@ pub proof fn cargo_matches_bin(plant: Plant, id: BinId, key: CargoKey) {
       and plant.cargo.row(key) is some(loaded) {
     no_place_holds_more(plant, lowest.grain)
     no_place_holds_more(plant, loaded.grain)
-    prove kg_of(bin.layers, lowest.grain) >= lowest.kg
   }
 }
 
@@ -120,7 +119,6 @@ pub proof fn top_layer_has_room(plant: Plant) {
       and plant.bins.row(plant.elevator.outlet) is some(bin)
       and bin.layers.last() is some(top) {
     kind = run.grain
-    prove kg_held(plant, kind) == kg_received(plant, kind)
     prove plant.pits.sum(load => kg_if(load, kind)) >= run.kg_to_scoop
     prove plant.bins.sum(it => kg_of(it.layers, kind))
       >= kg_of(bin.layers, kind)
@@ -182,14 +180,6 @@ spec fn lies_under(part: Layer, due: [Layer], stack: [Layer]) -> Bool {
   is_bottom_of(due, stack.with_item_at(0, Layer { ..part, kg: stack[0].kg - part.kg }))
 }
 
-proof fn taken_lies_under(part: Layer, due: [Layer], rest: [Layer], stack: [Layer]) {
-  claim if is_bottom_of(due, stack) and is_taken(part, due, rest) { lies_under(part, rest, stack) }
-}
-
-proof fn taking_uncovers(part: Layer, due: [Layer], stack: [Layer], rest: [Layer]) {
-  claim if lies_under(part, due, stack) and is_taken(part, stack, rest) { is_bottom_of(due, rest) }
-}
-
 pub proof fn portions_are_at_gates(
   portions: [Portion],
   before: [Draw],
@@ -198,19 +188,6 @@ pub proof fn portions_are_at_gates(
 ) {
   require are_passed(portions, before, after)
   claim if are_at_gates(before, bins) { are_next_at_gates(portions, after, bins) }
-
-  if are_at_gates(before, bins) {
-    prove every it in portions {
-      lies_under(it.layer, layers_from(after, it.bin), layers_in(bins, it.bin))
-    } by {
-      taken_lies_under(
-        it.layer,
-        layers_from(before, it.bin),
-        layers_from(after, it.bin),
-        layers_in(bins, it.bin),
-      )
-    }
-  }
 }
 
 pub proof fn next_portions_follow(
@@ -228,15 +205,6 @@ pub proof fn next_portions_follow(
   claim if are_next_at_gates(portions, draws, before) {
     are_next_at_gates(portions[1..], draws, after)
   }
-
-  drawn = portions[0].bin
-  taking_uncovers(
-    portions[0].layer,
-    layers_from(draws, drawn),
-    layers_in(before, drawn),
-    layers_in(after, drawn),
-  )
-  prove every id: BinId { id == drawn or layers_in(after, id) == layers_in(before, id) }
 }
 
 pub proof fn pouring_keeps_blend(before: Plant, after: Plant) {

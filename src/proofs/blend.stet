@@ -64,13 +64,8 @@ proof fn no_load_is_cheaper(
   if n > 0 {
     no_load_is_cheaper(cheapest, stock, kg, extreme, load, n - 1)
     (layers, j, k) = (stock[n - 1].layers, load[..n - 1].sum(), load[..n].sum())
-    prove k == j + load[n - 1]
     prove is_next_row(cheapest[n], cheapest[n - 1], layers, kg, extreme)
-    prove k < cheapest[n].size
-      and is_least(cheapest[n][k], cheapest[n - 1], layers, k, kg_in(layers), extreme)
     prove cheapest[n][k] <= cheapest[n - 1][j] + extreme.cost_below(layers, k - j)
-    prove water_from(stock, load, 0, n)
-      == water_from(stock, load, 0, n - 1) + water_below(layers, k - j)
   }
 }
 
@@ -89,10 +84,6 @@ proof fn next_row_is_in_range(
 ) {
   require is_in_range(earlier), is_next_row(costs, earlier, layers, kg, extreme)
   claim is_in_range(costs)
-
-  prove every k in 0..costs.size { -10_000 * k <= costs[k] <= 10_000 * k } by {
-    prove is_least(costs[k], earlier, layers, k, kg_in(layers), extreme)
-  }
 }
 
 // ## One row, a layer at a time
@@ -134,72 +125,6 @@ proof fn one_more_layer(
   require after[..kg_below] == before[..kg_below]
   require are_lowered(before[kg_below..], after[kg_below..], earlier, cost_below, thickness, price)
   claim is_partial_row(after, earlier, layers, kg_below + thickness, extreme)
-
-  prove every k in earlier.size + kg_below + thickness..after.size { after[k] == before[k] } by {
-    prove after[kg_below..][k - kg_below] == before[kg_below..][k - kg_below]
-  }
-
-  prove every k in 0..min(after.size, earlier.size + kg_below + thickness) {
-    is_least(after[k], earlier, layers, k, kg_below + thickness, extreme)
-  } by {
-    if k < kg_below {
-      prove after[k] == before[k] and is_least(before[k], earlier, layers, k, kg_below, extreme)
-    } else {
-      prove is_lowered(
-        before[kg_below..][k - kg_below],
-        after[kg_below..][k - kg_below],
-        earlier,
-        k - kg_below,
-        cost_below,
-        thickness,
-        price,
-      )
-      one_more_cost(
-        before[k],
-        after[k],
-        k,
-        earlier,
-        layers,
-        extreme,
-        kg_below,
-        cost_below,
-        thickness,
-        price,
-      )
-    }
-  }
-}
-
-proof fn one_more_cost(
-  before: Int,
-  after: Int,
-  k: Int,
-  earlier: [Int],
-  layers: [Layer],
-  extreme: Extreme,
-  kg_below: Int,
-  cost_below: Int,
-  thickness: Int,
-  price: Int,
-) {
-  require 0 <= kg_below <= k, thickness >= 1
-  require if k < earlier.size + kg_below {
-    is_least(before, earlier, layers, k, kg_below, extreme)
-  } else {
-    before == Int.max_value()
-  }
-
-  require every share in kg_below..kg_below + thickness + 1 {
-    extreme.cost_below(layers, share) == cost_below + (share - kg_below) * price
-  }
-
-  require is_lowered(before, after, earlier, k - kg_below, cost_below, thickness, price)
-  claim is_least(after, earlier, layers, k, kg_below + thickness, extreme)
-
-  prove every j in max(k - kg_below - thickness, 0)..min(k - kg_below + 1, earlier.size) {
-    earlier[j] + extreme.cost_below(layers, k - j)
-      == cost_below + (k - kg_below) * price + extra_cost_at(earlier, price, j)
-  }
 }
 
 spec fn extra_cost_at(earlier: [Int], price: Int, kg: Int) -> Int {
