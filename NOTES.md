@@ -14,6 +14,7 @@
 5. No truck leaves wetter than its limit, or with another crop or weight than was ordered.
 6. A blend is refused as too wet only when no way of drawing from the bins could meet its limit.
 7. A bin never overflows.
+8. A lift or a loading that was answered with `OK` never jams.
 
 ## Other rules
 - A pit holds one delivery at a time. What doesn't fit in a bin when `LIFT` starts, or is left by `STOP`, stays in the pit and can go to another bin.

@@ -87,19 +87,41 @@ A refused request changes nothing. After `ERR down` or no reply, a change may or
 
 ## What's proved
 
-These are proved of each part of the plant, for every call that doesn't panic.
+The numbers are those of the rules in NOTES.md.
 
-- **A bin** never holds two crops, or more than its capacity. It gains exactly what's poured in, on top, and loses exactly what's drawn, from the bottom. The crop and the capacity rest on a check at every pour. That `LIFT` refuses in time, so that this check never fails, is only tested.
-- **The spout** never turns with grain in the lift, or in a second when any is scooped or poured. It can be aimed whenever the lift isn't running.
-- **The lift** starts only with the spout at rest over the named bin, and holds exactly the weight that it has scooped and not yet poured.
-- **Loading** releases only the ordered crop, and ends only when it has released the ordered weight, within the moisture limit. That rests on a check of each blend before a gate opens. That each bin gives the layer that the blend expects is checked at every draw.
+**The whole plant.** These are true of a new plant, and every change that the server can make keeps them true (src/soundness.stet).
 
-These are checked at run time, and a change that breaks one isn't saved:
-
-- Each delivery's kilograms in the pits, the lift, the bins and the trucks add up to what was received.
+- Each delivery's kilograms in the pits, the lift, the bins and the trucks add up to what was received, with the same crop, moisture and damage. There's no other grain (3).
+- The cargo on record for each truck that has left has the ordered crop and weight, and is no wetter than its limit (5).
 - Deliveries, orders and the cargo of trucks that have left are never changed.
-- A truck leaves with the ordered crop and weight, and no wetter than its limit.
+- Once `LIFT` or `SHIP` is accepted, none of the machinery's checks can fail (8). The pit holds what's to be scooped, the bin has room and no other crop at every pour, and each bin gives the layer that the blend expects. Nothing else in a tick can panic, apart from the store's own checks on keys, which only tests cover.
+- Loading always finishes, since every second loads at least a kilogram. That it usually loads 100 is only tested.
 
-The rest is only tested. That includes that a blend is found whenever there is one (compared with trying every load, on small bins), that it's close to the requested moisture, that the gates keep the stream even, that loading finishes, the parsing and the reports, and that races, crashes and disk failures lose nothing.
+**Its parts.** These are about calls that don't panic, except where they say more.
+
+- **A bin** never holds two crops (1), or more than its capacity (7). A pour adds exactly what was poured, on top, and a draw takes exactly what was drawn, from the bottom (4).
+- **The spout** never turns with grain in the lift, or in a second when any is scooped or poured (2). It can be aimed whenever the lift isn't running.
+- **`LIFT`** is accepted exactly when the pit has grain, the lift is idle, the spout is at rest over the named bin, and that bin isn't full and has no other crop. It sets out to move all that fits.
+- **`RECEIVE`** is accepted exactly when the ticket is new and the pit is empty, and records the load that it's given.
+- **A blend** is found whenever some way of drawing from its bins would meet the limit, and the search always ends without a panic (6). A refusal as too wet names the lowest limit that would work. A blend has the ordered crop and weight, and is within the limit. It's less than a kilogram of water below that, unless no wetter load exists.
+- **A blend's bins** include every one that the order may use, as deep as the order could reach, if the bay is empty. `SHIP` requires that. What a `QUOTE` leaves out while a truck is loading is only tested.
+- **A planned blend** starts loading exactly when its ticket is new, the bay is empty and its layers are still at the bottom of their bins.
+- **The gates** are never set to pass more than the layer that's at them, and each setting finishes some layer.
+- **Averages** of moisture and damage are by weight, and rounded up to the next 0.01. Choosing the layers that a report averages is only tested.
+
+**Where the proofs stop.** They start from a parsed request, and end before a reply is worded. They assume that the store keeps and returns rows as its authors say, and that memory and time don't run out. The plant's data isn't checked as a whole at startup, so the proofs of the whole plant suppose that an earlier version left it sound.
+
+## What's checked at run time
+
+The first three rules of the whole plant are also checked on what each change edits, and a change that breaks one isn't saved. Each scoop, pour and draw is checked too, and a failure pauses the machinery.
+
+## What's only tested
+
+- Parsing, the wording of replies, which refusal is named, and that the reports add up.
+- That the spout arrives and the lift finishes, and how long each machine takes.
+- That the gates keep the stream even, and that `GATES` lists what passed.
+- That a refused request changes nothing, and that races, crashes and disk failures lose nothing, while lifting or loading.
+
+Beside the proofs, blends are compared with a plain search, and gates are run to the end, on as many as 24 bins, with 1 kg beside 99,999 kg and moistures 0.01 apart. A model follows every kilogram through random days at the plant.
 
 `slow/largest.py tmp/main` fills every bin with 1,000 thin layers and ships 100 tonnes. Finding that blend takes about 9 seconds, during which other callers are served. An ordinary blend takes a few milliseconds.
