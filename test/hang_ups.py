@@ -1,0 +1,77 @@
+#!/usr/bin/env python3
+"""Callers who ask for something slow and hang up mustn't keep the others from being served.
+
+The test runner sets PROGRAM, and starts this in an empty folder.
+"""
+import contextlib
+import os
+import socket
+import subprocess
+
+CROWD = 300
+PROMPT = 5  # Seconds, for a reply that usually takes milliseconds.
+
+
+@contextlib.contextmanager
+def server(speed):
+    command = [os.environ["PROGRAM"], "--port", "0", "--speed", str(speed)]
+    with subprocess.Popen(command, stdout=subprocess.PIPE, text=True) as process:
+        try:
+            yield int(process.stdout.readline().split(":")[-1])
+        finally:
+            process.kill()
+
+
+class Caller:
+    def __init__(self, port, timeout=PROMPT):
+        self.socket = socket.create_connection(("127.0.0.1", port), timeout)
+        self.replies = self.socket.makefile()
+
+    def send(self, request):
+        self.socket.sendall(f"{request}\n".encode())
+
+    def receive(self):
+        """Returns the reply's lines, and fails unless it's OK."""
+        first = self.replies.readline().strip()
+        assert first.startswith("OK"), first
+        count = int(first[3:]) if first[3:].isdigit() else 0
+        return [first] + [self.replies.readline().strip() for _ in range(count)]
+
+    def ask(self, request):
+        self.send(request)
+        return self.receive()
+
+    def hang_up(self):
+        self.replies.close()
+        self.socket.close()
+
+
+def stock_bins():
+    """A deep layer beside 2,000 thin ones makes the largest blend take most of a second."""
+    with server(10000) as port:
+        caller = Caller(port, 30)
+        for outlet, kg, count in [(1, 100000, 1), (2, 1, 1000), (3, 1, 1000)]:
+            for request in [f"BUILD {outlet} 1000000", f"AIM {outlet}", "WAIT spout"]:
+                caller.ask(request)
+            for layer in range(count):
+                caller.ask(f"RECEIVE d{outlet}-{layer} 1 corn {kg} {14 + layer % 3} 0")
+                caller.ask(f"LIFT 1 {outlet}")
+                caller.ask("WAIT lift")
+
+
+def abandon(port, request):
+    for _ in range(CROWD):
+        caller = Caller(port)
+        caller.ask("PITS")  # This keeps the crowd from arriving faster than it's accepted.
+        caller.send(request)
+        caller.hang_up()
+
+
+def test_truck_is_loaded_behind_abandoned_quotes():
+    with server(1) as port:
+        abandon(port, "QUOTE corn 100000 15")
+        assert Caller(port).ask("SHIP small corn 100 14")[1].startswith("blend crop=corn kg=100 ")
+
+
+stock_bins()
+test_truck_is_loaded_behind_abandoned_quotes()
