@@ -5,16 +5,18 @@ The test runner sets PROGRAM, and starts this in an empty folder.
 """
 import contextlib
 import os
+import shutil
 import socket
 import subprocess
+import tempfile
 
 CROWD = 300
 PROMPT = 5  # Seconds, for a reply that usually takes milliseconds.
 
 
 @contextlib.contextmanager
-def server(speed):
-    command = [os.environ["PROGRAM"], "--port", "0", "--speed", str(speed)]
+def server(folder, speed):
+    command = [os.environ["PROGRAM"], "--port", "0", "--data", folder, "--speed", str(speed)]
     with subprocess.Popen(command, stdout=subprocess.PIPE, text=True) as process:
         try:
             yield int(process.stdout.readline().split(":")[-1])
@@ -48,7 +50,7 @@ class Caller:
 
 def stock_bins():
     """A deep layer beside 2,000 thin ones makes the largest blend take most of a second."""
-    with server(10000) as port:
+    with server("stocked", 10000) as port:
         caller = Caller(port, 30)
         for outlet, kg, count in [(1, 100000, 1), (2, 1, 1000), (3, 1, 1000)]:
             for request in [f"BUILD {outlet} 1000000", f"AIM {outlet}", "WAIT spout"]:
@@ -59,6 +61,14 @@ def stock_bins():
                 caller.ask("WAIT lift")
 
 
+@contextlib.contextmanager
+def stocked_server():
+    with tempfile.TemporaryDirectory(dir=".") as folder:
+        shutil.copytree("stocked", folder, dirs_exist_ok=True)
+        with server(folder, 1) as port:
+            yield port
+
+
 def abandon(port, request):
     for _ in range(CROWD):
         caller = Caller(port)
@@ -67,11 +77,36 @@ def abandon(port, request):
         caller.hang_up()
 
 
-def test_truck_is_loaded_behind_abandoned_quotes():
-    with server(1) as port:
-        abandon(port, "QUOTE corn 100000 15")
-        assert Caller(port).ask("SHIP small corn 100 14")[1].startswith("blend crop=corn kg=100 ")
+def expect_ordinary_service(port):
+    caller = Caller(port)
+    for request in ["STATUS", "RECEIVE late 4 corn 100 14 0", "STOP", "WAIT spout"]:
+        caller.ask(request)
+    for request in ["QUOTE corn 100 14", "SHIP small corn 100 14"]:
+        assert caller.ask(request)[1] == "blend crop=corn kg=100 moisture=14.00 damage=0.00"
+    assert caller.ask("WAIT truck") == ["OK"]
+
+
+def test_others_are_served_behind_slow_blends():
+    for request in [
+        "QUOTE corn 100000 15",
+        "QUOTE corn 100000 1 1 2 3",
+        "SHIP too-wet corn 100000 1",
+    ]:
+        print(request, flush=True)
+        with stocked_server() as port:
+            abandon(port, request)
+            expect_ordinary_service(port)
+
+
+def test_slow_blends_that_arrive_together_are_all_found():
+    with stocked_server() as port:
+        callers = [Caller(port, 60) for _ in range(6)]
+        for caller in callers:
+            caller.send("QUOTE corn 100000 14")
+        for caller in callers:
+            assert caller.receive()[1] == "blend crop=corn kg=100000 moisture=14.00 damage=0.00"
 
 
 stock_bins()
-test_truck_is_loaded_behind_abandoned_quotes()
+test_slow_blends_that_arrive_together_are_all_found()
+test_others_are_served_behind_slow_blends()
