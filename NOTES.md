@@ -22,9 +22,10 @@
 - The spout goes the shorter way around, and can be aimed elsewhere while it turns.
 - One truck is loaded at a time. Loading can't be canceled, since a part of a blend may be over the limit.
 - A bin can be filled while it's drawn. A blend counts only grain that's already in the bins, and not promised to the truck in the bay.
+- Blends that take more than about a tenth of a second to find are worked out two at a time. One that has waited 30 seconds for its turn gets `ERR overloaded`, and changes nothing. Quicker ones never wait for a turn.
 - A quote reserves nothing. `SHIP` gets `ERR changed` if another truck took its layers while its blend was being worked out.
 - Deliveries and shipments have separate tickets, and their records are kept for good.
 - Reported averages of moisture and damage are rounded up to two places. So ordering at the moisture that `ERR too_wet` names will work, if the bins haven't changed.
 - The machinery stands still while the server is down or can't save, and that time isn't made up.
 - `WAIT` is for the machine and not for one job, so it may go on waiting if another caller starts that machine again at once.
-- The server closes a connection after `ERR down`, a line that isn't a command, a line of over 1,024 bytes, or a minute of silence between requests. A shutdown closes it with no reply to a `WAIT`.
+- The server closes a connection after `ERR down`, `ERR overloaded`, a line that isn't a command, a line of over 1,024 bytes, or a minute of silence between requests. A shutdown closes it with no reply to a `WAIT`.

@@ -53,11 +53,27 @@ def total_kg(lines):
     return sum(int(line.split(" kg=")[1].split()[0]) for line in lines)
 
 
+def crowd_in(port):
+    """More of the slowest quotes than can be served arrive at once. Each has to get an answer."""
+    callers = [Caller(port) for _ in range(100)]
+    start = time.monotonic()
+    for caller in callers:
+        caller.send("QUOTE corn 100000 15")
+    Caller(port).timed("QUOTE corn 1000 15")
+    replies = [caller.replies.readline().strip() for caller in callers]
+    found = sum(reply.startswith("OK") for reply in replies)
+    assert found >= 2 and found + replies.count("ERR overloaded try again later") == 100, replies
+    print(f"{found} of 100 quotes found, and all answered in {time.monotonic() - start:.0f} s")
+
+
 def exercise(port):
     caller = Caller(port)
     fill(caller)
     for request in ["BINS", "BIN 1", f"DELIVERY {1:016}{0:016}", "QUOTE corn 100000 15"]:
         caller.timed(request)
+
+    crowd_in(port)
+    caller = Caller(port)  # The first has been silent for long enough that it may be closed.
 
     # Other callers are served while the blend is worked out.
     caller.send("SHIP t corn 100000 15")

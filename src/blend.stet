@@ -23,6 +23,11 @@ pub data TooWet { driest: Percent }
 // About how many bytes `plan` needs.
 pub fn memory_needed(stock: [Draw], order: Order) -> Int { (stock.size + 4) * order.kg * 8 }
 
+// Whether `plan` takes no more than about a tenth of a second.
+pub fn is_quick(stock: [Draw], order: Order) -> Bool {
+  stock.sum(draw => draw.layers.size) * order.kg <= 25_000_000
+}
+
 // `stock` is the most that may be drawn from each bin.
 pub fn plan(stock: [Draw], order: Order) -> List<Draw> {
   proved require is_stock_for(stock, order)

@@ -5,6 +5,7 @@ import net
 import tasks
 import server/listener
 import server/rules
+import server/slots
 import ./blend { Draw, Order, TooWet }
 import ./commands
 import ./plant { Machine, database }
@@ -13,6 +14,8 @@ import ./refusal { Refusal }
 import ./reports
 
 const max_line_size = 1_024
+const max_slow_searches = 2
+const max_wait_for_turn = 30s
 
 pub const options: listener.Options = listener.Options {
   files_per_connection: 0,
@@ -59,12 +62,15 @@ fn respond(edit connection: listener.Connection, line: [u8]) -> Text {
     :command(command) =>
       database.change(rules.no_caller(), (plant, _) => commands.run(edit plant, command))
     :quote(order, chosen) => {
-      stock = database.state().stock_for(order, chosen)
-      reports.describe_blend(find_blend(edit connection, stock, order))
+      draws = find_blend(edit connection, order, () => database.state().stock_for(order, chosen))
+      reports.describe_blend(draws)
     }
     :ship(shipment, order, chosen) => {
-      stock = database.state().stock_to_ship(shipment, order, chosen)
-      draws = find_blend(edit connection, stock, order)
+      draws = find_blend(
+        edit connection,
+        order,
+        () => database.state().stock_to_ship(shipment, order, chosen),
+      )
       database.change(rules.no_caller(), (plant, _) => plant.start_shipment(shipment, order, draws))
       reports.describe_blend(draws)
     }
@@ -75,12 +81,29 @@ fn respond(edit connection: listener.Connection, line: [u8]) -> Text {
   }
 }
 
-// A search through many thin layers is slow, so it runs on another thread, and outside any change.
-fn find_blend(edit connection: listener.Connection, stock: [Draw], order: Order) -> List<Draw> {
+// Slow searches take turns, so that they can't hold up the quick ones. A caller that's in line
+// holds no copy of the stock, and its search starts from what the bins hold when its turn comes.
+inline fn find_blend(
+  edit connection: listener.Connection,
+  order: Order,
+  read_stock: fn() -> List<Draw> fails Refusal,
+) -> List<Draw> {
+  connection.flush()
+  if blend.is_quick(read_stock(), order) { return search(edit connection, read_stock(), order) }
+
+  slots.run_when_free(
+    "slow searches",
+    () => if listener.is_draining() { none } else { max_slow_searches },
+    max_wait_for_turn,
+    () => search(edit connection, read_stock(), order),
+  ) else fail listener.EndReason.full
+}
+
+// It runs on another thread, and outside any change.
+fn search(edit connection: listener.Connection, stock: [Draw], order: Order) -> List<Draw> {
   proved require blend.is_stock_for(stock, order)
   claim if succeeds { blend.fills(result, order) }
 
-  connection.flush()
   connection.reserve_memory(blend.memory_needed(stock, order))
   cores.compute(() => blend.plan(stock, order)) else fail listener.EndReason.aborted
 }

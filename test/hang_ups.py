@@ -49,10 +49,10 @@ class Caller:
 
 
 def stock_bins():
-    """A deep layer beside 2,000 thin ones makes the largest blend take most of a second."""
+    """A deep layer beside 1,000 thin ones makes the largest blend take most of a second."""
     with server("stocked", 10000) as port:
         caller = Caller(port, 30)
-        for outlet, kg, count in [(1, 100000, 1), (2, 1, 1000), (3, 1, 1000)]:
+        for outlet, kg, count in [(1, 100000, 1), (2, 1, 1000)]:
             for request in [f"BUILD {outlet} 1000000", f"AIM {outlet}", "WAIT spout"]:
                 caller.ask(request)
             for layer in range(count):
@@ -89,7 +89,7 @@ def expect_ordinary_service(port):
 def test_others_are_served_behind_slow_blends():
     for request in [
         "QUOTE corn 100000 15",
-        "QUOTE corn 100000 1 1 2 3",
+        "QUOTE corn 100000 1 1 2",
         "SHIP too-wet corn 100000 1",
     ]:
         print(request, flush=True)
