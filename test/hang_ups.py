@@ -5,21 +5,27 @@ The test runner sets PROGRAM, and starts this in an empty folder.
 """
 import contextlib
 import os
+import resource
 import shutil
 import socket
 import subprocess
 import tempfile
 
 CROWD = 300
+FEW_FILES = 256  # Too few for the server to keep a whole crowd's connections open.
 PROMPT = 5  # Seconds, for a reply that usually takes milliseconds.
 
 
 @contextlib.contextmanager
-def server(folder, speed):
+def server(folder, speed, max_files=None):
+    def limit_files():
+        if max_files:
+            resource.setrlimit(resource.RLIMIT_NOFILE, (max_files, max_files))
+
     command = [os.environ["PROGRAM"], "--port", "0", "--data", folder, "--speed", str(speed)]
-    with subprocess.Popen(command, stdout=subprocess.PIPE, text=True) as process:
+    with subprocess.Popen(command, stdout=subprocess.PIPE, preexec_fn=limit_files) as process:
         try:
-            yield int(process.stdout.readline().split(":")[-1])
+            yield int(process.stdout.readline().split(b":")[-1])
         finally:
             process.kill()
 
@@ -62,10 +68,10 @@ def stock_bins():
 
 
 @contextlib.contextmanager
-def stocked_server():
+def stocked_server(max_files=None):
     with tempfile.TemporaryDirectory(dir=".") as folder:
         shutil.copytree("stocked", folder, dirs_exist_ok=True)
-        with server(folder, 1) as port:
+        with server(folder, 1, max_files) as port:
             yield port
 
 
@@ -107,6 +113,18 @@ def test_slow_blends_that_arrive_together_are_all_found():
             assert caller.receive()[1] == "blend crop=corn kg=100000 moisture=14.00 damage=0.00"
 
 
+def test_lift_can_be_stopped_behind_abandoned_waits():
+    with stocked_server(FEW_FILES) as port:
+        caller = Caller(port)
+        for request in ["BUILD 3 1000000", "AIM 3", "WAIT spout"]:
+            caller.ask(request)
+        for request in ["RECEIVE long 1 corn 100000 14 0", "LIFT 1 3"]:
+            caller.ask(request)
+        abandon(port, "WAIT lift")
+        assert Caller(port).ask("STOP") == ["OK"]
+
+
 stock_bins()
+test_lift_can_be_stopped_behind_abandoned_waits()
 test_slow_blends_that_arrive_together_are_all_found()
 test_others_are_served_behind_slow_blends()
