@@ -58,7 +58,7 @@ def stock_bins():
     """A deep layer beside 1,000 thin ones makes the largest blend take most of a second."""
     with server("stocked", 10000) as port:
         caller = Caller(port, 30)
-        for outlet, kg, count in [(1, 100000, 1), (2, 1, 1000)]:
+        for outlet, kg, count in [(2, 1, 1000), (1, 100000, 1)]:
             for request in [f"BUILD {outlet} 1000000", f"AIM {outlet}", "WAIT spout"]:
                 caller.ask(request)
             for layer in range(count):
@@ -113,18 +113,49 @@ def test_slow_blends_that_arrive_together_are_all_found():
             assert caller.receive()[1] == "blend crop=corn kg=100000 moisture=14.00 damage=0.00"
 
 
-def test_lift_can_be_stopped_behind_abandoned_waits():
+def start_long_jobs(caller, elevator):
+    """Starts a truck, and either the lift or the spout, since they can't move at once."""
+    for request in ["BUILD 13 1000000", "RECEIVE long 1 corn 100000 14 0"]:
+        caller.ask(request)
+    caller.ask("SHIP long corn 20000 14")
+    caller.ask("LIFT 1 1" if elevator == "lift" else "AIM 13")
+
+
+def test_others_are_served_behind_waits():
+    for elevator, request in [
+        ("spout", "WAIT spout"),
+        ("lift", "WAIT lift"),
+        ("lift", "WAIT truck"),
+        ("lift", "WAIT spout\nWAIT lift\nWAIT truck"),
+    ]:
+        print(request, flush=True)
+        with stocked_server(FEW_FILES) as port:
+            start_long_jobs(Caller(port), elevator)
+            abandon(port, request)
+            assert Caller(port).ask("STOP") == ["OK"]
+
+
+def test_caller_who_stays_is_answered_behind_waits():
     with stocked_server(FEW_FILES) as port:
-        caller = Caller(port)
-        for request in ["BUILD 3 1000000", "AIM 3", "WAIT spout"]:
-            caller.ask(request)
-        for request in ["RECEIVE long 1 corn 100000 14 0", "LIFT 1 3"]:
-            caller.ask(request)
-        abandon(port, "WAIT lift")
-        assert Caller(port).ask("STOP") == ["OK"]
+        caller = Caller(port, 30)
+        caller.ask("SHIP t corn 500 14")
+        abandon(port, "WAIT truck")
+        assert caller.ask("WAIT truck") == ["OK"]
+        assert caller.ask("STATUS")[3] == "truck none"
+
+
+def test_piped_script_gets_its_replies():
+    with stocked_server(FEW_FILES) as port:
+        caller = Caller(port, 30)
+        caller.send("AIM 2\nSHIP t corn 200 14\nWAIT spout\nWAIT truck\nSTATUS")
+        caller.socket.shutdown(socket.SHUT_WR)
+        replies = [caller.receive() for _ in range(5)]
+        assert replies[4] == ["OK 3", "spout still at=2", "lift still", "truck none"]
 
 
 stock_bins()
-test_lift_can_be_stopped_behind_abandoned_waits()
+test_piped_script_gets_its_replies()
 test_slow_blends_that_arrive_together_are_all_found()
 test_others_are_served_behind_slow_blends()
+test_others_are_served_behind_waits()
+test_caller_who_stays_is_answered_behind_waits()
