@@ -28,4 +28,5 @@
 - Reported averages of moisture and damage are rounded up to two places. So ordering at the moisture that `ERR too_wet` names will work, if the bins haven't changed.
 - The machinery stands still while the server is down or can't save, and that time isn't made up.
 - `WAIT` is for the machine and not for one job, so it may go on waiting if another caller starts that machine again at once.
+- A caller that closes its sending side during a `WAIT` still gets its reply, unless such callers already hold a quarter of the server's connections. Then it gets `ERR overloaded`.
 - The server closes a connection after `ERR down`, `ERR overloaded`, a line that isn't a command, a line of over 1,024 bytes, or a minute of silence between requests. A shutdown closes it with no reply to a `WAIT`.

@@ -25,10 +25,11 @@ pub const options: listener.Options = listener.Options {
 }
 
 pub fn handle_connection(edit connection: listener.Connection) {
+  var has_peer_closed = false  // The listener says so only once.
   loop {
     connection.mark_idle()  // A shutdown doesn't wait for a connection that is between requests.
     line = connection.read_line(max_line_size)
-    reply = respond(edit connection, line) catch e {
+    reply = respond(edit connection, edit has_peer_closed, line) catch e {
       match e {
         // The caller may be speaking another protocol, so its later lines mustn't run as commands.
         Refusal(:unknown) => return connection.send("{refuse(:unknown)}\n")
@@ -56,7 +57,7 @@ pub fn send_goodbye(socket: net.Conn, reason: listener.EndReason) {
 
 fn refuse(reason: Refusal) -> Text { "ERR {reason.name} {reason.explanation}" }
 
-fn respond(edit connection: listener.Connection, line: [u8]) -> Text {
+fn respond(edit connection: listener.Connection, edit has_peer_closed: Bool, line: [u8]) -> Text {
   match protocol.parse(line) {
     :query(query) => reports.answer(database.state(), query)
     :command(command) =>
@@ -75,7 +76,7 @@ fn respond(edit connection: listener.Connection, line: [u8]) -> Text {
       reports.describe_blend(draws)
     }
     :wait(machine) => {
-      wait_until_idle(edit connection, machine)
+      wait_until_idle(edit connection, edit has_peer_closed, machine)
       "OK"
     }
   }
@@ -108,12 +109,28 @@ fn search(edit connection: listener.Connection, stock: [Draw], order: Order) -> 
   cores.compute(() => blend.plan(stock, order)) else fail listener.EndReason.aborted
 }
 
-// A caller that has closed its sending side, as a piped script does, still gets its reply.
-fn wait_until_idle(edit connection: listener.Connection, machine: Machine) {
+// A caller that has closed its sending side, as a piped script does, still gets its reply. But one
+// that has hung up looks just the same, so together they may hold only a quarter of the
+// connections.
+fn wait_until_idle(
+  edit connection: listener.Connection,
+  edit has_peer_closed: Bool,
+  machine: Machine,
+) {
   connection.flush()
-  while database.state().is_busy(machine) {
-    if listener.is_draining() { fail listener.EndReason.draining }
-    news = database.watch(plant => not plant.is_busy(machine))
-    _ = connection.wait_for(news.key, 500ms, () => news.is_due())
+  while not has_peer_closed and database.state().is_busy(machine) {
+    has_peer_closed = wait_for_news(edit connection, machine) is :peer_closed
   }
+
+  if not database.state().is_busy(machine) { return }
+  limit = slots.Limit { name: "closed waits", max_per_key: options.effective_max_connections() / 4 }
+  slots.try_run(limit, "", () => {
+    while database.state().is_busy(machine) { _ = wait_for_news(edit connection, machine) }
+  }) else fail listener.EndReason.full
+}
+
+fn wait_for_news(edit connection: listener.Connection, machine: Machine) -> listener.WaitResult {
+  if listener.is_draining() { fail listener.EndReason.draining }
+  news = database.watch(plant => not plant.is_busy(machine))
+  connection.wait_for(news.key, 500ms, () => news.is_due())
 }

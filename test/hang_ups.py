@@ -68,15 +68,15 @@ def stock_bins():
 
 
 @contextlib.contextmanager
-def stocked_server(max_files=None):
+def stocked_server(max_files=None, speed=1):
     with tempfile.TemporaryDirectory(dir=".") as folder:
         shutil.copytree("stocked", folder, dirs_exist_ok=True)
-        with server(folder, 1, max_files) as port:
+        with server(folder, speed, max_files) as port:
             yield port
 
 
-def abandon(port, request):
-    for _ in range(CROWD):
+def abandon(port, request, count=CROWD):
+    for _ in range(count):
         caller = Caller(port)
         caller.ask("PITS")  # This keeps the crowd from arriving faster than it's accepted.
         caller.send(request)
@@ -135,6 +135,19 @@ def test_others_are_served_behind_waits():
             assert Caller(port).ask("STOP") == ["OK"]
 
 
+def test_others_are_served_behind_second_waits():
+    """The server is told of a hang-up only once, and here that's in the first of two WAITs."""
+    with stocked_server(FEW_FILES, speed=10) as port:
+        caller = Caller(port)
+        for request in ["RECEIVE long 1 corn 100000 14 0", "LIFT 1 1"]:
+            caller.ask(request)
+        for truck in range(10):
+            caller.ask(f"SHIP t{truck} corn 300 14 1")
+            abandon(port, "WAIT truck\nWAIT lift", CROWD // 10)
+            caller.ask("WAIT truck")
+        assert Caller(port).ask("STOP") == ["OK"]
+
+
 def test_caller_who_stays_is_answered_behind_waits():
     with stocked_server(FEW_FILES) as port:
         caller = Caller(port, 30)
@@ -158,4 +171,5 @@ test_piped_script_gets_its_replies()
 test_slow_blends_that_arrive_together_are_all_found()
 test_others_are_served_behind_slow_blends()
 test_others_are_served_behind_waits()
+test_others_are_served_behind_second_waits()
 test_caller_who_stays_is_answered_behind_waits()
