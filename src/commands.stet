@@ -4,6 +4,13 @@ import ./protocol { Command }
 
 // Returns the reply.
 pub fn run(edit plant: Plant, command: Command) -> Text {
+  // The plant is asked for just what the caller asked for.
+  claim before Plant.build_bin(_, bin, capacity) { command == :build(bin, capacity) }
+  claim before Plant.receive(_, pit, load) { command == :receive(pit, load) }
+  claim before Plant.aim(_, bin) { command == :aim(bin) }
+  claim before Plant.start_lift(_, pit, bin) { command == :lift(pit, bin) }
+  claim before Plant.stop_lift(_) { command == :stop }
+
   match command {
     :build(bin, capacity) => plant.build_bin(bin, capacity)
     :receive(pit, load) => plant.receive(pit, load)

@@ -87,6 +87,11 @@ pub fn Loading.adjust_gates(edit self) -> List<Portion>? {
   claim never panics
   claim @has_open_gate() and @draws == old @draws
 
+  // A new setting lasts until some layer has run out.
+  claim if result is not none {
+    any gate, share in @shares { 0 < share == kg_at_gate(@draws[gate]) }
+  }
+
   if @shares.any(share => share > 0) { return none }
   @shares = metering.shares_until_next_layer(@draws)
 

@@ -66,7 +66,12 @@ pub fn Plant.is_busy(self, machine: Machine) -> Bool {
   }
 }
 
-pub fn Plant.is_moving(self) -> Bool { Machine.all.any(machine => @is_busy(machine)) }
+// The clock ticks only while this is true.
+pub fn Plant.is_moving(self) -> Bool {
+  claim result == (@elevator.motion is not :still or @bay is not none)
+
+  Machine.all.any(machine => @is_busy(machine))
+}
 
 pub fn Plant.run_for(edit self, seconds: Int) {
   // A job that a caller was told OK for never jams, and nothing else here can panic, apart from the
@@ -112,6 +117,11 @@ fn Plant.bin_to_edit(edit self, id: BinId) -> edit Bin {
 }
 
 pub fn Plant.build_bin(edit self, id: BinId, capacity: Capacity) {
+  claim succeeds == ((old @bins).row(id) is none)
+  claim if succeeds {
+    @bins.row(id) is some(bin) and bin.capacity == capacity and bin.layers.size == 0
+  }
+
   claim if is_sound(old self) { is_sound(self) }
 
   if @bins.has(id) { fail Refusal.exists }
@@ -136,6 +146,12 @@ pub fn Plant.receive(edit self, pit: PitId, load: Layer) {
 }
 
 pub fn Plant.aim(edit self, bin: BinId) {
+  claim succeeds == (@bins.row(bin) is not none and old @elevator.motion is not :lifting(_))
+  claim if succeeds {
+    @elevator.outlet == old @elevator.outlet
+      and @elevator.motion == if bin == @elevator.outlet { :still } else { :turning(bin) }
+  }
+
   claim if is_sound(old self) { is_sound(self) }
 
   if not @bins.has(bin) { fail Refusal.missing }
@@ -173,7 +189,11 @@ pub fn Plant.start_lift(edit self, pit: PitId, id: BinId) -> Kg {
   kg
 }
 
-pub fn Plant.stop_lift(edit self) { @elevator.close_pit() }
+pub fn Plant.stop_lift(edit self) {
+  claim if @elevator.motion is :lifting(run) { run.kg_to_scoop == 0 }
+
+  @elevator.close_pit()
+}
 
 fn Plant.run_elevator(edit self) {
   claim if is_sound(old self) { is_sound(self) }
@@ -279,6 +299,15 @@ fn Plant.unpromised_layers(self, id: BinId, take bin: Bin) -> List<Layer> {
 
 // The ticket is checked first, so that a retry is told it's a repeat even if the grain has gone.
 pub fn Plant.stock_to_ship(self, shipment: Ticket, order: Order, chosen: [BinId]) -> List<Draw> {
+  // An order is planned on every bin that it may use, and on no other.
+  claim if succeeds {
+    every row in @bins.entries() { is_offered(row.0, row.1, result, order, chosen) }
+  }
+
+  claim if succeeds {
+    every draw in result { chosen.size == 0 or chosen.has(draw.bin) }
+  }
+
   @check_can_ship(shipment)
   @stock_for(order, chosen)
 }

@@ -8,6 +8,7 @@ import server/rules
 import server/slots
 import ./blend { Draw, Order, TooWet }
 import ./commands
+import ./loads
 import ./plant { Machine, database }
 import ./protocol
 import ./refusal { Refusal }
@@ -103,7 +104,13 @@ inline fn find_blend(
 // It runs on another thread, and outside any change.
 fn search(edit connection: listener.Connection, stock: [Draw], order: Order) -> List<Draw> {
   proved require blend.is_stock_for(stock, order)
-  claim if succeeds { blend.fills(result, order) }
+  claim if succeeds {
+    blend.fills(result, order) and blend.are_drawn_from(result, stock)
+  }
+
+  // The search is given all of the stock, so a refusal means that no load would do.
+  claim if fails Refusal(_) { blend.kg_drawn(stock) < order.kg }
+  claim if fails TooWet(_) { not loads.has_load(stock, order.kg, order.moisture.units) }
 
   connection.reserve_memory(blend.memory_needed(stock, order))
   cores.compute(() => blend.plan(stock, order)) else fail listener.EndReason.aborted
