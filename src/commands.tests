@@ -41,6 +41,16 @@ fn Plant.store(edit self, bin: Int, ticket: Str, load: Str) {
   expect @send("LIFT 1 {bin}").starts_with("OK") and @send("WAIT lift") == "OK"
 }
 
+fn Plant.seconds_to_rest(edit self) -> Int {
+  var seconds = 0
+  while @is_moving() {
+    @run_one_second()
+    seconds += 1
+  }
+
+  seconds
+}
+
 fn plant_after(lines: [Str]) -> Plant {
   var plant = Plant()
   for line in lines { expect plant.send(line).starts_with("OK") }
@@ -92,6 +102,26 @@ test "the spout turns the shorter way, and can be sent elsewhere as it goes" {
   expect plant.send("AIM 2") == "OK"
   plant.run_for(3)
   expect plant.send("STATUS").lines()[1] == "spout still at=2"
+}
+
+test "from any outlet, the spout reaches any other in a second for each that it passes" {
+  var plant = Plant()
+  for bin in 1..=24 { expect plant.send("BUILD {bin} 1") == "OK" }
+  for from in 1..=24 {
+    for to in 1..=24 {
+      expect plant.send("AIM {from}") == "OK" and plant.send("WAIT spout") == "OK"
+      expect plant.send("AIM {to}") == "OK"
+      apart = (to - from).abs()
+      expect plant.seconds_to_rest() == min(apart, 24 - apart) and plant.elevator.outlet == to
+    }
+  }
+}
+
+test "the lift scoops 50 kg a second, and its last bucket is up 10 seconds later" {
+  kg = each(1, 49, 50, 51, 499, 500, 501, 99_999, 100_000)
+  var plant = plant_after(["BUILD 1 100000", "RECEIVE a 1 corn {kg} 14 0", "LIFT 1 1"])
+  expect plant.seconds_to_rest() == kg.ceil_div(50) + 10
+  expect plant.send("DELIVERY a").lines()[2..] == ["bin 1 kg={kg}"]
 }
 
 test "deliveries stack up in a bin" {
@@ -353,7 +383,7 @@ test "whatever callers ask and whenever, each kilogram goes where it should" (se
       before = copy plant
       plant.run_one_second()
       model.follow_second(before, plant)
-      expect audit.conserves_grain(before, plant)
+      expect audit.conserves_grain(before, plant) and audit.fills_orders(before, plant)
     }
   }
 
@@ -395,5 +425,22 @@ test "whatever callers ask, the reports add up and the machinery comes to rest" 
     weights = weights_in(plant.send("SHIPMENT {shipment}"))
     expect weights[0] == order.kg and weights[1] == order.kg and weights[2..].sum() == order.kg
     expect weights_in(plant.send("GATES {shipment}")).sum() == order.kg
+  }
+}
+
+test "whatever is being loaded, a quote is the one that's given once the truck has left" (
+  seed: u32,
+) {
+  var rng = random.new(seed)
+  var plant = plant_after(["BUILD 1 200", "BUILD 2 400", "BUILD 3 900"])
+  for ticket in 0..120 {
+    _ = plant.send(random_request(edit rng, ticket, plant.elevator.outlet))
+    plant.run_for([0, 1, 2, 15][rng.below(4)])
+    if not plant.is_busy(:truck) or plant.is_busy(:lift) { continue }
+
+    var later = copy plant
+    expect later.send("WAIT truck") == "OK"
+    request = "QUOTE corn {1 + rng.below(250)} {10 + rng.below(11)}"
+    expect plant.send(request) == later.send(request)
   }
 }

@@ -95,3 +95,58 @@ test "as many as 24 gates load a truck from very uneven layers" (seed: u32) {
   var rng = random.new(seed)
   expect_loaded_as_planned(uneven_stock(edit rng, each(24, 100_000)))
 }
+
+// How much more water `part` has than it would at the average moisture of `whole`, in 0.1 g.
+fn extra_water(part: [Layer], whole: [Layer]) -> Int {
+  grain.water(part) - weight(part) * grain.water(whole) / weight(whole)
+}
+
+test "with wet and dry grain at the gates, the stream is the average of what's left" (
+  bins: SmallBins,
+) {
+  var left = stock_of(bins, scale: 1_000)
+  if blend.all_layers(left).is_empty() { return }
+
+  (settings, _) = load_truck(left)
+  for setting in settings {
+    whole = blend.all_layers(left)
+    extras = left
+      .filter_map(draw => draw.layers.first())
+      .map(it => extra_water([Layer { ..it, kg: 1 }], whole))
+    if extras.any(extra => extra > 0) and extras.any(extra => extra < 0) {
+      // Each gate's share may be rounded by half a kilogram.
+      expect 2 * extra_water(setting.map(it => it.layer), whole).abs()
+        <= extras.sum(extra => extra.abs() + 1) + 2
+    }
+
+    for portion in setting {
+      _ = grain.take_from_bottom(edit left[portion.bin - 1].layers, portion.layer.kg)
+    }
+  }
+}
+
+test "the belt runs full until a setting's last second, and each gate keeps to its share of it" (
+  bins: SmallBins,
+) {
+  draws = stock_of(bins, scale: 137)
+  if blend.all_layers(draws).is_empty() { return }
+
+  (settings, seconds) = load_truck(draws)
+  var second = 0
+  for setting in settings {
+    var due = weights(setting)
+    while due.sum() > 0 {
+      (total, passed) = (due.sum(), seconds[second])
+      expect weights(passed).sum() == min(total, 100)
+      for gate, portion in setting {
+        kg = weights(passed.filter(it => it.bin == portion.bin)).sum()
+        expect (kg * total - due[gate] * min(total, 100)).abs() < total  // It's within a kilogram.
+        due[gate] -= kg
+      }
+
+      second += 1
+    }
+  }
+
+  expect second == seconds.size
+}
