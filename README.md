@@ -83,7 +83,7 @@ A request is one line of words. The reply is `OK …` or `ERR word explanation`,
 
 Weights are whole kilograms, up to 100,000 for a truck and 1,000,000,000 for a bin. Moisture and damage are percentages with up to two decimal places. Tickets and crops are up to 32 lower-case letters, digits and hyphens.
 
-A refused request changes nothing. After `ERR down` or no reply, a change may or may not have been saved. It's safe to send `RECEIVE` or `SHIP` again, since a ticket that has been used gets `ERR exists`.
+A refused request changes nothing. `ERR overloaded` closes the connection, and the request can be sent again on a new one. After `ERR down` or no reply, a change may or may not have been saved. It's safe to send `RECEIVE` or `SHIP` again, since a ticket that has been used gets `ERR exists`.
 
 ## What's proved
 
@@ -94,22 +94,24 @@ The numbers are those of the rules in NOTES.md.
 - Each delivery's kilograms in the pits, the lift, the bins and the trucks add up to what was received, with the same crop, moisture and damage. There's no other grain (3).
 - The cargo on record for each truck that has left has the ordered crop and weight, and is no wetter than its limit (5).
 - Deliveries, orders and the cargo of trucks that have left are never changed.
-- Once `LIFT` or `SHIP` is accepted, none of the machinery's checks can fail (8). The pit holds what's to be scooped, the bin has room and no other crop at every pour, and each bin gives the layer that the blend expects. Nothing else in a tick can panic, apart from the store's own checks on keys, which only tests cover.
-- Loading always finishes, since every second loads at least a kilogram. That it usually loads 100 is only tested.
+- Once `LIFT` or `SHIP` is accepted, none of the machinery's checks can fail (8). The pit holds what's to be scooped, the bin has room and no other crop at every pour, and each bin gives the layer that the blend expects. Nothing else in the machinery can panic, apart from the store's own checks on keys. Only tests cover those, and that the run-time checks on weights and cargo (below) let every fair tick through.
+- Every second of loading loads at least a kilogram, and the plant asks for seconds until every machine is at rest, so loading finishes. The clock that supplies them, and that the belt usually loads 100, are only tested.
 
 **Its parts.** These are about calls that don't panic, except where they say more.
 
 - **A bin** never holds two crops (1), or more than its capacity (7). A pour adds exactly what was poured, on top, and a draw takes exactly what was drawn, from the bottom (4).
-- **The spout** never turns with grain in the lift, or in a second when any is scooped or poured (2). It can be aimed whenever the lift isn't running.
+- **The spout** never turns with grain in the lift, or in a second when any is scooped or poured (2). It can be aimed at any bin whenever the lift isn't running, and then heads for that bin.
 - **`LIFT`** is accepted exactly when the pit has grain, the lift is idle, the spout is at rest over the named bin, and that bin isn't full and has no other crop. It sets out to move all that fits.
+- **`STOP`** leaves nothing more to be scooped.
+- **`BUILD`** is accepted exactly when the outlet has no bin, and makes an empty one of the given capacity.
 - **`RECEIVE`** is accepted exactly when the ticket is new and the pit is empty, and records the load that it's given.
-- **A blend** is found whenever some way of drawing from its bins would meet the limit, and the search always ends without a panic (6). A refusal as too wet names the lowest limit that would work. A blend has the ordered crop and weight, and is within the limit. It's less than a kilogram of water below that, unless no wetter load exists.
-- **A blend's bins** include every one that the order may use, as deep as the order could reach, if the bay is empty. `SHIP` requires that. What a `QUOTE` leaves out while a truck is loading is only tested.
+- **A blend** is found whenever some way of drawing from its bins would meet the limit, and the search always ends without a panic (6). A refusal as too wet names the lowest limit that would work. A blend has the ordered crop and weight, and is within the limit. It's less than a kilogram of water below that, unless no wetter load exists. That's 0.005 points on 20 tonnes, but a whole point on 100 kg, so for a small order only the tests say that it's close.
+- **A blend's bins** include every one that the order may use, as deep as the order could reach, if the bay is empty. `SHIP` requires that. If bins are named, there are no others. What a `QUOTE` leaves out while a truck is loading is only tested.
 - **A planned blend** starts loading exactly when its ticket is new, the bay is empty and its layers are still at the bottom of their bins.
 - **The gates** are never set to pass more than the layer that's at them, and each setting finishes some layer.
 - **Averages** of moisture and damage are by weight, and rounded up to the next 0.01. Choosing the layers that a report averages is only tested.
 
-**Where the proofs stop.** They start from a parsed request, and end before a reply is worded. They assume that the store keeps and returns rows as its authors say, and that memory and time don't run out. The plant's data isn't checked as a whole at startup, so the proofs of the whole plant suppose that an earlier version left it sound.
+**Where the proofs stop.** They start from a parsed request, and end before a reply is worded. `BUILD`, `RECEIVE`, `AIM` and `LIFT` never pass the plant other values than the request's. For `SHIP` and `QUOTE` each step is proved, but handing the request's order and bins from one step to the next is only tested. They assume that the store keeps and returns rows as its authors say, and that memory and time don't run out. The plant's data isn't checked as a whole at startup, so the proofs of the whole plant suppose that an earlier version left it sound.
 
 ## What's checked at run time
 
@@ -120,8 +122,9 @@ The first three rules of the whole plant are also checked on what each change ed
 - Parsing, the wording of replies, which refusal is named, and that the reports add up.
 - That the spout arrives and the lift finishes, and how long each machine takes.
 - That the gates keep the stream even, and that `GATES` lists what passed.
+- That slow blends, and callers who hang up, don't keep others from being served.
 - That a refused request changes nothing, and that races, crashes and disk failures lose nothing, while lifting or loading.
 
 Beside the proofs, blends are compared with a plain search, and gates are run to the end, on as many as 24 bins, with 1 kg beside 99,999 kg and moistures 0.01 apart. A model follows every kilogram through random days at the plant.
 
-`slow/largest.py tmp/main` fills every bin with 1,000 thin layers and ships 100 tonnes. Finding that blend takes about 9 seconds, during which other callers are served. An ordinary blend takes a few milliseconds, and test/hang_ups.py checks that it isn't held up by slow ones.
+`slow/largest.py tmp/main` fills every bin with 1,000 thin layers and ships 100 tonnes. Finding that blend takes about 9 seconds, during which other callers are served. An ordinary blend takes a few milliseconds, even behind a crowd of those.

@@ -160,7 +160,7 @@ pub fn Plant.aim(edit self, bin: BinId) {
 
 // Returns how much will be lifted. Whatever doesn't fit in the bin stays in the pit.
 pub fn Plant.start_lift(edit self, pit: PitId, id: BinId) -> Kg {
-  // It's refused only if it has to be, and moves all that fits.
+  // It's refused only for these reasons, and moves all that fits.
   claim succeeds
     == (old @elevator.motion is :still
       and old @elevator.outlet == id
