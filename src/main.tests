@@ -1,5 +1,7 @@
 // These tests run the real main on a simulated network, disk and clock.
+import sim
 import tasks
+import server/rules
 import server/scenarios {
   checkpoint, power_loss, send_sigterm, set_disk_fault, start, wait, write_bytes,
 }
@@ -191,5 +193,33 @@ test "the gates pause while the disk is full, and then carry on" {
     set_disk_fault(:ok)
     expect send("a", "WAIT truck") == "OK"
     expect send("a", "SHIPMENT t") == blended_truck
+  })
+}
+
+// Saves what a faulty earlier version might have left.
+fn save_unsound_plant() {
+  with saved_state.Store = database.open_in("data") {
+    database.change(rules.no_caller(), (state, tx) => {
+      tx.skip_proof()
+      plant.start_unsound_job(edit state)
+    })
+
+    database.close()
+  }
+}
+
+fn main_on_unsound_plant() -> u8 {
+  save_unsound_plant() catch _ { panic("the plant wasn't saved") }
+  main()
+}
+
+test "a failed check pauses the machinery, and the server goes on answering" {
+  sim.allow_panics(100)
+  scenarios.run(main_on_unsound_plant, settings: ["--port", "8090"], () => {
+    since = checkpoint()
+    wait(20s)
+    expect since.exit_codes().is_empty() and since.was_logged("the machinery is paused")
+    expect send("a", "STATUS").lines()[2]
+      == "lift running pit=1 delivery=a to_scoop=50 in_buckets=0"
   })
 }

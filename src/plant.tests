@@ -58,3 +58,11 @@ test "a truck can't leave too wet, or with another crop" {
     expect audit.fills_orders(before, after) == may_leave
   }
 }
+
+// ## Plants that no request could lead to
+
+// The lift is running, with nothing in its pit.
+pub fn start_unsound_job(edit plant: Plant) {
+  plant.build_bin(1, 100)
+  plant.elevator.start_lift(1, load("a", 50), 1)
+}
