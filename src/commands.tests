@@ -3,6 +3,7 @@ import random
 import ./audit
 import ./blend { TooWet }
 import ./grain { Layer }
+import ./plant { Jam }
 import ./refusal { Refusal }
 import ./reports
 
@@ -27,6 +28,7 @@ fn Plant.send(edit self, line: Str) -> Text {
     return match e {
       Refusal(reason) => reason.name
       TooWet(_) => "too_wet"
+      Jam(jam) => panic("{jam.broken_promise}")
     }
   }
 

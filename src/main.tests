@@ -1,5 +1,4 @@
 // These tests run the real main on a simulated network, disk and clock.
-import sim
 import tasks
 import server/rules
 import server/scenarios {
@@ -197,29 +196,33 @@ test "the gates pause while the disk is full, and then carry on" {
 }
 
 // Saves what a faulty earlier version might have left.
-fn save_unsound_plant() {
+fn save_unsound_plant(failing: plant.Check) {
   with saved_state.Store = database.open_in("data") {
     database.change(rules.no_caller(), (state, tx) => {
       tx.skip_proof()
-      plant.start_unsound_job(edit state)
+      plant.start_unsound_job(edit state, failing)
     })
 
     database.close()
   }
 }
 
-fn main_on_unsound_plant() -> u8 {
-  save_unsound_plant() catch _ { panic("the plant wasn't saved") }
+fn main_on_unsound_plant(failing: plant.Check) -> u8 {
+  save_unsound_plant(failing) catch _ { panic("the plant wasn't saved") }
   main()
 }
 
 test "a failed check pauses the machinery, and the server goes on answering" {
-  sim.allow_panics(100)
-  scenarios.run(main_on_unsound_plant, settings: ["--port", "8090"], () => {
+  (failing, reason, job) = each(
+    (plant.Check.scoop, "a pit isn't emptied", "to_scoop=10 in_buckets=0"),
+    (plant.Check.pour, "a bin takes all", "to_scoop=0 in_buckets=11"),
+    (plant.Check.draw, "a bin gives the layers", "shipment=t kg=0 of=10"),
+  )
+  scenarios.run(() => main_on_unsound_plant(failing), settings: ["--port", "8090"], () => {
     since = checkpoint()
     wait(20s)
-    expect since.exit_codes().is_empty() and since.was_logged("the machinery is paused")
-    expect send("a", "STATUS").lines()[2]
-      == "lift running pit=1 delivery=a to_scoop=50 in_buckets=0"
+    expect since.exit_codes().is_empty()
+    expect since.was_logged("the machinery is paused") and since.was_logged(reason)
+    expect send("a", "STATUS").contains(job)
   })
 }

@@ -14,6 +14,9 @@ import ./soundness {
   layers_in, loads_only_bay, log_is_numbered,
 }
 
+// A check of the machinery has failed, so the plant wasn't sound.
+pub data Jam { broken_promise: Literal }
+
 pub type Machine = spout | lift | truck
 
 // How much of one delivery is on one truck is kept under the shipment's ticket and the delivery's.
@@ -76,10 +79,10 @@ pub fn Plant.is_moving(self) -> Bool {
 pub fn Plant.run_for(edit self, seconds: Int) {
   // A job that a caller was told OK for never jams, and nothing else here can panic, apart from the
   // store's own checks on the types of keys.
-  claim if is_sound(old self) { jam never called }
-  claim never panics except [jam, store.Range.bounds, store.panic_key_has_wrong_type]
+  claim if is_sound(old self) { succeeds }
+  claim never panics except [store.Range.bounds, store.panic_key_has_wrong_type]
   claim terminates
-  claim loads_only_bay(old self, self)
+  claim if succeeds { loads_only_bay(old self, self) }
   claim if is_sound(old self) { is_sound(self) }
 
   // Loading always finishes.
@@ -95,23 +98,23 @@ pub fn Plant.run_for(edit self, seconds: Int) {
 }
 
 pub fn Plant.run_one_second(edit self) {
-  claim loads_only_bay(old self, self)
-  claim kg_to_load(self) <= max(kg_to_load(old self) - 1, 0)
+  claim if succeeds { loads_only_bay(old self, self) }
+  claim if succeeds { kg_to_load(self) <= max(kg_to_load(old self) - 1, 0) }
   claim if is_sound(old self) { is_sound(self) }
-  claim if is_sound(old self) { jam never called }
+  claim if is_sound(old self) { succeeds }
 
   @run_elevator()
   @run_gates()
 }
 
-// Every check of the machinery fails through here, so that a claim can say that none does.
-fn jam(broken_promise: Str) -> never { panic("{broken_promise}") }
+// Every check of the machinery fails through here. A panic in a tick would end the whole server.
+fn jam(broken_promise: Literal) -> never { fail Jam { broken_promise } }
 
 // ## Bins
 
 pub fn Plant.bin(self, id: BinId) -> Bin { @bins.get(id) else fail Refusal.missing }
 
-fn Plant.bin_to_edit(edit self, id: BinId) -> edit Bin {
+fn Plant.bin_to_edit(edit self, id: BinId) -> edit Bin fails Jam {
   edit bin = @bins.get_to_edit(id) else jam("a bin is never removed")
   bin
 }
@@ -197,7 +200,7 @@ pub fn Plant.stop_lift(edit self) {
 
 fn Plant.run_elevator(edit self) {
   claim if is_sound(old self) { is_sound(self) }
-  claim if is_sound(old self) { jam never called }
+  claim if is_sound(old self) { succeeds }
 
   proof soundness.top_layer_has_room(self)
   flow = @elevator.run_one_second() else return
@@ -221,10 +224,13 @@ fn Plant.scoop(edit self, pit: PitId, kg: Kg) {
 
 fn Plant.pour(edit self, id: BinId, poured: Layer) {
   claim @bins.differs_only_at(old @bins, id)
-  claim (old @bins).row(id) is some(was)
-    and @bins.row(id) is some(now)
-    and now.is_after_pour(was, poured)
-  claim if (old @bins).row(id) is some(was) and was.can_take(poured) { jam never called }
+  claim if succeeds {
+    (old @bins).row(id) is some(was)
+      and @bins.row(id) is some(now)
+      and now.is_after_pour(was, poured)
+  }
+
+  claim if (old @bins).row(id) is some(was) and was.can_take(poured) { succeeds }
 
   edit bin = @bin_to_edit(id)
   if not bin.can_take(poured) { jam("a bin takes all that its lift was started for") }
@@ -352,10 +358,10 @@ pub fn Plant.cargo_of(self, shipment: Ticket) -> List<Layer> {
 }
 
 fn Plant.run_gates(edit self) {
-  claim loads_only_bay(old self, self)
-  claim kg_to_load(self) <= max(kg_to_load(old self) - 1, 0)
+  claim if succeeds { loads_only_bay(old self, self) }
+  claim if succeeds { kg_to_load(self) <= max(kg_to_load(old self) - 1, 0) }
   claim if is_sound(old self) { is_sound(self) }
-  claim if is_sound(old self) { jam never called }
+  claim if is_sound(old self) { succeeds }
 
   var loading = @bay.take() else return
   if loading.is_done() { jam("a full truck has left the bay") }
@@ -367,7 +373,7 @@ fn Plant.run_gates(edit self) {
 
 fn Plant.log_setting(edit self, shipment: Ticket, take setting: List<Portion>) {
   claim if log_is_numbered(old @gate_log) { log_is_numbered(@gate_log) }
-  claim if log_is_numbered(old @gate_log) { jam never called }
+  claim if log_is_numbered(old @gate_log) { succeeds }
 
   key: (Ticket, Int) = (shipment, @gate_log.count_under(shipment) + 1)
   if @gate_log.has(key) { jam("a shipment's settings are numbered in turn") }
@@ -375,25 +381,30 @@ fn Plant.log_setting(edit self, shipment: Ticket, take setting: List<Portion>) {
 }
 
 fn Plant.run_belt(edit self, edit loading: Loading) {
-  claim if books_balance(old self) { books_balance(self) }
-  claim if bin_takes_lift(old self) { bin_takes_lift(self) }
-  claim if are_at_gates(old loading.draws, old @bins) { are_at_gates(loading.draws, @bins) }
+  claim if succeeds and books_balance(old self) { books_balance(self) }
+  claim if succeeds and bin_takes_lift(old self) { bin_takes_lift(self) }
+  claim if succeeds and are_at_gates(old loading.draws, old @bins) {
+    are_at_gates(loading.draws, @bins)
+  }
+
   claim loading.shipment == old loading.shipment and loading.order == old loading.order
-  claim has_gained(
-    old @cargo,
-    @cargo,
-    loading.shipment,
-    loading.loaded_kg - old loading.loaded_kg,
-    loading.loaded_water - old loading.loaded_water,
-  )
-  claim if cargo_was_ordered(old @cargo, @shipments)
+  claim if succeeds {
+    has_gained(
+      old @cargo,
+      @cargo,
+      loading.shipment,
+      loading.loaded_kg - old loading.loaded_kg,
+      loading.loaded_water - old loading.loaded_water,
+    )
+  }
+
+  claim if succeeds
+      and cargo_was_ordered(old @cargo, @shipments)
       and @shipments.row(loading.shipment) == loading.order {
     cargo_was_ordered(@cargo, @shipments)
   }
 
-  claim if books_balance(old self) and are_at_gates(old loading.draws, old @bins) {
-    jam never called
-  }
+  claim if books_balance(old self) and are_at_gates(old loading.draws, old @bins) { succeeds }
 
   portions = loading.run_one_second()
   proof soundness.portions_are_at_gates(portions, old loading.draws, loading.draws, @bins)
@@ -423,25 +434,32 @@ fn Plant.run_belt(edit self, edit loading: Loading) {
 }
 
 fn Plant.move_to_truck(edit self, shipment: Ticket, portion: Portion) {
-  claim if books_balance(old self) { books_balance(self) }
-  claim if bin_takes_lift(old self) { bin_takes_lift(self) }
-  claim is_taken(portion.layer, layers_in(old @bins, portion.bin), layers_in(@bins, portion.bin))
+  claim if succeeds and books_balance(old self) { books_balance(self) }
+  claim if succeeds and bin_takes_lift(old self) { bin_takes_lift(self) }
+  claim if succeeds {
+    is_taken(portion.layer, layers_in(old @bins, portion.bin), layers_in(@bins, portion.bin))
+  }
+
   claim @bins.differs_only_at(old @bins, portion.bin)
-  claim has_gained(
-    old @cargo,
-    @cargo,
-    shipment,
-    portion.layer.kg,
-    portion.layer.kg * portion.layer.grain.moisture.units,
-  )
-  claim if cargo_was_ordered(old @cargo, @shipments)
+  claim if succeeds {
+    has_gained(
+      old @cargo,
+      @cargo,
+      shipment,
+      portion.layer.kg,
+      portion.layer.kg * portion.layer.grain.moisture.units,
+    )
+  }
+
+  claim if succeeds
+      and cargo_was_ordered(old @cargo, @shipments)
       and @shipments.row(shipment)?.crop == portion.layer.grain.crop {
     cargo_was_ordered(@cargo, @shipments)
   }
 
   claim if books_balance(old self)
       and is_bottom_of([portion.layer], layers_in(old @bins, portion.bin)) {
-    jam never called
+    succeeds
   }
 
   key: CargoKey = (shipment, portion.layer.grain.delivery)
@@ -453,7 +471,9 @@ fn Plant.move_to_truck(edit self, shipment: Ticket, portion: Portion) {
 }
 
 fn Plant.add_cargo(edit self, key: CargoKey, added: Layer) {
-  claim has_gained(old @cargo, @cargo, key.0, added.kg, added.kg * added.grain.moisture.units)
+  claim if succeeds {
+    has_gained(old @cargo, @cargo, key.0, added.kg, added.kg * added.grain.moisture.units)
+  }
 
   loaded = @cargo.get(key) else return @cargo.put(key, added)
   if loaded.grain != added.grain { jam("all of a delivery's grain is alike") }

@@ -2,7 +2,7 @@
 import ./samples { load }
 
 // Returns the rule that an edit breaks, in a plant whose truck has 100 kg of the 200 it ordered.
-fn broken_rule(make_edit: fn(edit Plant) fails Refusal) -> Text {
+fn broken_rule(make_edit: fn(edit Plant) fails Refusal | Jam) -> Text {
   var before = Plant()
   before.build_bin(1, 1_000)
   before.receive(1, load("a", 300))
@@ -61,8 +61,20 @@ test "a truck can't leave too wet, or with another crop" {
 
 // ## Plants that no request could lead to
 
-// The lift is running, with nothing in its pit.
-pub fn start_unsound_job(edit plant: Plant) {
-  plant.build_bin(1, 100)
-  plant.elevator.start_lift(1, load("a", 50), 1)
+pub type Check = scoop | pour | draw
+
+// Starts a job that will fail that check.
+pub fn start_unsound_job(edit plant: Plant, failing: Check) {
+  plant.build_bin(1, 10)
+  match failing {
+    :scoop => plant.elevator.start_lift(1, load("a", 10), 1)  // The pit is empty.
+    :pour => {
+      plant.receive(1, load("a", 11))
+      plant.elevator.start_lift(1, load("a", 11), 1)  // The bin is too small.
+    }
+    :draw => {
+      order = Order { crop: "corn", kg: 10, moisture: 14 }
+      plant.bay = Loading.start("t", order, [Draw { bin: 1, layers: [load("a", 10)] }])
+    }
+  }
 }
