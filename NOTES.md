@@ -1,18 +1,11 @@
 # Notes
 
 ## Open questions
-- **Is the requested moisture also the blend's limit?** SPEC.md speaks of both. Here they're one number: the plant aims for it, to within the swap of one kilogram, and never goes over. If all the grain is drier than that, the truck is loaded with the wettest blend there is, and isn't refused.
-- **Which blend, if several would do?** Here it's one between the driest load and the wettest. With bins at 10%, 14% and 20%, an order at 14% draws on the first and the last, and leaves the one that matches. An order of 1 or 2 kg from them comes out at 10%. The plant could instead prefer the fewest bins, or the oldest grain.
-- **Does the limit apply to the whole truck, or to every moment of loading?** Here it's the whole truck, by weight. So a wet layer may be drawn to reach a dry one above it.
-- **What is "quality"?** Here it's the percentage of damaged kernels. It's kept for each layer and reported for each shipment, but no blend is refused for it.
-- **Who may call?** SPEC.md names no users, so there's no sign-in, and the server listens only on the loopback address.
-- **May the spout turn while a truck is loading?** Here it may, since that grain doesn't pass through it. Read strictly, SPEC.md's "while grain is flowing" would lock it then too.
 - **Should `WAIT` be for the caller's own job?** Here it's for the machine, so it may go on waiting if another caller starts that machine again at once. Beside a caller that keeps retrying `LIFT`, that happens about half the time. It could instead end with the job that was running when it was sent.
-- **How long should records be kept?** Here it's for good, and in memory, at about 600 bytes for a delivery and its shipment. Once memory is full, new ones get `ERR down`. They could instead be kept on disk, or expire.
 
 ## Rules that must always hold
 1. Different crops never share a bin.
-2. The spout never turns while grain is flowing, and that includes grain still riding up the lift.
+2. The spout never turns while grain is flowing through it, or still riding up the lift. It may turn while a truck loads, since that grain doesn't pass through it.
 3. Every kilogram shipped traces to one delivery. None is lost, invented or shipped twice.
 4. Grain leaves a bin from the bottom, in the order that it came in.
 5. No truck leaves wetter than its limit, or with another crop or weight than was ordered.
@@ -24,12 +17,18 @@
 - A pit holds one delivery at a time. What doesn't fit in a bin when `LIFT` starts, or is left by `STOP`, stays in the pit and can go to another bin.
 - A bin takes any crop once it's empty. It's never removed or resized. At 1,000 layers it's full, even for the rest of its top layer's delivery.
 - The spout goes the shorter way around, and can be aimed elsewhere while it turns.
+- The requested moisture is both the aim and the limit. If all the grain is drier than that, the truck gets the wettest blend there is.
+- The limit holds for the whole truck, by weight. So a wet layer may be drawn to reach a dry one above it.
+- A blend needn't prefer a matching bin, the fewest bins or the oldest grain. Within the swap of one kilogram is close enough, even for a tiny order.
+- Quality is the percentage of damaged kernels. It's kept for each layer and reported for each shipment, but nothing is refused for it.
 - One truck is loaded at a time. Loading can't be canceled, since a part of a blend may be over the limit.
 - A bin can be filled while it's drawn. A blend counts only grain that's already in the bins, and not promised to the truck in the bay.
 - Blends that take more than about a tenth of a second to find are worked out two at a time. One that has waited 30 seconds for its turn gets `ERR overloaded`, and changes nothing. Quicker ones never wait for a turn.
 - A quote reserves nothing. `SHIP` gets `ERR changed` if another truck took its layers while its blend was being worked out.
 - Deliveries and shipments have separate tickets.
 - Reported averages of moisture and damage are rounded up to two places. So ordering at the moisture that `ERR too_wet` names will work, if the bins haven't changed.
+- Records are kept for good, in memory. Once that's full, new ones get `ERR down`.
+- There's no sign-in, and the server listens only on the loopback address.
 - The machinery stands still while the server is down or can't save, and that time isn't made up.
 - A caller that closes its sending side during a `WAIT` still gets its reply, unless such callers already hold a quarter of the server's connections. Then it gets `ERR overloaded`.
 - The server closes a connection after `ERR down`, `ERR overloaded`, a line that isn't a command, a line of over 1,024 bytes, or a minute of silence between requests. A shutdown closes it with no reply to a `WAIT`, or to a blend that takes more than a few seconds longer to find.

@@ -83,6 +83,8 @@ A request is one line of words. The reply is `OK …` or `ERR word explanation`,
 
 Weights are whole kilograms, up to 100,000 for a truck and 1,000,000,000 for a bin. Moisture and damage are percentages with up to two decimal places. Tickets and crops are up to 32 lower-case letters, digits and hyphens.
 
+Every delivery and shipment is kept for good, and in memory, at about 600 bytes for a delivery and its shipment. So memory limits how many there can be. Once three quarters of it is in use, a request that adds a record gets `ERR down`. The limit is `STET_MEMORY` if that's set, and otherwise the machine's memory.
+
 A refused request changes nothing. `ERR overloaded` closes the connection, and the request can be sent again on a new one. After `ERR down` or no reply, a change may or may not have been saved. It's safe to send `RECEIVE` or `SHIP` again, since a ticket that has been used gets `ERR exists`.
 
 ## What's proved
@@ -100,7 +102,7 @@ The numbers are those of the rules in NOTES.md.
 **Its parts.** These are about calls that don't panic, except where they say more.
 
 - **A bin** never holds two crops (1), or more than its capacity (7). A pour adds exactly what was poured, on top, and a draw takes exactly what was drawn, from the bottom (4).
-- **The spout** never turns with grain in the lift, or in a second when any is scooped or poured (2). It can be aimed at any bin whenever the lift isn't running, and then heads for that bin.
+- **The spout** never turns with grain in the lift, or in a second when any is scooped or poured (2). It can be aimed at any bin whenever the lift isn't running, even while a truck loads, and then heads for that bin.
 - **`LIFT`** is accepted exactly when the pit has grain, the lift is idle, the spout is at rest over the named bin, and that bin isn't full and has no other crop. It sets out to move all that fits.
 - **`STOP`** leaves nothing more to be scooped.
 - **`BUILD`** is accepted exactly when the outlet has no bin, and makes an empty one of the given capacity.
