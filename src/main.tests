@@ -2,7 +2,7 @@
 import tasks
 import server/rules
 import server/scenarios {
-  checkpoint, power_loss, send_sigterm, set_disk_fault, start, wait, write_bytes,
+  checkpoint, power_loss, send_sigterm, set_disk_fault, start, wait, write_bytes, write_bytes_until,
 }
 
 with scenarios
@@ -224,5 +224,89 @@ test "a failed check pauses the machinery, and the server goes on answering" {
     expect since.exit_codes().is_empty()
     expect since.was_logged("the machinery is paused") and since.was_logged(reason)
     expect send("a", "STATUS").contains(job)
+  })
+}
+
+// ## Waiting for a job
+
+// Sends some text, which may be empty, and returns whatever is answered without delay.
+fn poll(connection: Str, text: Str = "") -> Text {
+  write_bytes_until(connection, text, 10ms, _ => false).bytes().utf8_lossy().trim_end()
+}
+
+fn expect_accepted(requests: [Str]) {
+  for request in requests { expect send("a", request).starts_with("OK") }
+}
+
+// Has the request reach the disk together with the machinery's next second, whose own sync is slow,
+// so that nobody can see the plant between the two. SHIP is planned on what's already on disk, so
+// the best that it can do is to keep asking.
+fn send_with_next_second(request: Str) -> Text {
+  set_disk_fault(:slow(2s))
+  wait(1.2s)
+  set_disk_fault(:ok)
+  for _ in 0..30 {
+    reply = send("b", request)
+    if not reply.starts_with("ERR bay_in_use") { return reply }
+  }
+
+  panic("the truck never left")
+}
+
+test "WAIT lift is answered when its grain is in the bin, though another lift has begun" {
+  with_server(() => {
+    expect_accepted(["BUILD 1 900000", "RECEIVE a 1 corn 100 14 1", "RECEIVE b 2 corn 100000 14 1"])
+    expect send("a", "LIFT 1 1\nWAIT lift") == "OK kg=100"
+    wait(11s)
+    expect send("b", "LIFT 2 1").starts_with("ERR flowing") and poll("a") == ""
+
+    expect send_with_next_second("LIFT 2 1") == "OK kg=100000"
+    expect poll("a") == "OK"
+    expect send("a", "STATUS").contains("lift running pit=2 delivery=b")
+    expect send("a", "DELIVERY a")
+      == "OK 2\nreceived crop=corn kg=100 moisture=14.00 damage=1.00\nbin 1 kg=100"
+  })
+}
+
+test "after STOP, WAIT lift lasts until the buckets are empty, and not for the delivery's next run" {
+  with_server(() => {
+    expect_accepted(["BUILD 1 900000", "RECEIVE a 1 corn 100000 14 1"])
+    expect send("a", "LIFT 1 1\nWAIT lift") == "OK kg=100000"
+    wait(20s)
+    expect send("b", "STOP") == "OK"
+    wait(9s)
+    expect send("b", "STATUS").contains("to_scoop=0 in_buckets=50\n") and poll("a") == ""
+
+    expect send_with_next_second("LIFT 1 1") == "OK kg=99000"
+    expect poll("a") == "OK"
+  })
+}
+
+test "WAIT truck is answered when its truck is loaded, though another is in the bay" {
+  with_server(() => {
+    expect_accepted(["BUILD 1 900000", "RECEIVE a 1 corn 100000 14 1", "LIFT 1 1"])
+    expect write_bytes("a", "WAIT lift\n", 1h).bytes() == "OK\n"
+    expect send("a", "SHIP first corn 1000 14\nWAIT truck").lines().size == 3
+    wait(9s)
+    expect send("b", "SHIP second corn 90000 14").starts_with("ERR bay_in_use") and poll("a") == ""
+
+    expect send_with_next_second("SHIP second corn 90000 14").starts_with("OK")
+    expect poll("a") == "OK"
+    expect send("a", "SHIPMENT first").lines()[2]
+      == "loaded crop=corn kg=1000 moisture=14.00 damage=1.00"
+  })
+}
+
+test "WAIT spout lasts through a change of aim, and not for the turn after it has come to rest" {
+  with_server(() => {
+    expect_accepted(["BUILD 3 100", "BUILD 7 100", "BUILD 15 100"])
+    expect send("a", "AIM 3\nWAIT spout") == "OK"
+    expect send("b", "AIM 7") == "OK"
+    wait(5s)
+    expect send("b", "STATUS").contains("spout turning at=6 to=7") and poll("a") == ""
+
+    expect send_with_next_second("AIM 15") == "OK"
+    expect poll("a") == "OK"
+    expect send("a", "STATUS").contains("spout turning at=7 to=15")
   })
 }

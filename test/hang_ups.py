@@ -166,8 +166,32 @@ def test_piped_script_gets_its_replies():
         assert replies[4] == ["OK 3", "spout still at=2", "lift still", "truck none"]
 
 
+def test_wait_ends_with_its_own_job():
+    """Another caller takes the lift the moment that it's free. That's a race, so it's repeated."""
+    for closes_sending_side in [True, False] * 10:
+        with tempfile.TemporaryDirectory(dir=".") as folder, server(folder, 50) as port:
+            waiter, rival = Caller(port), Caller(port)
+            waiter.ask("BUILD 1 900000")
+            waiter.ask("RECEIVE a 1 corn 100 14 1")
+            rival.ask("RECEIVE b 2 corn 100000 14 1")
+            waiter.send("LIFT 1 1\nWAIT lift\nDELIVERY a")
+            if closes_sending_side:
+                waiter.socket.shutdown(socket.SHUT_WR)
+            assert waiter.receive() == ["OK kg=100"]
+
+            reply = "ERR flowing"
+            while reply.startswith("ERR flowing"):
+                rival.send("LIFT 2 1")
+                reply = rival.replies.readline()
+            assert reply == "OK kg=100000\n", reply
+            assert waiter.receive() == ["OK"]
+            assert waiter.receive()[2:] == ["bin 1 kg=100"]
+            assert rival.ask("STATUS")[2].startswith("lift running pit=2 delivery=b")
+
+
 stock_bins()
 test_piped_script_gets_its_replies()
+test_wait_ends_with_its_own_job()
 test_slow_blends_that_arrive_together_are_all_found()
 test_others_are_served_behind_slow_blends()
 test_others_are_served_behind_waits()
