@@ -310,3 +310,45 @@ test "WAIT spout lasts through a change of aim, and not for the turn after it ha
     expect send("a", "STATUS").contains("spout turning at=7 to=15")
   })
 }
+
+type JobSize = Int where 2 <= it <= 4
+data DrawnJob { size: JobSize, follows_at_once: Bool }
+type DrawnJobs = List<DrawnJob> where 2 <= it.size <= 4
+
+test "every WAIT is answered just when its own job ends, however soon the next one follows" (
+  machine: plant.Machine,
+  jobs: DrawnJobs,
+) {
+  with_server(() => {
+    for bin in 1..=17 { expect_accepted(["BUILD {bin} 9000"]) }
+    if machine is :truck {
+      expect_accepted(["RECEIVE stock 1 corn 1600 14 0", "LIFT 1 1", "WAIT lift"])
+    }
+
+    for at, job in jobs {
+      expect_accepted(["RECEIVE d{at} {at + 1} corn {50 * job.size + 1} 14 0"])
+    }
+
+    for at, job in jobs {
+      outlet = 1 + jobs[..=at].sum(it => it.size)
+      (request, in_last_second) = match machine {
+        :spout => ("AIM {outlet}", "at={outlet - 1} to={outlet}")
+        :lift => ("LIFT {at + 1} 1", "d{at} to_scoop=0 in_buckets=1\n")
+        :truck => ("SHIP t{at} corn {100 * job.size} 14", "t{at} kg={100 * job.size - 100} ")
+      }
+
+      if at > 0 and job.follows_at_once {
+        expect send_with_next_second(request).starts_with("OK")
+      } else {
+        wait(1.2s)
+        expect send("b", request).starts_with("OK")
+      }
+
+      if at > 0 { expect poll("early") == "OK" and poll("late") == "OK" }
+
+      expect poll("early", "WAIT {machine.name}\n") == ""
+      while not send("b", "STATUS").contains(in_last_second) { expect poll("early") == "" }
+      expect poll("late", "WAIT {machine.name}\n") == "" and poll("early") == ""
+    }
+  })
+}
