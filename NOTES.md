@@ -1,7 +1,7 @@
 # Notes
 
 ## Open questions
-- **Should `WAIT` be for the caller's own job?** Here it's for the machine, so it may go on waiting if another caller starts that machine again at once. Beside a caller that keeps retrying `LIFT`, that happens about half the time. It could instead end with the job that was running when it was sent.
+None.
 
 ## Rules that must always hold
 1. Different crops never share a bin.
@@ -12,6 +12,7 @@
 6. A blend is refused as too wet only when no way of drawing from the bins could meet its limit.
 7. A bin never overflows.
 8. A lift or a loading that was answered with `OK` never jams.
+9. A `WAIT` never replies `OK` before its job has ended, and is never held for a later job.
 
 ## Other rules
 - A pit holds one delivery at a time. What doesn't fit in a bin when `LIFT` starts, or is left by `STOP`, stays in the pit and can go to another bin.

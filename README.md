@@ -73,13 +73,19 @@ A request is one line of words. The reply is `OK …` or `ERR word explanation`,
 | `STOP` | Stops taking grain from the pit. The buckets take up to 10 seconds more to empty. |
 | `SHIP ticket crop kg moisture [bin …]` | Lists a blend, and starts loading it at up to 100 kg a second. It draws on the named bins, or else on any that hold the crop. |
 | `QUOTE crop kg moisture [bin …]` | Lists the blend, and loads nothing. |
-| `WAIT spout`, `WAIT lift`, `WAIT truck` | Replies once that machine is idle. |
+| `WAIT spout`, `WAIT lift`, `WAIT truck` | Replies once the job that the machine is doing has ended, or at once if it's idle. |
 | `STATUS` | Lists what the spout, the lift and the loading bay are doing. |
 | `PITS`, `BINS` | List the pits that hold grain, or all the bins. |
 | `BIN bin` | Lists a bin's layers, from the bottom up. |
 | `SHIPMENT ticket` | Lists the order, what's on the truck, and the deliveries that it came from. |
 | `GATES ticket` | Lists a shipment's settings of the gates, with the kilograms that each bin passes at each. |
 | `DELIVERY ticket` | Lists where every kilogram of a delivery is now. |
+
+A `WAIT` is for the job that's under way when the plant takes up the request, whoever started it. Its `OK` doesn't promise that the machine is still idle, since another job may have begun.
+
+- The lift's job ends when it has nothing more to scoop and its buckets are empty, also after `STOP`. Each accepted `LIFT` is a new job.
+- A truck's job ends when it's fully loaded.
+- The spout's job ends when it comes to rest. Aiming it elsewhere while it turns carries on the same job.
 
 Weights are whole kilograms, up to 100,000 for a truck and 1,000,000,000 for a bin. Moisture and damage are percentages with up to two decimal places. Tickets and crops are up to 32 lower-case letters, digits and hyphens.
 

@@ -28,6 +28,7 @@ pub type Motion = still | turning(to: BinId) | lifting(Run)
 pub type Elevator {
   pub readonly outlet: BinId = 1,  // Where the spout is now.
   pub readonly motion: Motion = :still,
+  pub readonly job_number: Size = 0,  // It goes up whenever the lift or the spout starts from rest.
 }
   // The spout never turns with grain in the lift.
   claim every method {
@@ -57,6 +58,7 @@ pub fn Elevator.aim(edit self, to: BinId) {
   claim fails == (old @motion is :lifting(_))
 
   if @motion is :lifting(_) { fail Refusal.flowing }
+  if @motion is :still and to != @outlet { @job_number += 1 }
   @motion = if to == @outlet { :still } else { :turning(to) }
 }
 
@@ -70,6 +72,7 @@ pub fn Elevator.start_lift(edit self, pit: PitId, load: Layer, bin: BinId) {
     :still => if @outlet != bin { fail Refusal.misaimed }
   }
 
+  @job_number += 1
   buckets = List.filled(seconds_to_top, Scoop(0))
   @motion = :lifting(Run { pit, grain: load.grain, kg_to_scoop: load.kg, buckets })
 }

@@ -19,6 +19,9 @@ pub data Jam { broken_promise: Literal }
 
 pub type Machine = spout | lift | truck
 
+// What a machine does between starting from rest and coming to rest again.
+pub type Job = spout(number: Size) | lift(number: Size) | truck(shipment: Ticket)
+
 // How much of one delivery is on one truck is kept under the shipment's ticket and the delivery's.
 pub type CargoKey = (Ticket, Ticket)
 pub data CargoIndexes { delivery: store.Index<Ticket> }
@@ -67,6 +70,21 @@ pub fn Plant.is_busy(self, machine: Machine) -> Bool {
     :lift => @elevator.motion is :lifting(_)
     :truck => @bay is not none
   }
+}
+
+pub fn Plant.job_of(self, machine: Machine) -> Job? {
+  claim (result is not none) == @is_busy(machine)
+
+  if not @is_busy(machine) { return none }
+  match machine {
+    :spout => :spout(@elevator.job_number)
+    :lift => :lift(@elevator.job_number)
+    :truck => :truck(try @bay?.shipment)
+  }
+}
+
+pub fn Plant.is_doing(self, job: Job) -> Bool {
+  Machine.all.any(machine => @job_of(machine) == job)
 }
 
 // The clock ticks only while this is true.

@@ -9,7 +9,7 @@ import server/slots
 import ./blend { Draw, Order, TooWet }
 import ./commands
 import ./loads
-import ./plant { Machine, database }
+import ./plant { Job, Machine, database }
 import ./protocol
 import ./refusal { Refusal }
 import ./reports
@@ -77,7 +77,7 @@ fn respond(edit connection: listener.Connection, edit has_peer_closed: Bool, lin
       reports.describe_blend(draws)
     }
     :wait(machine) => {
-      wait_until_idle(edit connection, edit has_peer_closed, machine)
+      wait_for_job(edit connection, edit has_peer_closed, machine)
       "OK"
     }
   }
@@ -119,25 +119,27 @@ fn search(edit connection: listener.Connection, stock: [Draw], order: Order) -> 
 // A caller that has closed its sending side, as a piped script does, still gets its reply. But one
 // that has hung up looks just the same, so together they may hold only a quarter of the
 // connections.
-fn wait_until_idle(
+fn wait_for_job(
   edit connection: listener.Connection,
   edit has_peer_closed: Bool,
   machine: Machine,
 ) {
+  // This comes before the flush, which may wait for a slow reader while another job begins.
+  job = database.state().job_of(machine) else return
   connection.flush()
-  while not has_peer_closed and database.state().is_busy(machine) {
-    has_peer_closed = wait_for_news(edit connection, machine) is :peer_closed
+  while not has_peer_closed and database.state().is_doing(job) {
+    has_peer_closed = wait_for_news(edit connection, job) is :peer_closed
   }
 
-  if not database.state().is_busy(machine) { return }
+  if not database.state().is_doing(job) { return }
   limit = slots.Limit { name: "closed waits", max_per_key: options.effective_max_connections() / 4 }
   slots.try_run(limit, "", () => {
-    while database.state().is_busy(machine) { _ = wait_for_news(edit connection, machine) }
+    while database.state().is_doing(job) { _ = wait_for_news(edit connection, job) }
   }) else fail listener.EndReason.full
 }
 
-fn wait_for_news(edit connection: listener.Connection, machine: Machine) -> listener.WaitResult {
+fn wait_for_news(edit connection: listener.Connection, job: Job) -> listener.WaitResult {
   if listener.is_draining() { fail listener.EndReason.draining }
-  news = database.watch(plant => not plant.is_busy(machine))
+  news = database.watch(plant => not plant.is_doing(job))
   connection.wait_for(news.key, 500ms, () => news.is_due())
 }
