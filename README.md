@@ -104,6 +104,7 @@ The numbers are those of the rules in NOTES.md.
 - Deliveries, orders and the cargo of trucks that have left are never changed.
 - Once `LIFT` or `SHIP` is accepted, none of the machinery's checks can fail (8). The pit holds what's to be scooped, the bin has room and no other crop at every pour, and each bin gives the layer that the blend expects. Nothing else in the machinery can panic, apart from the store's own checks on keys. Only tests cover those, and that the run-time checks on weights and cargo (below) let every fair tick through.
 - Every second of loading loads at least a kilogram, and the plant asks for seconds until every machine is at rest, so loading finishes. The clock that supplies them, and that the belt usually loads 100, are only tested.
+- A machine has the same job until it comes to rest, and no later job is taken for one that has ended (9). That a `WAIT` watches the right job, and replies just when it ends, is only tested.
 
 **Its parts.** These are about calls that don't panic, except where they say more.
 

@@ -54,6 +54,15 @@ pub fn Elevator.grain_in_lift(self) -> Layer? {
   if @kg_in_lift() == 0 { none } else { Layer { grain: run.grain, kg: @kg_in_lift() } }
 }
 
+// It's carrying on with what it was doing, or it's at rest.
+pub spec fn Elevator.has_no_new_job(self, was: Elevator) -> Bool {
+  @job_number == was.job_number and match @motion {
+    :still => true
+    :turning(_) => was.motion is :turning(_)
+    :lifting(_) => was.motion is :lifting(_)
+  }
+}
+
 pub fn Elevator.aim(edit self, to: BinId) {
   claim fails == (old @motion is :lifting(_))
 

@@ -54,6 +54,7 @@ pub Plant is saved_state.Stored {
     // Only tests may skip this, as package.stet says.
     if not tx.skips_proof {
       proved require if is_sound(before) { is_sound(after) }
+      proved require if is_sound(before) { soundness.keeps_jobs_apart(before, after) }
     }
   }
 }
@@ -84,7 +85,7 @@ pub fn Plant.job_of(self, machine: Machine) -> Job? {
 }
 
 pub fn Plant.is_doing(self, job: Job) -> Bool {
-  Machine.all.any(machine => @job_of(machine) == job)
+  @job_of(:spout) == job or @job_of(:lift) == job or @job_of(:truck) == job
 }
 
 // The clock ticks only while this is true.
@@ -100,6 +101,7 @@ pub fn Plant.run_for(edit self, seconds: Int) {
   claim if is_sound(old self) { succeeds }
   claim never panics except [store.Range.bounds, store.panic_key_has_wrong_type]
   claim terminates
+  claim @elevator.has_no_new_job(old @elevator)
   claim if succeeds { loads_only_bay(old self, self) }
   claim if is_sound(old self) { is_sound(self) }
 
@@ -116,6 +118,7 @@ pub fn Plant.run_for(edit self, seconds: Int) {
 }
 
 pub fn Plant.run_one_second(edit self) {
+  claim @elevator.has_no_new_job(old @elevator)
   claim if succeeds { loads_only_bay(old self, self) }
   claim if succeeds { kg_to_load(self) <= max(kg_to_load(old self) - 1, 0) }
   claim if is_sound(old self) { is_sound(self) }

@@ -6,7 +6,7 @@ import ./blend { Draw, Order, layers_from }
 import ./elevator { Elevator }
 import ./grain { Grain, Layer, Ticket, is_bottom_of, is_taken, kg_in, kg_of, max_truckload }
 import ./loading { Portion, are_passed }
-import ./plant { CargoIndexes, CargoKey, Plant }
+import ./plant { CargoIndexes, CargoKey, Job, Machine, Plant }
 
 pub type Cargo = store.Table<CargoKey, Layer, store.InMemory, CargoIndexes>
 
@@ -272,4 +272,27 @@ pub spec fn loads_only_bay(before: Plant, after: Plant) -> Bool {
 spec fn differs_only_on(before: Cargo, after: Cargo, shipment: Ticket?) -> Bool {
   after.has_same_origin(before)
     and every key: CargoKey { key.0 == shipment or after.row(key) == before.row(key) }
+}
+
+// ## The jobs
+
+// A machine has the same job until it comes to rest, and a job that has ended never comes back.
+pub spec fn keeps_jobs_apart(before: Plant, after: Plant) -> Bool {
+  (every machine: Machine {
+    if before.is_busy(machine) and after.is_busy(machine) {
+      after.job_of(machine) == before.job_of(machine)
+    }
+  })
+    and every job: Job {
+      ends_now = before.is_doing(job) and not after.is_doing(job)
+      if ends_now or has_ended(before, job) { has_ended(after, job) }
+    }
+}
+
+spec fn has_ended(plant: Plant, job: Job) -> Bool {
+  if plant.is_doing(job) { return false }
+  match job {
+    :spout(number) | :lift(number) => number <= plant.elevator.job_number
+    :truck(shipment) => plant.shipments.row(shipment) is not none
+  }
 }
