@@ -15,6 +15,10 @@ fn send(connection: Str, request: Str) -> Text {
   write_bytes(connection, "{request}\n", 50s).bytes().utf8_lossy().trim_end()
 }
 
+fn expect_accepted(requests: [Str]) {
+  for request in requests { expect send("a", request).starts_with("OK") }
+}
+
 test "a bin is built once, and survives a power failure" {
   with_server(() => {
     expect send("a", "BUILD 3 500000") == "OK"
@@ -145,6 +149,25 @@ test "QUOTE and SHIP keep to the named bins, and a quote reserves nothing" {
   })
 }
 
+test "a truck leaves though its damage is above its moisture" {
+  with_server(() => {
+    expect_accepted([
+      "BUILD 1 500000",
+      "RECEIVE a 1 corn 1000 12 20",
+      "LIFT 1 1",
+      "WAIT lift",
+      "SHIP t corn 300 14",
+    ])
+    expect send("a", "WAIT truck") == "OK"
+    expect send("a", "SHIPMENT t") == """
+      OK 3
+      order crop=corn kg=300 moisture=14.00
+      loaded crop=corn kg=300 moisture=12.00 damage=20.00
+      from delivery=a crop=corn kg=300 moisture=12.00 damage=20.00
+      """
+  })
+}
+
 test "when two callers order the same grain at once, only one truck gets it" {
   with_server(() => {
     stock_bins()
@@ -232,10 +255,6 @@ test "a failed check pauses the machinery, and the server goes on answering" {
 // Sends some text, which may be empty, and returns whatever is answered without delay.
 fn poll(connection: Str, text: Str = "") -> Text {
   write_bytes_until(connection, text, 10ms, _ => false).bytes().utf8_lossy().trim_end()
-}
-
-fn expect_accepted(requests: [Str]) {
-  for request in requests { expect send("a", request).starts_with("OK") }
 }
 
 // Has the request reach the disk together with the machinery's next second, whose own sync is slow,
