@@ -3,6 +3,7 @@
 import server/store
 import ./grain { Grain, Layer }
 import ./plant { Plant }
+import ./soundness
 
 // What's in the pits, the lift, the bins and the trucks adds up to each delivery that was received.
 pub fn conserves_grain(before: Plant, after: Plant) -> Bool {
@@ -55,6 +56,12 @@ pub fn keeps_history(before: Plant, after: Plant) -> Bool {
 
 // A truck that leaves the bay has the crop and the weight that were ordered, and isn't too wet.
 pub fn fills_orders(before: Plant, after: Plant) -> Bool {
+  // A truck that has what was ordered is never held back.
+  claim if soundness.trucks_match_orders(after)
+      and (before.bay is not some(loading) or after.shipments.row(loading.shipment) is not none) {
+    result
+  }
+
   shipment = before.bay?.shipment else return true
   if after.bay?.shipment == shipment { return true }
 

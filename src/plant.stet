@@ -49,12 +49,14 @@ pub Plant is saved_state.Stored {
     tx.guard_rule("every kilogram traces to its delivery", audit.conserves_grain(before, after))
     kept_history = tx.keeps_rule("history is never rewritten", audit.keeps_history(before, after))
     proved require kept_history
-    tx.guard_rule("a truck leaves with what was ordered", audit.fills_orders(before, after))
+    filled_orders = audit.fills_orders(before, after)
+    tx.guard_rule("a truck leaves with what was ordered", filled_orders)
 
     // Only tests may skip this, as package.stet says.
     if not tx.skips_proof {
       proved require if is_sound(before) { is_sound(after) }
       proved require if is_sound(before) { soundness.keeps_jobs_apart(before, after) }
+      proved require if is_sound(before) { filled_orders }
     }
   }
 }
@@ -375,7 +377,23 @@ pub fn Plant.start_shipment(edit self, shipment: Ticket, order: Order, draws: Li
 
 // Returns one layer for each delivery.
 pub fn Plant.cargo_of(self, shipment: Ticket) -> List<Layer> {
-  @cargo.all().under(shipment).values()
+  claim kg_in(result) == soundness.kg_on(@cargo, shipment)
+  claim grain.water_in(result) == soundness.water_on(@cargo, shipment)
+  claim every layer in result {
+    any key: CargoKey { key.0 == shipment and @cargo.row(key) == layer }
+  }
+
+  rows = @cargo.all().under(shipment).to_list()
+  prove every row in rows { row.0.0 == shipment and @cargo.row(row.0) == row.1 }
+  prove every key: CargoKey {
+    if key.0 == shipment and @cargo.row(key) is not none {
+      any row in rows { row.0 == key }
+    }
+  }
+
+  prove soundness.has_each_key_once(rows)
+  proof soundness.rows_add_up(@cargo, shipment, rows)
+  rows.map(row => row.1)
 }
 
 fn Plant.run_gates(edit self) {

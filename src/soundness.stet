@@ -254,6 +254,61 @@ pub spec fn water_on(cargo: Cargo, shipment: Ticket) -> Int {
     .sum(row => if row.0.0 == shipment { row.1.kg * row.1.grain.moisture.units } else { 0 })
 }
 
+// A list of just one truck's rows adds up to what's on that truck.
+pub proof fn rows_add_up(cargo: Cargo, shipment: Ticket, rows: [(CargoKey, Layer)]) {
+  require has_each_key_once(rows)
+  require every row in rows { row.0.0 == shipment and cargo.row(row.0) == row.1 }
+  require every key: CargoKey {
+    if key.0 == shipment and cargo.row(key) is not none {
+      any row in rows { row.0 == key }
+    }
+  }
+
+  claim kg_in(rows.map(row => row.1)) == kg_on(cargo, shipment)
+  claim grain.water_in(rows.map(row => row.1)) == water_on(cargo, shipment)
+
+  picked_rows_add_up(rows, cargo.entries(), shipment, layer => layer.kg)
+  picked_rows_add_up(
+    rows,
+    cargo.entries(),
+    shipment,
+    layer => layer.kg * layer.grain.moisture.units,
+  )
+}
+
+proof fn picked_rows_add_up(
+  picked: [(CargoKey, Layer)],
+  rows: [(CargoKey, Layer)],
+  shipment: Ticket,
+  amount: fn(Layer) -> Int,
+) {
+  require has_each_key_once(picked), has_each_key_once(rows)
+  require every row in picked { row.0.0 == shipment and rows.has(row) }
+  require every row in rows {
+    if row.0.0 == shipment { picked.has(row) }
+  }
+
+  claim picked.sum(row => amount(row.1))
+    == rows.sum(row => if row.0.0 == shipment { amount(row.1) } else { 0 })
+  decreases rows.size
+
+  if rows.last() is some(last) {
+    earlier = rows[..rows.size - 1]
+    if picked.find(last) is some(at) {
+      sum_without(picked, at, row => amount(row.1))
+      picked_rows_add_up(picked.without(at), earlier, shipment, amount)
+    } else {
+      picked_rows_add_up(picked, earlier, shipment, amount)
+    }
+  }
+}
+
+pub spec fn has_each_key_once(rows: [(CargoKey, Layer)]) -> Bool {
+  every j in 0..rows.size {
+    every i in 0..j { rows[i].0 != rows[j].0 }
+  }
+}
+
 // One truck has gained that much, and the others nothing.
 pub spec fn has_gained(before: Cargo, after: Cargo, shipment: Ticket, kg: Int, water: Int) -> Bool {
   differs_only_on(before, after, shipment) and every truck: Ticket {
