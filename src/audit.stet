@@ -1,50 +1,118 @@
 // The rules that span several parts of the plant. The store checks them after every change, and
 // saves nothing if one is broken. Each compares the plant before the change with the plant after.
 import server/store
-import ./grain { Grain, Layer }
+import ./bins { Bin }
+import ./grain { Grain, Layer, kg_of }
 import ./plant { Plant }
-import ./soundness
+import ./soundness { are_in_one_change, books_balance, kg_held, kg_if, kg_received }
 
 // What's in the pits, the lift, the bins and the trucks adds up to each delivery that was received.
 pub fn conserves_grain(before: Plant, after: Plant) -> Bool {
-  var received = Tally {}, held = Tally {}
-  received.add_changes(before.deliveries, after.deliveries, load => [load])
-  held.add_changes(before.pits, after.pits, load => [load])
-  held.add_changes(before.bins, after.bins, bin => bin.layers)
-  held.add_changes(before.cargo, after.cargo, load => [load])
-  if before.elevator.grain_in_lift() is some(load) { held.subtract([load]) }
-  if after.elevator.grain_in_lift() is some(load) { held.add([load]) }
+  // Books that balance are never refused.
+  claim if books_balance(before) and books_balance(after) and are_in_one_change(before, after) {
+    result
+  }
 
-  held.net_gains() == received.net_gains()
+  suspect_kinds(before, after).all(kind => kg_unexplained(before, after, kind) == 0)
+}
+
+// Weighing every kind by itself would be slow, so one pass picks out those that don't add up.
+fn suspect_kinds(before: Plant, after: Plant) -> List<Grain> {
+  var tally = Tally {}
+  tally.add_changes(before.deliveries, after.deliveries, -1, load => [load])
+  tally.add_changes(before.pits, after.pits, 1, load => [load])
+  tally.add_changes(before.bins, after.bins, 1, bin => bin.layers)
+  tally.add_changes(before.cargo, after.cargo, 1, load => [load])
+  if before.elevator.motion is :lifting(run) { tally.add(run.grain, -run.buckets.sum()) }
+  if after.elevator.motion is :lifting(run) { tally.add(run.grain, run.buckets.sum()) }
+
+  tally.kg_gained.retain((_, kg) => kg != 0)
+  tally.kg_gained.keys()
 }
 
 type Tally { kg_gained: Map<Grain, Int> = Map() }
+type Sign = Int where -1 <= it <= 1
 
-fn Tally.add(edit self, layers: [Layer]) {
-  for layer in layers { @kg_gained.get_or_insert(layer.grain, 0) += layer.kg }
-}
-
-fn Tally.subtract(edit self, layers: [Layer]) {
-  for layer in layers { @kg_gained.get_or_insert(layer.grain, 0) -= layer.kg }
-}
+fn Tally.add(edit self, kind: Grain, kg: Int) { @kg_gained.get_or_insert(kind, 0) += kg }
 
 // This reads only the rows that changed, so it stays cheap as the history grows.
 fn Tally.add_changes<K: store.SavedKey, V: Copy + Owned + Equal, By: store.Indexes<K, V>>(
   edit self,
   before: store.Table<K, V, store.InMemory, By>,
   after: store.Table<K, V, store.InMemory, By>,
+  sign: Sign,
   layers_in: fn(V) -> List<Layer>,
 ) {
   _ = after.all_changes(before, (_, was, now) => {
-    if was is some(row) { @subtract(layers_in(row)) }
-    if now is some(row) { @add(layers_in(row)) }
+    if was is some(row) {
+      for layer in layers_in(row) { @add(layer.grain, -sign * layer.kg) }
+    }
+
+    if now is some(row) {
+      for layer in layers_in(row) { @add(layer.grain, sign * layer.kg) }
+    }
+
     true
   })
 }
 
-fn Tally.net_gains(take self) -> Map<Grain, Int> {
-  @kg_gained.retain((_, kg) => kg != 0)
-  @kg_gained
+// How much more of this grain the plant has gained than it has received.
+fn kg_unexplained(before: Plant, after: Plant, kind: Grain) -> i128 {
+  claim if are_in_one_change(before, after) {
+    result
+      == (kg_held(after, kind) - kg_held(before, kind))
+        - (kg_received(after, kind) - kg_received(before, kind))
+  }
+
+  in_pits = after.pits.total_change(before.pits, load => weight_if(load, kind))
+  in_lift = weight_in_lift(after, kind) - weight_in_lift(before, kind)
+  in_bins = after.bins.total_change(before.bins, bin => weight_in_bin(bin, kind))
+  on_trucks = after.cargo.total_change(before.cargo, load => weight_if(load, kind))
+  received = weight_received(after, kind) - weight_received(before, kind)
+  prove if are_in_one_change(before, after) {
+    in_pits
+      == after.pits.sum(load => kg_if(load, kind)) - before.pits.sum(load => kg_if(load, kind))
+  }
+
+  prove if are_in_one_change(before, after) {
+    on_trucks
+      == after.cargo.sum(load => kg_if(load, kind)) - before.cargo.sum(load => kg_if(load, kind))
+  }
+
+  prove if are_in_one_change(before, after) {
+    in_bins
+      == after.bins.sum(bin => kg_of(bin.layers, kind))
+        - before.bins.sum(bin => kg_of(bin.layers, kind))
+  }
+
+  in_pits + in_lift + in_bins + on_trucks - received
+}
+
+fn weight_if(layer: Layer, kind: Grain) -> Int {
+  if layer.grain == kind { layer.kg } else { 0 }
+}
+
+fn weight_in_lift(plant: Plant, kind: Grain) -> Int {
+  if plant.elevator.motion is :lifting(run) and run.grain == kind { run.buckets.sum() } else { 0 }
+}
+
+// This is a loop because a proof can't follow a `sum` through `total_change`.
+fn weight_in_bin(bin: Bin, kind: Grain) -> Int {
+  claim result == kg_of(bin.layers, kind)
+
+  var kg = 0
+  for at, layer in bin.layers {
+    invariant 0 <= kg <= bin.layers[..at].sum(it => it.kg)
+    invariant kg == kg_of(bin.layers[..at], kind)
+
+    if layer.grain == kind { kg += layer.kg }
+  }
+
+  kg
+}
+
+fn weight_received(plant: Plant, kind: Grain) -> Int {
+  if plant.deliveries.get(kind.delivery) is some(load) { weight_if(load, kind) } else { 0 }
 }
 
 // Deliveries and orders are never edited, and only the truck in the bay has its cargo changed.

@@ -10,8 +10,8 @@ import ./grain { Kg, Layer, Ticket, is_bottom_of, is_taken, kg_in }
 import ./loading { Loading, Portion }
 import ./refusal { Refusal }
 import ./soundness {
-  are_at_gates, bin_takes_lift, books_balance, cargo_was_ordered, has_gained, is_sound, kg_to_load,
-  layers_in, loads_only_bay, log_is_numbered,
+  are_at_gates, are_in_one_change, bin_takes_lift, books_balance, cargo_was_ordered, has_gained,
+  is_sound, kg_to_load, layers_in, loads_only_bay, log_is_numbered,
 }
 
 // A check of the machinery has failed, so the plant wasn't sound.
@@ -46,7 +46,8 @@ pub Plant is store.Tables
 
 pub Plant is saved_state.Stored {
   fn rules(before: Plant, after: Plant, edit tx: saved_state.Tx) {
-    tx.guard_rule("every kilogram traces to its delivery", audit.conserves_grain(before, after))
+    conserved_grain = audit.conserves_grain(before, after)
+    tx.guard_rule("every kilogram traces to its delivery", conserved_grain)
     kept_history = tx.keeps_rule("history is never rewritten", audit.keeps_history(before, after))
     proved require kept_history
     filled_orders = audit.fills_orders(before, after)
@@ -56,6 +57,7 @@ pub Plant is saved_state.Stored {
     if not tx.skips_proof {
       proved require if is_sound(before) { is_sound(after) }
       proved require if is_sound(before) { soundness.keeps_jobs_apart(before, after) }
+      proved require if is_sound(before) { conserved_grain }
       proved require if is_sound(before) { filled_orders }
     }
   }
@@ -103,6 +105,7 @@ pub fn Plant.run_for(edit self, seconds: Int) {
   claim if is_sound(old self) { succeeds }
   claim never panics except [store.Range.bounds, store.panic_key_has_wrong_type]
   claim terminates
+  claim if succeeds { are_in_one_change(old self, self) }
   claim @elevator.has_no_new_job(old @elevator)
   claim if succeeds { loads_only_bay(old self, self) }
   claim if is_sound(old self) { is_sound(self) }
@@ -120,6 +123,7 @@ pub fn Plant.run_for(edit self, seconds: Int) {
 }
 
 pub fn Plant.run_one_second(edit self) {
+  claim if succeeds { are_in_one_change(old self, self) }
   claim @elevator.has_no_new_job(old @elevator)
   claim if succeeds { loads_only_bay(old self, self) }
   claim if succeeds { kg_to_load(self) <= max(kg_to_load(old self) - 1, 0) }
@@ -397,6 +401,7 @@ pub fn Plant.cargo_of(self, shipment: Ticket) -> List<Layer> {
 }
 
 fn Plant.run_gates(edit self) {
+  claim if succeeds { are_in_one_change(old self, self) }
   claim if succeeds { loads_only_bay(old self, self) }
   claim if succeeds { kg_to_load(self) <= max(kg_to_load(old self) - 1, 0) }
   claim if is_sound(old self) { is_sound(self) }
@@ -420,6 +425,7 @@ fn Plant.log_setting(edit self, shipment: Ticket, take setting: List<Portion>) {
 }
 
 fn Plant.run_belt(edit self, edit loading: Loading) {
+  claim if succeeds { are_in_one_change(old self, self) }
   claim if succeeds and books_balance(old self) { books_balance(self) }
   claim if succeeds and bin_takes_lift(old self) { bin_takes_lift(self) }
   claim if succeeds and are_at_gates(old loading.draws, old @bins) {
@@ -448,6 +454,7 @@ fn Plant.run_belt(edit self, edit loading: Loading) {
   portions = loading.run_one_second()
   proof soundness.portions_are_at_gates(portions, old loading.draws, loading.draws, @bins)
   for at, portion in portions {
+    invariant are_in_one_change(old self, self)
     invariant if books_balance(old self) { books_balance(self) }
     invariant if bin_takes_lift(old self) { bin_takes_lift(self) }
     invariant has_gained(

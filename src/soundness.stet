@@ -31,6 +31,13 @@ pub spec fn books_balance(plant: Plant) -> Bool {
   }
 }
 
+// The store can compare its tables only within one change.
+pub spec fn are_in_one_change(before: Plant, after: Plant) -> Bool {
+  after.pits.has_same_origin(before.pits)
+    and after.bins.has_same_origin(before.bins)
+    and after.cargo.has_same_origin(before.cargo)
+}
+
 pub spec fn kg_received(plant: Plant, kind: Grain) -> Int {
   if plant.deliveries.row(kind.delivery) is some(load) { kg_if(load, kind) } else { 0 }
 }
@@ -42,7 +49,7 @@ pub spec fn kg_held(plant: Plant, kind: Grain) -> Int {
     + plant.cargo.sum(load => kg_if(load, kind))
 }
 
-spec fn kg_if(layer: Layer, kind: Grain) -> Int {
+pub spec fn kg_if(layer: Layer, kind: Grain) -> Int {
   if layer.grain == kind { layer.kg } else { 0 }
 }
 
