@@ -13,6 +13,9 @@ pub fn conserves_grain(before: Plant, after: Plant) -> Bool {
     result
   }
 
+  // These two only add up weights, which would overflow only with more layers than memory can hold.
+  claim never panics except [Tally.add, kg_unexplained, store.panic_rule_is_inconsistent]
+
   suspect_kinds(before, after).all(kind => kg_unexplained(before, after, kind) == 0)
 }
 
@@ -117,6 +120,8 @@ fn weight_received(plant: Plant, kind: Grain) -> Int {
 
 // Deliveries and orders are never edited, and only the truck in the bay has its cargo changed.
 pub fn keeps_history(before: Plant, after: Plant) -> Bool {
+  claim never panics except [store.panic_key_has_wrong_type, store.panic_rule_is_inconsistent]
+
   after.deliveries.all_old_rows(before.deliveries, _ => false)
     and after.shipments.all_old_rows(before.shipments, _ => false)
     and after.cargo.all_changes(before.cargo, (key, _, _) => before.bay?.shipment == key.0)
@@ -129,6 +134,14 @@ pub fn fills_orders(before: Plant, after: Plant) -> Bool {
       and (before.bay is not some(loading) or after.shipments.row(loading.shipment) is not none) {
     result
   }
+
+  // A sum would overflow only with far more cargo than an order can have.
+  claim never panics except [
+    prelude.Slice.sum,
+    store.panic_key_has_wrong_type,
+    store.panic_too_many_rows,
+    store.panic_missing_row,
+  ]
 
   shipment = before.bay?.shipment else return true
   if after.bay?.shipment == shipment { return true }

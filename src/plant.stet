@@ -46,6 +46,14 @@ pub Plant is store.Tables
 
 pub Plant is saved_state.Stored {
   fn rules(before: Plant, after: Plant, edit tx: saved_state.Tx) {
+    // Only these checks refuse a change, and each is proved below to pass on a sound plant.
+    claim if audit.conserves_grain(before, after)
+        and audit.keeps_history(before, after)
+        and audit.fills_orders(before, after)
+        and old tx.broken_rule is none {
+      tx.broken_rule is none
+    }
+
     conserved_grain = audit.conserves_grain(before, after)
     tx.guard_rule("every kilogram traces to its delivery", conserved_grain)
     kept_history = tx.keeps_rule("history is never rewritten", audit.keeps_history(before, after))
