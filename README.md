@@ -136,4 +136,4 @@ The first three rules of the whole plant are also checked on what each change ed
 
 Beside the proofs, blends are compared with a plain search, and gates are run to the end, on as many as 24 bins, with 1 kg beside 99,999 kg and moistures 0.01 apart. A model follows every kilogram through random days at the plant.
 
-`slow/largest.py tmp/main` fills every bin with 1,000 thin layers and ships 100 tonnes. Finding that blend takes about 9 seconds, during which other callers are served. An ordinary blend takes a few milliseconds, even behind a crowd of those.
+`slow/largest.py tmp/main` fills every bin with 1,000 thin layers and ships 100 tonnes. Finding that blend takes about 9 seconds, during which other callers are served. An ordinary blend takes a few milliseconds, even behind a crowd of those. It also loads 24,000 layers onto one truck.

@@ -37,14 +37,14 @@ class Caller:
         return lines
 
 
-def fill(caller):
+def fill(caller, layer_kg):
     rng = random.Random(1)
     for outlet in range(1, 25):
         for request in [f"BUILD {outlet} 1000000000", f"AIM {outlet}", "WAIT spout"]:
             caller.ask(request)
         for layer in range(1000):
             moisture = 10 + outlet / 4 + rng.uniform(0, 4)
-            caller.ask(f"RECEIVE {outlet:016}{layer:016} 1 corn 100 {moisture:.2f} 1")
+            caller.ask(f"RECEIVE {outlet:016}{layer:016} 1 corn {layer_kg} {moisture:.2f} 1")
             caller.ask(f"LIFT 1 {outlet}")
             caller.ask("WAIT lift")
 
@@ -68,7 +68,7 @@ def crowd_in(port):
 
 def exercise(port):
     caller = Caller(port)
-    fill(caller)
+    fill(caller, 100)
     for request in ["BINS", "BIN 1", f"DELIVERY {1:016}{0:016}", "QUOTE corn 100000 15"]:
         caller.timed(request)
 
@@ -87,12 +87,23 @@ def exercise(port):
     assert total_kg(sources) == total_kg(caller.timed("GATES t")) == 100000
 
 
-with tempfile.TemporaryDirectory() as folder:
-    command = [sys.argv[1], "--port", "0", "--data", folder, "--speed", "10000"]
-    with subprocess.Popen(command, stdout=subprocess.PIPE, text=True) as server:
-        try:
-            exercise(int(server.stdout.readline().split(":")[-1]))
-        finally:
-            server.terminate()
+def ship_every_layer(port):
+    """One truck takes all 24,000 layers, which makes the largest changes that the store can see."""
+    caller = Caller(port)
+    fill(caller, 4)
+    caller.timed("SHIP t corn 96000 100")
+    caller.timed("WAIT truck")
+    _, loaded, *sources = caller.timed("SHIPMENT t")
+    assert loaded.startswith("loaded crop=corn kg=96000 ") and len(sources) == 24000, loaded
+
+
+for scenario in [exercise, ship_every_layer]:
+    with tempfile.TemporaryDirectory() as folder:
+        command = [sys.argv[1], "--port", "0", "--data", folder, "--speed", "10000"]
+        with subprocess.Popen(command, stdout=subprocess.PIPE, text=True) as server:
+            try:
+                scenario(int(server.stdout.readline().split(":")[-1]))
+            finally:
+                server.terminate()
 
 print(f"peak memory: {resource.getrusage(resource.RUSAGE_CHILDREN).ru_maxrss // 1024} MB")

@@ -4,6 +4,7 @@ import server/rules
 import server/scenarios {
   checkpoint, power_loss, send_sigterm, set_disk_fault, start, wait, write_bytes, write_bytes_until,
 }
+import ./grain { Kg, Percent }
 
 with scenarios
 
@@ -247,6 +248,61 @@ test "a failed check pauses the machinery, and the server goes on answering" {
     expect since.exit_codes().is_empty()
     expect since.was_logged("the machinery is paused") and since.was_logged(reason)
     expect send("a", "STATUS").contains(job)
+  })
+}
+
+// ## The store's checks let fair work through
+
+fn with_fast_server(scenario: fn()) {
+  scenarios.run(main, settings: ["--port", "8090", "--speed", "10000"], scenario)
+}
+
+type DrawnBin = Int where 1 <= it <= 3
+data DrawnLoad { bin: DrawnBin, kg: Kg, moisture: Percent, damage: Percent }
+type DrawnLoads = List<DrawnLoad> where 1 <= it.size <= 4
+
+// Lifts each load, and ships as much as a truck takes, at the lowest limit that's sure to be met.
+fn expect_lifted_and_shipped(loads: DrawnLoads) {
+  with_fast_server(() => {
+    for bin in 1..=3 { expect_accepted(["BUILD {bin} 1000000000"]) }
+    for at, load in loads {
+      expect_accepted([
+        "RECEIVE d{at} {at + 1} corn {load.kg} {load.moisture} {load.damage}",
+        "AIM {load.bin}",
+        "WAIT spout",
+        "LIFT {at + 1} {load.bin}",
+        "WAIT lift",
+      ])
+    }
+
+    kg = min(loads.sum(load => load.kg), 100_000)
+    wettest = loads.max_by(load => load.moisture) else panic("there's a load")
+    expect_accepted(["SHIP t corn {kg} {wettest.moisture}", "WAIT truck"])
+    expect send("a", "SHIPMENT t").contains("loaded crop=corn kg={kg} ")
+  })
+}
+
+test "any grain is lifted and shipped" (loads: DrawnLoads) { expect_lifted_and_shipped(loads) }
+
+test "grain at the ends of every scale is lifted and shipped" {
+  ends: List<Percent> = [0, 100]
+  expect_lifted_and_shipped([
+    DrawnLoad { bin: 1, kg: each(1, 100_000), moisture: each(ends), damage: each(ends) },
+  ])
+}
+
+test "a thousand layers with the longest names are lifted, and leave on one truck" {
+  set_time_limit(120s)
+  with_fast_server(() => {
+    crop = "c".repeat(32)
+    expect_accepted(["BUILD 1 1000"])
+    for i in 0..1_000 {
+      expect send("a", "RECEIVE {i.zero_pad(32)} 1 {crop} 1 14 1\nLIFT 1 1\nWAIT lift")
+        == "OK\nOK kg=1\nOK"
+    }
+
+    expect_accepted(["SHIP {crop} {crop} 1000 14", "WAIT truck"])
+    expect send("a", "SHIPMENT {crop}").starts_with("OK 1002\n")
   })
 }
 
