@@ -1,7 +1,7 @@
 # Notes
 
 ## Open questions
-None.
+- **Should a job that was answered `OK` finish when memory is full?** Here it pauses, as it does on a full disk, since the store refuses any change that adds data. It carries on after a restart with more memory. It could instead use the store's reserve, but a truck of many layers might use that up, and then other requests would fail too.
 
 ## Rules that must always hold
 1. Different crops never share a bin.
@@ -11,7 +11,7 @@ None.
 5. No truck leaves wetter than its limit, or with another crop or weight than was ordered.
 6. A blend is refused as too wet only when no way of drawing from the bins could meet its limit.
 7. A bin never overflows.
-8. A lift or a loading that was answered with `OK` never jams.
+8. A lift or a loading that was answered with `OK` never jams. No check of the plant's own stops it, at any weight, moisture, damage or number of layers that the limits allow, so long as the plant was sound.
 9. A `WAIT` never replies `OK` before its job has ended, and is never held for a later job.
 
 ## Other rules

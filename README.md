@@ -89,7 +89,7 @@ A `WAIT` is for the job that's under way when the plant takes up the request, wh
 
 Weights are whole kilograms, up to 100,000 for a truck and 1,000,000,000 for a bin. Moisture and damage are percentages with up to two decimal places. Tickets and crops are up to 32 lower-case letters, digits and hyphens.
 
-Every delivery and shipment is kept for good, and in memory, at about 600 bytes for a delivery and its shipment. So memory limits how many there can be. Once three quarters of it is in use, a request that adds a record gets `ERR down`. The limit is `STET_MEMORY` if that's set, and otherwise the machine's memory.
+Every delivery and shipment is kept for good, and in memory, at about 600 bytes for a delivery and its shipment. So memory limits how many there can be. Once about three quarters of it is in use, a request that adds a record gets `ERR down`, and a job that's under way pauses until there's room. The limit is `STET_MEMORY` if that's set, and otherwise the machine's memory.
 
 A refused request changes nothing. `ERR overloaded` closes the connection, and the request can be sent again on a new one. After `ERR down` or no reply, a change may or may not have been saved. It's safe to send `RECEIVE` or `SHIP` again, since a ticket that has been used gets `ERR exists`.
 
@@ -102,7 +102,8 @@ The numbers are those of the rules in NOTES.md.
 - Each delivery's kilograms in the pits, the lift, the bins and the trucks add up to what was received, with the same crop, moisture and damage. There's no other grain (3).
 - The cargo on record for each truck that has left has the ordered crop and weight, and is no wetter than its limit (5).
 - Deliveries, orders and the cargo of trucks that have left are never changed.
-- Once `LIFT` or `SHIP` is accepted, none of the machinery's checks can fail (8). The pit holds what's to be scooped, the bin has room and no other crop at every pour, and each bin gives the layer that the blend expects. Nothing else in the machinery can panic, apart from the store's own checks on keys. Only tests cover those, and that the run-time checks on weights and cargo (below) let every fair tick through.
+- Once `LIFT` or `SHIP` is accepted, none of the machinery's checks can fail (8). The pit holds what's to be scooped, the bin has room and no other crop at every pour, and each bin gives the layer that the blend expects. Nothing else in the machinery can panic, apart from the store's own checks on keys.
+- The run-time checks on weights, history and cargo (below) let every change through, at any weight, moisture, damage or number of layers, and the plant has no other rule that could refuse one (8). They don't panic either, apart from the store's own checks and an overflow of their totals, which isn't ruled out by proof.
 - Every second of loading loads at least a kilogram, and the plant asks for seconds until every machine is at rest, so loading finishes. The clock that supplies them, and that the belt usually loads 100, are only tested.
 - A machine has the same job until it comes to rest, and no later job is taken for one that has ended (9). That a `WAIT` watches the right job, and replies just when it ends, is only tested.
 
@@ -131,6 +132,7 @@ The first three rules of the whole plant are also checked on what each change ed
 - Parsing, the wording of replies, which refusal is named, and that the reports add up.
 - That the spout arrives and the lift finishes, and how long each machine takes.
 - That the gates keep the stream even, and that `GATES` lists what passed.
+- That the store's own checks, on keys and on the size of a row or a change, let every tick through. That's tried with any weight, moisture and damage, and with 1,000 layers on a truck.
 - That slow blends, and callers who hang up, don't keep others from being served.
 - That a refused request changes nothing, and that races, crashes and disk failures lose nothing, while lifting or loading.
 
