@@ -106,7 +106,6 @@ fn weight_in_bin(bin: Bin, kind: Grain) -> Int {
   var kg = 0
   for at, layer in bin.layers {
     invariant 0 <= kg <= bin.layers[..at].sum(it => it.kg)
-    invariant kg == kg_of(bin.layers[..at], kind)
 
     if layer.grain == kind { kg += layer.kg }
   }

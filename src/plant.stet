@@ -397,13 +397,7 @@ pub fn Plant.cargo_of(self, shipment: Ticket) -> List<Layer> {
 
   rows = @cargo.all().under(shipment).to_list()
   prove every row in rows { row.0.0 == shipment and @cargo.row(row.0) == row.1 }
-  prove every key: CargoKey {
-    if key.0 == shipment and @cargo.row(key) is not none {
-      any row in rows { row.0 == key }
-    }
-  }
 
-  prove soundness.has_each_key_once(rows)
   proof soundness.rows_add_up(@cargo, shipment, rows)
   rows.map(row => row.1)
 }

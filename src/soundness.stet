@@ -302,7 +302,6 @@ proof fn picked_rows_add_up(
   if rows.last() is some(last) {
     earlier = rows[..rows.size - 1]
     if picked.find(last) is some(at) {
-      sum_without(picked, at, row => amount(row.1))
       picked_rows_add_up(picked.without(at), earlier, shipment, amount)
     } else {
       picked_rows_add_up(picked, earlier, shipment, amount)
