@@ -30,6 +30,11 @@ test "grain can't vanish, appear or be relabeled" {
   expect broken_rule(plant => plant.pits.put(2, load("a", 1))) == rule
   expect broken_rule(plant => plant.cargo.put(("t", "a"), load("b", 100))) == rule
   expect broken_rule(plant => plant.cargo.put(("t", "a"), load("a", 100, 13))) == rule
+  expect broken_rule(plant => plant.deliveries.put("b", load("b", 1))) == rule
+  expect broken_rule(plant => {
+    plant.elevator.start_lift(1, load("a", 1), 1)  // The pit is empty.
+    _ = plant.elevator.run_one_second()
+  }) == rule
 }
 
 test "an order can't be erased, and grain can't go to a truck that isn't in the bay" {
