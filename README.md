@@ -103,7 +103,7 @@ The numbers are those of the rules in NOTES.md.
 - The cargo on record for each truck that has left has the ordered crop and weight, and is no wetter than its limit (5).
 - Deliveries, orders and the cargo of trucks that have left are never changed.
 - Once `LIFT` or `SHIP` is accepted, none of the machinery's checks can fail (8). The pit holds what's to be scooped, the bin has room and no other crop at every pour, and each bin gives the layer that the blend expects. Nothing else in the machinery can panic, apart from the store's own checks on keys.
-- The run-time checks on weights, history and cargo (below) let every change through, at any weight, moisture, damage or number of layers, and the plant has no other rule that could refuse one (8). They don't panic either, apart from the store's own checks and an overflow of their totals, which isn't ruled out by proof.
+- The run-time checks on weights, history and cargo (below) let every change to a sound plant through, at any weight, moisture, damage or number of layers, and the plant has no other rule that could refuse one (8). They don't panic either, apart from the store's own checks and an overflow of their totals, which isn't ruled out by proof.
 - Every second of loading loads at least a kilogram, and the plant asks for seconds until every machine is at rest, so loading finishes. The clock that supplies them, and that the belt usually loads 100, are only tested.
 - A machine has the same job until it comes to rest, and no later job is taken for one that has ended (9). That a `WAIT` watches the right job, and replies just when it ends, is only tested.
 
@@ -138,4 +138,4 @@ The first three rules of the whole plant are also checked on what each change ed
 
 Beside the proofs, blends are compared with a plain search, and gates are run to the end, on as many as 24 bins, with 1 kg beside 99,999 kg and moistures 0.01 apart. A model follows every kilogram through random days at the plant.
 
-`slow/largest.py tmp/main` fills every bin with 1,000 thin layers and ships 100 tonnes. Finding that blend takes about 9 seconds, during which other callers are served. An ordinary blend takes a few milliseconds, even behind a crowd of those. It also loads 24,000 layers onto one truck.
+`slow/largest.py tmp/main` fills every bin with 1,000 thin layers and ships 100 tonnes. Finding that blend takes about 9 seconds, during which other callers are served. An ordinary blend takes a few milliseconds, even behind a crowd of those. The script also loads 24,000 layers onto one truck.
