@@ -337,7 +337,7 @@ fn by_kilogram(layers: [Layer]) -> List<Text> {
 
 fn Model.follow_second(edit self, before: Plant, after: Plant) {
   var poured = List<Text>()
-  if before.elevator.grain_in_lift() is some(load) {
+  if before.elevator.grain_in_lift().first() is some(load) {
     expect after.elevator.outlet == before.elevator.outlet
     poured = List.filled(kg_outside_bins(before) - kg_outside_bins(after), "{load.grain.delivery}")
   }

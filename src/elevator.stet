@@ -21,7 +21,7 @@ pub data Run {
 }
 
 // What moved in one second, out of the pit and out of the spout.
-pub data Flow { pit: PitId, grain: Grain, scooped: Scoop, poured: Scoop }
+pub data Flow { pit: PitId, scooped: Layer?, poured: Layer? }
 
 pub type Motion = still | turning(to: BinId) | lifting(Run)
 
@@ -49,9 +49,10 @@ pub fn Elevator.kg_in_lift(self) -> Int {
   if @motion is :lifting(run) { run.buckets.sum() } else { 0 }
 }
 
-pub fn Elevator.grain_in_lift(self) -> Layer? {
-  :lifting(run) = @motion else return none
-  if @kg_in_lift() == 0 { none } else { Layer { grain: run.grain, kg: @kg_in_lift() } }
+// In the order that it will be poured.
+pub fn Elevator.grain_in_lift(self) -> List<Layer> {
+  :lifting(run) = @motion else return []
+  if @kg_in_lift() == 0 { [] } else { [Layer { grain: run.grain, kg: @kg_in_lift() }] }
 }
 
 // It's carrying on with what it was doing, or it's at rest.
@@ -94,7 +95,8 @@ pub fn Elevator.close_pit(edit self) {
 pub fn Elevator.run_one_second(edit self) -> Flow? {
   // In a second when grain flows, the spout stays put, and the lift spills nothing.
   claim if result is not none { @outlet == old @outlet }
-  claim @kg_in_lift() == old @kg_in_lift() + (result?.scooped else 0) - (result?.poured else 0)
+  claim @kg_in_lift()
+    == old @kg_in_lift() + (result?.scooped?.kg else 0) - (result?.poured?.kg else 0)
 
   match edit @motion {
     :still => none
@@ -115,7 +117,12 @@ fn Run.advance(edit self) -> Flow {
   scooped = min(@kg_to_scoop, lift_kg_per_second)
   @kg_to_scoop -= scooped
   @buckets.push(scooped)
-  Flow { pit: @pit, grain: @grain, scooped, poured: @buckets.remove(0) }
+  poured = @buckets.remove(0)
+  Flow { pit: @pit, scooped: @layer_of(scooped), poured: @layer_of(poured) }
+}
+
+fn Run.layer_of(self, kg: Scoop) -> Layer? {
+  if kg == 0 { none } else { Layer { grain: @grain, kg } }
 }
 
 // The spout passes one outlet a second, and goes the shorter way around.

@@ -239,10 +239,8 @@ fn Plant.run_elevator(edit self) {
 
   proof soundness.top_layer_has_room(self)
   flow = @elevator.run_one_second() else return
-  if flow.scooped > 0 { @scoop(flow.pit, flow.scooped) }
-  if flow.poured > 0 {
-    @pour(@elevator.outlet, Layer { grain: flow.grain, kg: flow.poured })
-  }
+  if flow.scooped is some(layer) { @scoop(flow.pit, layer.kg) }
+  if flow.poured is some(layer) { @pour(@elevator.outlet, layer) }
 
   prove every id: BinId { is_bottom_of(layers_in(old @bins, id), layers_in(@bins, id)) } by {
     cases id == @elevator.outlet

@@ -99,12 +99,11 @@ fn trace_delivery(plant: Plant, delivery: Ticket) -> Text {
     if load.grain.delivery == delivery { lines.push("pit {id} kg={load.kg}") }
   }
 
-  if plant.elevator.grain_in_lift() is some(load) and load.grain.delivery == delivery {
-    lines.push("lift kg={load.kg}")
-  }
+  in_lift = share_of(plant.elevator.grain_in_lift(), delivery)
+  if in_lift > 0 { lines.push("lift kg={in_lift}") }
 
   for (id, bin) in plant.bins.all().to_list() {
-    kg = grain.weight(bin.layers.filter(layer => layer.grain.delivery == delivery))
+    kg = share_of(bin.layers, delivery)
     if kg > 0 { lines.push("bin {id} kg={kg}") }
   }
 
@@ -113,4 +112,8 @@ fn trace_delivery(plant: Plant, delivery: Ticket) -> Text {
   }
 
   listing(lines)
+}
+
+fn share_of(layers: [Layer], delivery: Ticket) -> Int {
+  grain.weight(layers.filter(layer => layer.grain.delivery == delivery))
 }
