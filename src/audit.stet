@@ -26,8 +26,8 @@ fn suspect_kinds(before: Plant, after: Plant) -> List<Grain> {
   tally.add_changes(before.pits, after.pits, 1, load => [load])
   tally.add_changes(before.bins, after.bins, 1, bin => bin.layers)
   tally.add_changes(before.cargo, after.cargo, 1, load => [load])
-  if before.elevator.motion is :lifting(run) { tally.add(run.grain, -run.buckets.sum()) }
-  if after.elevator.motion is :lifting(run) { tally.add(run.grain, run.buckets.sum()) }
+  tally.add_lift(before, -1)
+  tally.add_lift(after, 1)
 
   tally.kg_gained.retain((_, kg) => kg != 0)
   tally.kg_gained.keys()
@@ -37,6 +37,14 @@ type Tally { kg_gained: Map<Grain, Int> = Map() }
 type Sign = Int where -1 <= it <= 1
 
 fn Tally.add(edit self, kind: Grain, kg: Int) { @kg_gained.get_or_insert(kind, 0) += kg }
+
+fn Tally.add_lift(edit self, plant: Plant, sign: Sign) {
+  match plant.elevator.motion {
+    :still | :turning(_) => {}
+    :lifting(run) => @add(run.grain, sign * run.buckets.sum())
+    :moving(move) => for layer in move.buckets { @add(layer.grain, sign * layer.kg) }
+  }
+}
 
 // This reads only the rows that changed, so it stays cheap as the history grows.
 fn Tally.add_changes<K: store.SavedKey, V: Copy + Owned + Equal, By: store.Indexes<K, V>>(
@@ -95,8 +103,12 @@ fn weight_if(layer: Layer, kind: Grain) -> Int {
   if layer.grain == kind { layer.kg } else { 0 }
 }
 
-fn weight_in_lift(plant: Plant, kind: Grain) -> Int {
-  if plant.elevator.motion is :lifting(run) and run.grain == kind { run.buckets.sum() } else { 0 }
+fn weight_in_lift(plant: Plant, kind: Grain) -> i128 {
+  match plant.elevator.motion {
+    :still | :turning(_) => 0
+    :lifting(run) => if run.grain == kind { run.buckets.sum() } else { 0 }
+    :moving(move) => move.buckets.sum(layer => i128(weight_if(layer, kind)))
+  }
 }
 
 // This is a loop because a proof can't follow a `sum` through `total_change`.

@@ -27,7 +27,18 @@ pub fn Bin.crop(self) -> Crop? { @layers.first()?.grain.crop }
 
 pub fn Bin.room(self) -> Int { @capacity - weight(@layers) }
 
-pub fn Bin.is_full(self) -> Bool { @room() == 0 or @layers.size >= max_layers }
+pub fn Bin.has_max_layers(self) -> Bool { @layers.size >= max_layers }
+
+pub fn Bin.is_full(self) -> Bool { @room() == 0 or @has_max_layers() }
+
+// How much of a stack fits in this bin, if it's poured in from the bottom up.
+pub fn Bin.room_for(self, stack: [Layer]) -> Int {
+  require not @has_max_layers()
+
+  joins_top = stack.first()?.grain == @layers.last()?.grain
+  layer_count = max_layers - @layers.size + (if joins_top { 1 } else { 0 })
+  min(@room(), weight(stack.first_items(layer_count)))
+}
 
 pub fn Bin.accepts(self, crop: Crop) -> Bool { @layers.is_empty() or @crop() == crop }
 

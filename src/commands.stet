@@ -9,6 +9,7 @@ pub fn run(edit plant: Plant, command: Command) -> Text {
   claim before Plant.receive(_, pit, load) { command == :receive(pit, load) }
   claim before Plant.aim(_, bin) { command == :aim(bin) }
   claim before Plant.start_lift(_, pit, bin) { command == :lift(pit, bin) }
+  claim before Plant.start_move(_, from, to, kg) { command == :move(from, to, kg) }
   claim before Plant.stop_lift(_) { command == :stop }
 
   match command {
@@ -16,6 +17,7 @@ pub fn run(edit plant: Plant, command: Command) -> Text {
     :receive(pit, load) => plant.receive(pit, load)
     :aim(bin) => plant.aim(bin)
     :lift(pit, bin) => return "OK kg={plant.start_lift(pit, bin)}"
+    :move(from, to, kg) => return "OK kg={plant.start_move(from, to, kg)}"
     :stop => plant.stop_lift()
   }
 

@@ -39,7 +39,7 @@ fn Plant.send(edit self, line: Str) -> Text {
 // Takes a delivery through pit 1 into a bin. `load` is its crop, weight, moisture and damage.
 fn Plant.store(edit self, bin: Int, ticket: Str, load: Str) {
   expect @send("RECEIVE {ticket} 1 {load}") == "OK"
-  expect @send("AIM {bin}") == "OK" and @send("WAIT spout") == "OK"
+  @rest_spout_over(bin)
   expect @send("LIFT 1 {bin}").starts_with("OK") and @send("WAIT lift") == "OK"
 }
 
@@ -71,6 +71,10 @@ test "a malformed request is told why" {
     ("BUILD 1 0", "bad"),
     ("BUILD 1 99999999999999999999", "bad"),
     ("WAIT belt", "bad"),
+    ("MOVE 1 2 5 5", "args"),
+    ("MOVE 0 2 5", "bad"),
+    ("MOVE 1 25 5", "bad"),
+    ("MOVE 1 2 1000000001", "bad"),
     ("QUOTE corn 0 14", "bad"),
     ("SHIP t corn 100001 14", "bad"),
     ("SHIP t corn 10 14 25", "bad"),
@@ -323,6 +327,139 @@ test "a delivery is traced to every place that it has reached" {
     shipment t kg=100
     shipment t2 kg=20
     """
+}
+
+// ## Moves
+
+// Bin 1 has wet corn under dry corn, and the spout is over bin 2, which is empty.
+fn plant_with_covered_gate(first_capacity: Int = 50_000, second_capacity: Int = 50_000) -> Plant {
+  var plant = plant_after(["BUILD 1 {first_capacity}", "BUILD 2 {second_capacity}"])
+  plant.store(1, "a", "corn 6000 18 4")
+  plant.store(1, "b", "corn 9000 13 1")
+  plant.rest_spout_over(2)
+  plant
+}
+
+fn Plant.rest_spout_over(edit self, bin: Int) {
+  expect @send("AIM {bin}") == "OK" and @send("WAIT spout") == "OK"
+}
+
+// Returns the reply, once the lift is at rest.
+fn Plant.finish(edit self, line: Str) -> Text {
+  reply = @send(line)
+  expect @send("WAIT lift") == "OK"
+  reply
+}
+
+// The tickets and weights that BIN lists.
+fn Plant.stack(edit self, bin: Int) -> Text {
+  reply = @send("BIN {bin}")
+  reply.words().filter_map(it => it.strip_prefix("delivery=") else it.strip_prefix("kg=")).join(" ")
+}
+
+test "moving wet grain aside lets a truck reach the dry grain above it" {
+  var plant = plant_with_covered_gate()
+  expect plant.send("QUOTE corn 5000 15") == "too_wet"
+  expect plant.finish("MOVE 1 2 6000") == "OK kg=6000"
+  expect plant.send("SHIP t corn 5000 15") == "OK" and plant.send("WAIT truck") == "OK"
+  expect plant.stack(1) == "b 6000" and plant.stack(2) == "a 4000"
+}
+
+test "a move takes what fits, and grain that lands on its own delivery joins it" {
+  var plant = plant_with_covered_gate(second_capacity: 8_000)
+  expect plant.finish("MOVE 1 2 1000") == "OK kg=1000"
+  expect plant.finish("MOVE 1 2 1000000000") == "OK kg=7000"
+  expect plant.send("MOVE 1 2 1") == "bin_full"
+  expect plant.stack(2) == "a 6000 b 2000" and plant.stack(1) == "b 7000"
+}
+
+test "a move within a full bin turns its bottom grain to the top" {
+  var plant = plant_with_covered_gate(first_capacity: 15_000)
+  plant.rest_spout_over(1)
+  expect plant.finish("MOVE 1 1 7000") == "OK kg=7000"
+  expect plant.stack(1) == "b 8000 a 6000 b 1000"
+  expect plant.send("DELIVERY b").lines()[2..] == ["bin 1 kg=9000"]
+  expect plant.finish("MOVE 1 1 99999") == "OK kg=15000"
+  expect plant.stack(1) == "b 8000 a 6000 b 1000"
+}
+
+test "a refused move is told why, and a bin that a move empties takes any crop" {
+  var plant = plant_with_covered_gate()
+  expect plant.send("BUILD 3 10") == "OK"
+  plant.store(3, "w", "wheat 10 12 0")
+  plant.rest_spout_over(2)
+  expect plant.send("RECEIVE x 1 wheat 100 12 0") == "OK"
+  for (line, refusal) in [
+    ("MOVE 1 2", "args"),
+    ("MOVE 1 2 0", "bad"),
+    ("MOVE 2 9 5", "missing"),
+    ("MOVE 9 2 5", "missing"),
+    ("MOVE 2 1 5", "bin_empty"),
+    ("MOVE 2 3 5", "bin_empty"),
+    ("MOVE 1 3 5", "other_crop"),
+    ("MOVE 1 1 5", "misaimed"),
+  ] {
+    expect plant.send(line) == refusal
+  }
+
+  expect plant.finish("MOVE 1 2 99999") == "OK kg=15000"
+  expect plant.send("AIM 1") == "OK" and plant.send("MOVE 2 1 5") == "turning"
+  expect plant.send("WAIT spout") == "OK" and plant.send("LIFT 1 1") == "OK kg=100"
+}
+
+test "a move holds the lift and the spout, and after STOP what's in its buckets lands" {
+  var plant = plant_with_covered_gate()
+  expect plant.send("RECEIVE c 1 corn 100 14 0") == "OK"
+  expect plant.send("MOVE 1 2 15000") == "OK kg=15000"
+  plant.run_for(20)
+  expect plant.send("STATUS").lines()[2] == "lift moving from=1 to=2 to_scoop=14000 in_buckets=500"
+  expect plant.send("DELIVERY a").lines()[2..] == ["lift kg=500", "bin 1 kg=5000", "bin 2 kg=500"]
+  for line in ["AIM 1", "LIFT 1 2", "MOVE 1 2 5"] { expect plant.send(line) == "flowing" }
+
+  expect plant.finish("STOP") == "OK"
+  expect plant.stack(2) == "a 1000" and plant.stack(1) == "a 5000 b 9000"
+  expect plant.send("LIFT 1 2") == "OK kg=100" and plant.send("MOVE 1 2 5") == "flowing"
+}
+
+test "each delivery is traced to its own share of the buckets" {
+  var plant = plant_with_covered_gate()
+  expect plant.send("MOVE 1 2 15000") == "OK kg=15000"
+  plant.run_for(123)
+  expect plant.send("DELIVERY a").lines()[2..] == ["lift kg=350", "bin 2 kg=5650"]
+  expect plant.send("DELIVERY b").lines()[2..] == ["lift kg=150", "bin 1 kg=8850"]
+}
+
+test "a move of one layer takes as long as lifting it from a pit" {
+  (kg, to) = (each(1, 50, 51, 500, 501, 100_000), each(1, 2))
+  var plant = plant_after(["BUILD 1 {kg}", "BUILD 2 {kg}"])
+  plant.store(1, "a", "corn {kg} 14 0")
+  plant.rest_spout_over(to)
+  expect plant.send("MOVE 1 {to} {kg}") == "OK kg={kg}"
+  expect plant.seconds_to_rest() == kg.ceil_div(50) + 10
+  expect plant.stack(to) == "a {kg}"
+}
+
+fn plant_with_thin_layers(count: Int) -> Plant {
+  var plant = plant_with_covered_gate()
+  for i in 0..count { plant.store(2, "d{i}", "corn 1 14 0") }
+
+  plant
+}
+
+test "a move ends with the layer that's the thousandth in its bin" {
+  var plant = plant_with_thin_layers(999)
+  expect plant.finish("MOVE 1 2 15000") == "OK kg=6000"
+  expect plant.send("MOVE 1 2 1") == "bin_full" and plant.send("MOVE 2 2 1") == "bin_full"
+}
+
+test "a move isn't cut for grain that joins the top layer, or that goes back into its own bin" {
+  var plant = plant_with_thin_layers(998)
+  plant.store(1, "c", "corn 10 14 0")
+  plant.rest_spout_over(2)
+  expect plant.finish("MOVE 1 2 1000") == "OK kg=1000"
+  expect plant.finish("MOVE 2 2 99999") == "OK kg=1998"
+  expect plant.finish("MOVE 1 2 99999") == "OK kg=14000"
+  expect plant.bin(2).layers.size == 1_000 and plant.stack(1) == "c 10"
 }
 
 // ## Random days at the plant

@@ -1,7 +1,7 @@
-// The bucket lift, which carries grain up from a pit, and the spout at its top, which turns to any
-// of a ring of outlets. They share one Motion, so only one of them can be moving.
+// The bucket lift, which carries grain up from a pit or a bin, and the spout at its top, which
+// turns to any of a ring of outlets. They share one Motion, so only one of them can be moving.
 import server/store
-import ./bins { BinId, outlet_count }
+import ./bins { BinId, Capacity, outlet_count }
 import ./grain { Grain, Layer }
 import ./refusal { Refusal }
 
@@ -20,10 +20,20 @@ pub data Run {
   buckets: List<Scoop>,  // What was scooped in each of the last seconds, from the top down.
 }
 
-// What moved in one second, out of the pit and out of the spout.
-pub data Flow { pit: PitId, scooped: Layer?, poured: Layer? }
+// A job of the lift that carries grain from the bottom of a bin to the bin under the spout.
+pub data Move {
+  from: BinId,
+  kg_to_scoop: Size,
+  seconds_to_first_pour: Size,
+  buckets: List<Layer>,  // Those that hold grain, from the top down. None between them is empty.
+}
 
-pub type Motion = still | turning(to: BinId) | lifting(Run)
+pub type Source = pit(PitId) | bin(BinId)
+
+// What moved in one second, out of the source and out of the spout.
+pub data Flow { source: Source, scooped: Layer?, poured: Layer? }
+
+pub type Motion = still | turning(to: BinId) | lifting(Run) | moving(Move)
 
 pub type Elevator {
   pub readonly outlet: BinId = 1,  // Where the spout is now.
@@ -36,21 +46,31 @@ pub type Elevator {
   }
   // Grain enters and leaves the lift only as a Flow.
   claim every method except [run_one_second] { @kg_in_lift() == old @kg_in_lift() }
-  // Only `start_lift` starts the lift, so its checks can't be skipped.
+  // Only `start_lift` and `start_move` start the lift, so their checks can't be skipped.
   claim every method except [start_lift] {
     if @motion is :lifting(_) { old @motion is :lifting(_) }
+  }
+  claim every method except [start_move] {
+    if @motion is :moving(_) { old @motion is :moving(_) }
   }
 
 pub Elevator is store.Row
 
 pub fn Elevator.new() -> Elevator { Elevator {} }
 
+pub fn Elevator.is_flowing(self) -> Bool { @motion is :lifting(_) | :moving(_) }
+
 pub fn Elevator.kg_in_lift(self) -> Int {
-  if @motion is :lifting(run) { run.buckets.sum() } else { 0 }
+  match @motion {
+    :still | :turning(_) => 0
+    :lifting(run) => run.buckets.sum()
+    :moving(move) => grain.weight(move.buckets)
+  }
 }
 
 // In the order that it will be poured.
 pub fn Elevator.grain_in_lift(self) -> List<Layer> {
+  if @motion is :moving(move) { return move.buckets }
   :lifting(run) = @motion else return []
   if @kg_in_lift() == 0 { [] } else { [Layer { grain: run.grain, kg: @kg_in_lift() }] }
 }
@@ -61,38 +81,56 @@ pub spec fn Elevator.has_no_new_job(self, was: Elevator) -> Bool {
     :still => true
     :turning(_) => was.motion is :turning(_)
     :lifting(_) => was.motion is :lifting(_)
+    :moving(_) => was.motion is :moving(_)
   }
 }
 
 pub fn Elevator.aim(edit self, to: BinId) {
-  claim fails == (old @motion is :lifting(_))
+  claim fails == (old @motion is :lifting(_) | :moving(_))
 
-  if @motion is :lifting(_) { fail Refusal.flowing }
+  if @is_flowing() { fail Refusal.flowing }
   if @motion is :still and to != @outlet { @job_number += 1 }
   @motion = if to == @outlet { :still } else { :turning(to) }
 }
 
-// The caller names the bin, since someone else may have aimed the spout after they did.
 pub fn Elevator.start_lift(edit self, pit: PitId, load: Layer, bin: BinId) {
   claim succeeds == (old @motion is :still and old @outlet == bin)
 
-  match @motion {
-    :lifting(_) => fail Refusal.flowing
-    :turning(_) => fail Refusal.turning
-    :still => if @outlet != bin { fail Refusal.misaimed }
-  }
-
+  @check_can_start(bin)
   @job_number += 1
   buckets = List.filled(seconds_to_top, Scoop(0))
   @motion = :lifting(Run { pit, grain: load.grain, kg_to_scoop: load.kg, buckets })
 }
 
-// The lift runs on until its buckets are empty.
-pub fn Elevator.close_pit(edit self) {
-  if edit @motion is :lifting(run) { run.kg_to_scoop = 0 }
+pub fn Elevator.start_move(edit self, from: BinId, to: BinId, kg: Capacity) {
+  claim succeeds == (old @motion is :still and old @outlet == to)
+
+  @check_can_start(to)
+  @job_number += 1
+  @motion =
+    :moving(Move { from, kg_to_scoop: kg, seconds_to_first_pour: seconds_to_top, buckets: [] })
 }
 
-pub fn Elevator.run_one_second(edit self) -> Flow? {
+// The caller names the bin, since someone else may have aimed the spout after they did.
+fn Elevator.check_can_start(self, bin: BinId) {
+  match @motion {
+    :lifting(_) | :moving(_) => fail Refusal.flowing
+    :turning(_) => fail Refusal.turning
+    :still => if @outlet != bin { fail Refusal.misaimed }
+  }
+}
+
+// The lift runs on until its buckets are empty.
+pub fn Elevator.stop_scooping(edit self) {
+  match edit @motion {
+    :still | :turning(_) => {}
+    :lifting(run) => run.kg_to_scoop = 0
+    :moving(move) => move.kg_to_scoop = 0
+  }
+}
+
+// `at_gate` is the layer that a move is to scoop from next.
+pub fn Elevator.run_one_second(edit self, at_gate: Layer?) -> Flow? {
   // In a second when grain flows, the spout stays put, and the lift spills nothing.
   claim if result is not none { @outlet == old @outlet }
   claim @kg_in_lift()
@@ -110,6 +148,11 @@ pub fn Elevator.run_one_second(edit self) -> Flow? {
       if run.kg_to_scoop == 0 and run.buckets.sum() == 0 { @motion = :still }
       flow
     }
+    :moving(move) => {
+      flow = move.advance(at_gate)
+      if move.kg_to_scoop == 0 and move.buckets.is_empty() { @motion = :still }
+      flow
+    }
   }
 }
 
@@ -118,11 +161,29 @@ fn Run.advance(edit self) -> Flow {
   @kg_to_scoop -= scooped
   @buckets.push(scooped)
   poured = @buckets.remove(0)
-  Flow { pit: @pit, scooped: @layer_of(scooped), poured: @layer_of(poured) }
+  Flow { source: :pit(@pit), scooped: @layer_of(scooped), poured: @layer_of(poured) }
 }
 
 fn Run.layer_of(self, kg: Scoop) -> Layer? {
   if kg == 0 { none } else { Layer { grain: @grain, kg } }
+}
+
+fn Move.advance(edit self, at_gate: Layer?) -> Flow {
+  var flow = Flow { source: :bin(@from), scooped: none, poured: none }
+  if @kg_to_scoop > 0 and at_gate is some(layer) {
+    scooped = Layer { ..layer, kg: min(layer.kg, min(@kg_to_scoop, lift_kg_per_second)) }
+    @kg_to_scoop -= scooped.kg
+    @buckets.push(scooped)
+    flow.scooped = scooped
+  }
+
+  if @seconds_to_first_pour > 0 {
+    @seconds_to_first_pour -= 1
+  } else if not @buckets.is_empty() {
+    flow.poured = @buckets.remove(0)
+  }
+
+  flow
 }
 
 // The spout passes one outlet a second, and goes the shorter way around.

@@ -80,7 +80,7 @@ pub fn Plant.new() -> Plant { Plant {} }
 pub fn Plant.is_busy(self, machine: Machine) -> Bool {
   match machine {
     :spout => @elevator.motion is :turning(_)
-    :lift => @elevator.motion is :lifting(_)
+    :lift => @elevator.is_flowing()
     :truck => @bay is not none
   }
 }
@@ -154,6 +154,12 @@ fn Plant.bin_to_edit(edit self, id: BinId) -> edit Bin fails Jam {
   bin
 }
 
+fn Plant.draw(edit self, id: BinId, wanted: Layer) {
+  edit bin = @bin_to_edit(id)
+  if not bin.can_give(wanted) { jam("a bin gives the layers that its job expects") }
+  _ = bin.draw(wanted.kg)
+}
+
 pub fn Plant.build_bin(edit self, id: BinId, capacity: Capacity) {
   claim succeeds == ((old @bins).row(id) is none)
   claim if succeeds {
@@ -166,7 +172,7 @@ pub fn Plant.build_bin(edit self, id: BinId, capacity: Capacity) {
   @bins.insert(id, Bin(capacity))
 }
 
-// ## Receiving
+// ## Receiving and moving
 
 pub fn Plant.receive(edit self, pit: PitId, load: Layer) {
   claim succeeds
@@ -184,7 +190,7 @@ pub fn Plant.receive(edit self, pit: PitId, load: Layer) {
 }
 
 pub fn Plant.aim(edit self, bin: BinId) {
-  claim succeeds == (@bins.row(bin) is not none and old @elevator.motion is not :lifting(_))
+  claim succeeds == (@bins.row(bin) is not none and old @elevator.motion is :still | :turning(_))
   claim if succeeds {
     @elevator.outlet == old @elevator.outlet
       and @elevator.motion == if bin == @elevator.outlet { :still } else { :turning(bin) }
@@ -227,10 +233,26 @@ pub fn Plant.start_lift(edit self, pit: PitId, id: BinId) -> Kg {
   kg
 }
 
+// Returns how much will be moved.
+pub fn Plant.start_move(edit self, from: BinId, to: BinId, max_kg: Capacity) -> Capacity {
+  (source, target) = (@bin(from), @bin(to))
+  crop = source.crop() else fail Refusal.bin_empty
+  if not target.accepts(crop) { fail Refusal.other_crop }
+  if target.has_max_layers() { fail Refusal.bin_full }
+
+  // Grain that goes back into its own bin has made its own room.
+  room = if from == to { grain.weight(source.layers) } else { target.room_for(source.layers) }
+  if room == 0 { fail Refusal.bin_full }
+  kg = min(max_kg, room)
+  @elevator.start_move(from, to, kg)
+  kg
+}
+
 pub fn Plant.stop_lift(edit self) {
   claim if @elevator.motion is :lifting(run) { run.kg_to_scoop == 0 }
+  claim if @elevator.motion is :moving(move) { move.kg_to_scoop == 0 }
 
-  @elevator.close_pit()
+  @elevator.stop_scooping()
 }
 
 fn Plant.run_elevator(edit self) {
@@ -238,8 +260,14 @@ fn Plant.run_elevator(edit self) {
   claim if is_sound(old self) { succeeds }
 
   proof soundness.top_layer_has_room(self)
-  flow = @elevator.run_one_second() else return
-  if flow.scooped is some(layer) { @scoop(flow.pit, layer.kg) }
+  flow = @elevator.run_one_second(@layer_to_move()) else return
+  if flow.scooped is some(layer) {
+    match flow.source {
+      :pit(pit) => @scoop(pit, layer.kg)
+      :bin(id) => @draw(id, layer)
+    }
+  }
+
   if flow.poured is some(layer) { @pour(@elevator.outlet, layer) }
 
   prove every id: BinId { is_bottom_of(layers_in(old @bins, id), layers_in(@bins, id)) } by {
@@ -247,6 +275,13 @@ fn Plant.run_elevator(edit self) {
   }
 
   proof soundness.pouring_keeps_blend(old self, self)
+}
+
+fn Plant.layer_to_move(self) -> Layer? {
+  :moving(move) = @elevator.motion else return none
+  if move.kg_to_scoop == 0 { return none }
+  lowest = @bins.read(move.from, bin => copy bin.layers.first()) else jam("a bin is never removed")
+  lowest else jam("a bin isn't emptied before its move ends")
 }
 
 fn Plant.scoop(edit self, pit: PitId, kg: Kg) {
@@ -510,10 +545,8 @@ fn Plant.move_to_truck(edit self, shipment: Ticket, portion: Portion) {
 
   key: CargoKey = (shipment, portion.layer.grain.delivery)
   proof soundness.cargo_matches_bin(self, portion.bin, key)
-  edit bin = @bin_to_edit(portion.bin)
-  if not bin.can_give(portion.layer) { jam("a bin gives the layers that its blend was planned on") }
-  drawn = bin.draw(portion.layer.kg)
-  @add_cargo(key, drawn)
+  @draw(portion.bin, portion.layer)
+  @add_cargo(key, portion.layer)
 }
 
 fn Plant.add_cargo(edit self, key: CargoKey, added: Layer) {

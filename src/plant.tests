@@ -33,7 +33,12 @@ test "grain can't vanish, appear or be relabeled" {
   expect broken_rule(plant => plant.deliveries.put("b", load("b", 1))) == rule
   expect broken_rule(plant => {
     plant.elevator.start_lift(1, load("a", 1), 1)  // The pit is empty.
-    _ = plant.elevator.run_one_second()
+    _ = plant.elevator.run_one_second(none)
+  }) == rule
+
+  expect broken_rule(plant => {
+    plant.elevator.start_move(1, 1, 1)
+    _ = plant.elevator.run_one_second(load("a", 1))  // It's still in the bin too.
   }) == rule
 }
 

@@ -14,11 +14,12 @@ pub type Request =
   | ship(shipment: Ticket, order: Order, bins: List<BinId>)
 
 pub type Command =
-  | build(bin: BinId, capacity: Capacity)  // Put a bin under one of the spout's outlets.
-  | receive(pit: PitId, load: Layer)       // Tip a delivery into a pit.
-  | aim(bin: BinId)                        // Start turning the spout.
-  | lift(pit: PitId, bin: BinId)           // Start emptying a pit into the bin under the spout.
-  | stop                                   // Stop taking grain from the pit.
+  | build(bin: BinId, capacity: Capacity)       // Put a bin under one of the spout's outlets.
+  | receive(pit: PitId, load: Layer)            // Tip a delivery into a pit.
+  | aim(bin: BinId)                             // Start turning the spout.
+  | lift(pit: PitId, bin: BinId)                // Start lifting a pit's grain.
+  | move(from: BinId, to: BinId, kg: Capacity)  // Start lifting a bin's lowest grain.
+  | stop                                        // Stop feeding the lift.
 
 pub type Query =
   | status
@@ -46,6 +47,7 @@ pub fn parse(line: [u8]) -> Request {
     }
     ["AIM", bin] => :command(:aim(parse_bin(bin)))
     ["LIFT", pit, bin] => :command(:lift(parse_pit(pit), parse_bin(bin)))
+    ["MOVE", from, to, kg] => :command(:move(parse_bin(from), parse_bin(to), parse_capacity(kg)))
     ["STOP"] => :command(:stop)
     ["QUOTE", crop, kg, moisture, ..] =>
       :quote(parse_order(crop, kg, moisture), words[4..].map(parse_bin))
@@ -65,8 +67,8 @@ pub fn parse(line: [u8]) -> Request {
 }
 
 fn is_command(word: Str) -> Bool {
-  word is "BUILD" | "RECEIVE" | "AIM" | "LIFT" | "STOP" | "QUOTE" | "SHIP" | "WAIT" | "STATUS"
-    | "BINS" | "BIN" | "PITS" | "SHIPMENT" | "GATES" | "DELIVERY"
+  word is "BUILD" | "RECEIVE" | "AIM" | "LIFT" | "MOVE" | "STOP" | "QUOTE" | "SHIP" | "WAIT"
+    | "STATUS" | "BINS" | "BIN" | "PITS" | "SHIPMENT" | "GATES" | "DELIVERY"
 }
 
 fn parse_order(crop: Str, kg: Str, moisture: Str) -> Order {

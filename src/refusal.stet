@@ -7,6 +7,7 @@ pub table Refusal | explanation: Str {
   pit_in_use      | "the pit still holds another delivery"
   missing         | "there's no such bin or ticket"
   pit_empty       | "there's nothing in the pit"
+  bin_empty       | "there's nothing in the bin"
   flowing         | "grain is flowing through the lift and the spout"
   turning         | "the spout is still turning"
   misaimed        | "the spout is over another bin"

@@ -56,9 +56,13 @@ fn describe_spout(elevator: Elevator) -> Text {
 }
 
 fn describe_lift(elevator: Elevator) -> Text {
-  :lifting(run) = elevator.motion else return "lift still"
-  progress = "to_scoop={run.kg_to_scoop} in_buckets={elevator.kg_in_lift()}"
-  "lift running pit={run.pit} delivery={run.grain.delivery} {progress}"
+  (job, kg_to_scoop) = match elevator.motion {
+    :still | :turning(_) => return "lift still"
+    :lifting(run) => ("running pit={run.pit} delivery={run.grain.delivery}", run.kg_to_scoop)
+    :moving(move) => ("moving from={move.from} to={elevator.outlet}", move.kg_to_scoop)
+  }
+
+  "lift {job} to_scoop={kg_to_scoop} in_buckets={elevator.kg_in_lift()}"
 }
 
 fn describe_bay(plant: Plant) -> Text {
