@@ -462,6 +462,73 @@ test "a move isn't cut for grain that joins the top layer, or that goes back int
   expect plant.bin(2).layers.size == 1_000 and plant.stack(1) == "c 10"
 }
 
+test "a truck and a move work side by side, but never at one gate" {
+  var plant = plant_with_covered_gate()
+  plant.store(2, "c", "corn 20000 14 2")
+  expect plant.send("SHIP t corn 10000 14 2") == "OK"
+  expect plant.send("MOVE 2 2 100") == "gate_in_use" and plant.send("MOVE 2 1 100") == "gate_in_use"
+  expect plant.send("MOVE 1 2 15000") == "OK kg=15000"
+  plant.run_for(each(0, 50, 309))
+  expect plant.send("QUOTE corn 1000 20 1") == "gate_in_use"
+  expect plant.send("QUOTE corn 1000 20") == """
+    OK 2
+    blend crop=corn kg=1000 moisture=14.00 damage=2.00
+    bin 2 crop=corn kg=1000 moisture=14.00 damage=2.00
+    """
+
+  expect plant.finish("WAIT truck") == "OK"
+  expect plant.send("DELIVERY c").lines()[2..] == ["bin 2 kg=10000", "shipment t kg=10000"]
+  expect plant.stack(2) == "c 10000 a 6000 b 9000"
+}
+
+test "until a move ends, a blend leaves out its source, and counts only what has landed" {
+  var plant = plant_with_covered_gate()
+  expect plant.send("MOVE 1 2 15000") == "OK kg=15000"
+  plant.run_for(130)
+  expect plant.send("STOP") == "OK"
+  for (line, reply) in [
+    ("QUOTE corn 6001 20", "short"),
+    ("SHIP t corn 100 15", "too_wet"),
+    ("SHIP t corn 100 20 1 9", "missing"),
+    ("SHIP t oats 100 20 1", "other_crop"),
+    ("SHIP t corn 100 20 2 1", "gate_in_use"),
+    ("SHIP t corn 6000 20", "OK"),
+    ("SHIP t corn 100 20 1", "exists"),
+    ("SHIP u corn 100 20 1", "bay_in_use"),
+    ("WAIT truck", "OK"),
+    ("SHIP u corn 100 20 1", "OK"),
+  ] {
+    expect plant.send(line) == reply
+  }
+}
+
+test "a bin that's being turned over gives nothing to a truck" {
+  var plant = plant_with_covered_gate()
+  plant.rest_spout_over(1)
+  expect plant.send("MOVE 1 1 1") == "OK kg=1"
+  expect plant.send("SHIP t corn 1 20") == "short"
+}
+
+test "a truck frees a gate once it has all that it needs from that bin" {
+  var plant = plant_after(["BUILD 1 9000", "BUILD 2 9000"])
+  plant.store(1, "a", "corn 100 16 0")
+  plant.store(1, "b", "corn 5000 14 0")
+  plant.store(2, "c", "corn 100 12 0")
+  expect plant.send("SHIP t corn 5200 14") == "OK" and plant.send("MOVE 2 2 5") == "gate_in_use"
+  plant.store(2, "d", "corn 100 30 0")
+  expect plant.is_busy(:truck) and plant.send("MOVE 2 2 5") == "OK kg=5"
+}
+
+test "a blend is refused if a move took its gate or its layers after it was planned" {
+  var plant = plant_with_covered_gate()
+  order = blend.Order { crop: "corn", kg: 3_000, moisture: 18 }
+  draws = blend.plan(plant.stock_for(order, []), order)
+  expect plant.send("MOVE 1 2 3001") == "OK kg=3001"
+  expect plant.start_shipment("slow", order, draws) fails Refusal.changed
+  expect plant.send("WAIT lift") == "OK"
+  expect plant.start_shipment("slow", order, draws) fails Refusal.changed
+}
+
 // ## Random days at the plant
 
 // A model that follows each kilogram, by its delivery's ticket. It learns how much moved by

@@ -60,6 +60,11 @@ pub fn Elevator.new() -> Elevator { Elevator {} }
 
 pub fn Elevator.is_flowing(self) -> Bool { @motion is :lifting(_) | :moving(_) }
 
+// A move keeps its bin's gate until its buckets are empty.
+pub fn Elevator.uses_gate(self, bin: BinId) -> Bool {
+  @motion is :moving(move) and move.from == bin
+}
+
 pub fn Elevator.kg_in_lift(self) -> Int {
   match @motion {
     :still | :turning(_) => 0

@@ -76,6 +76,10 @@ pub fn Loading.is_done(self) -> Bool {
   @draws.all(draw => draw.layers.is_empty())
 }
 
+pub fn Loading.uses_gate(self, bin: BinId) -> Bool {
+  @draws.any(draw => draw.bin == bin and not draw.layers.is_empty())
+}
+
 pub spec fn Loading.has_open_gate(self) -> Bool {
   any share in @shares { share > 0 }
 }

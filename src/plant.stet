@@ -243,6 +243,8 @@ pub fn Plant.start_move(edit self, from: BinId, to: BinId, max_kg: Capacity) -> 
   // Grain that goes back into its own bin has made its own room.
   room = if from == to { grain.weight(source.layers) } else { target.room_for(source.layers) }
   if room == 0 { fail Refusal.bin_full }
+  if @bay is some(loading) and loading.uses_gate(from) { fail Refusal.gate_in_use }
+
   kg = min(max_kg, room)
   @elevator.start_move(from, to, kg)
   kg
@@ -308,17 +310,19 @@ fn Plant.pour(edit self, id: BinId, poured: Layer) {
 // ## Shipping
 
 // Returns as much of each bin as the order could reach. If no bins are chosen, that's every bin
-// that holds the crop.
+// that holds the crop, unless a move is using its gate.
 pub fn Plant.stock_for(self, order: Order, chosen: [BinId]) -> List<Draw> {
   claim succeeds == every id in chosen {
-    @bins.row(id) is some(bin) and every layer in bin.layers { layer.grain.crop == order.crop }
+    not @elevator.uses_gate(id)
+      and @bins.row(id) is some(bin)
+      and every layer in bin.layers { layer.grain.crop == order.crop }
   }
 
   claim if succeeds { blend.is_stock_for(result, order) }
 
   // With no truck in the bay, nothing that the order could use is left out.
   claim if succeeds and @bay is none {
-    every row in @bins.entries() { is_offered(row.0, row.1, result, order, chosen) }
+    every row in @bins.entries() { @is_offered(row.0, row.1, result, order, chosen) }
   }
 
   claim if succeeds {
@@ -329,6 +333,8 @@ pub fn Plant.stock_for(self, order: Order, chosen: [BinId]) -> List<Draw> {
     if not @bin(id).accepts(order.crop) { fail Refusal.other_crop }
   }
 
+  if chosen.any(id => @elevator.uses_gate(id)) { fail Refusal.gate_in_use }
+
   var stock = List<Draw>()
   rows = @bins.all().to_list()
   for at, (id, bin) in rows {
@@ -337,9 +343,10 @@ pub fn Plant.stock_for(self, order: Order, chosen: [BinId]) -> List<Draw> {
     }
 
     invariant if @bay is none {
-      every i in 0..at { is_offered(rows[i].0, rows[i].1, stock, order, chosen) }
+      every i in 0..at { @is_offered(rows[i].0, rows[i].1, stock, order, chosen) }
     }
 
+    if @elevator.uses_gate(id) { continue }
     if bin.crop() == order.crop and (chosen.is_empty() or chosen.has(id)) {
       stock.push(Draw { bin: id, layers: grain.bottom(@unpromised_layers(id, bin), order.kg) })
     }
@@ -349,9 +356,17 @@ pub fn Plant.stock_for(self, order: Order, chosen: [BinId]) -> List<Draw> {
 }
 
 // If the order may use this bin, the stock has all of it that the order could reach.
-spec fn is_offered(id: BinId, bin: Bin, stock: [Draw], order: Order, chosen: [BinId]) -> Bool {
+spec fn Plant.is_offered(
+  self,
+  id: BinId,
+  bin: Bin,
+  stock: [Draw],
+  order: Order,
+  chosen: [BinId],
+) -> Bool {
   if bin.layers.size == 0 or bin.layers[0].grain.crop != order.crop { return true }
   if chosen.size > 0 and not chosen.has(id) { return true }
+  if @elevator.motion is :moving(move) and move.from == id { return true }
   any draw in stock {
     draw.bin == id
       and is_bottom_of(draw.layers, bin.layers)
@@ -375,7 +390,7 @@ fn Plant.unpromised_layers(self, id: BinId, take bin: Bin) -> List<Layer> {
 pub fn Plant.stock_to_ship(self, shipment: Ticket, order: Order, chosen: [BinId]) -> List<Draw> {
   // An order is planned on every bin that it may use, and on no other.
   claim if succeeds {
-    every row in @bins.entries() { is_offered(row.0, row.1, result, order, chosen) }
+    every row in @bins.entries() { @is_offered(row.0, row.1, result, order, chosen) }
   }
 
   claim if succeeds {
@@ -392,12 +407,14 @@ fn Plant.check_can_ship(self, shipment: Ticket) {
 }
 
 // The blend was planned before this change began, so its layers may have left since. From here on
-// they're safe, because only the truck in the bay draws, and the lift only adds on top.
+// they're safe, because no other job can use this truck's gates, and the lift only adds on top.
 pub fn Plant.start_shipment(edit self, shipment: Ticket, order: Order, draws: List<Draw>) {
   proved require blend.fills(draws, order)
   claim succeeds
     == ((old @shipments).row(shipment) is none and old @bay is none and every draw in draws {
-      @bins.row(draw.bin) is some(bin) and is_bottom_of(draw.layers, bin.layers)
+      not @elevator.uses_gate(draw.bin)
+        and @bins.row(draw.bin) is some(bin)
+        and is_bottom_of(draw.layers, bin.layers)
     })
 
   claim if succeeds {
@@ -413,7 +430,7 @@ pub fn Plant.start_shipment(edit self, shipment: Ticket, order: Order, draws: Li
   for draw in draws {
     in_bin = grain.bottom(@bin(draw.bin).layers, grain.weight(draw.layers))
     proof grain.weight_decides_bottom(in_bin, draw.layers, layers_in(@bins, draw.bin))
-    if in_bin != draw.layers { fail Refusal.changed }
+    if in_bin != draw.layers or @elevator.uses_gate(draw.bin) { fail Refusal.changed }
   }
 
   @bay = Loading.start(shipment, order, draws) else panic("a planned blend fills its order")

@@ -15,5 +15,6 @@ pub table Refusal | explanation: Str {
   bin_full        | "the bin has no room for another layer"
   short           | "the bins don't hold that much of the crop"
   bay_in_use      | "another truck is being loaded"
-  changed         | "another truck took some of this blend's grain, so ask again"
+  gate_in_use     | "the bin's gate is serving another job"
+  changed         | "another truck or a move took some of this blend's grain, so ask again"
 }
