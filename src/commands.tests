@@ -533,15 +533,46 @@ test "a blend is refused if a move took its gate or its layers after it was plan
 
 // A model that follows each kilogram, by its delivery's ticket. It learns how much moved by
 // watching the bins' weights, and works out for itself which grain that must have been.
-type Model { bins: List<List<Text>> = [[], [], []], trucks: Map<Text, List<Text>> = Map() }
+type Model {
+  bins: List<List<Text>> = [[], [], []],
+  trucks: Map<Text, List<Text>> = Map(),
+  move: ModelMove? = none,
+}
+
+// `due` is the grain that has yet to land, of which the first `kg_riding` has left its bin.
+data ModelMove { from: Int, to: Int, due: List<Text>, kg_riding: Int = 0 }
 
 fn by_kilogram(layers: [Layer]) -> List<Text> {
   layers.flat_map(layer => List.filled(layer.kg, "{layer.grain.delivery}"))
 }
 
+fn Model.follow_request(edit self, plant: Plant, line: Str, reply: Str) {
+  if line == "STOP" and edit @move is some(move) { move.due.truncate(move.kg_riding) }
+  :command(:move(from, to, kg)) = protocol.parse(line) else return
+  held = @bins[from - 1]
+  room = if from == to { held.size } else { plant.bin(to).capacity - @bins[to - 1].size }
+  expect (reply == "bin_empty") == held.is_empty()
+  if reply == "bin_full" { expect room == 0 }
+  if not reply.starts_with("OK") { return }
+
+  due = held.first_items(min(kg, room))
+  expect reply == "OK kg={due.size}" and @move is none
+  @move = ModelMove { from, to, due }
+}
+
 fn Model.follow_second(edit self, before: Plant, after: Plant) {
   var poured = List<Text>()
-  if before.elevator.grain_in_lift().first() is some(load) {
+  if edit @move is some(move) {
+    expect before.elevator.outlet == move.to and after.elevator.outlet == move.to
+    kg_to_scoop = if after.elevator.motion is :moving(it) { it.kg_to_scoop } else { 0 }
+    kg_out = move.due.size - kg_to_scoop
+    expect @bins[move.from - 1][..kg_out - move.kg_riding] == move.due[move.kg_riding..kg_out]
+    @bins[move.from - 1].remove_range(0, kg_out - move.kg_riding)
+    move.kg_riding = after.elevator.kg_in_lift()
+    poured = move.due[..kg_out - move.kg_riding]
+    move.due.remove_range(0, poured.size)
+    expect after.is_busy(:lift) == not move.due.is_empty()
+  } else if before.elevator.grain_in_lift().first() is some(load) {
     expect after.elevator.outlet == before.elevator.outlet
     poured = List.filled(kg_outside_bins(before) - kg_outside_bins(after), "{load.grain.delivery}")
   }
@@ -552,6 +583,7 @@ fn Model.follow_second(edit self, before: Plant, after: Plant) {
     bin = after.bin(id)
     while kilograms.size > bin.layers.sum(layer => layer.kg) {
       truck = before.bay?.shipment else panic("grain left a bin with no truck in the bay")
+      expect @move?.from != id
       @trucks.get_or_insert(truck, []).push(kilograms.remove(0))
     }
 
@@ -559,6 +591,8 @@ fn Model.follow_second(edit self, before: Plant, after: Plant) {
     expect kilograms.size <= bin.capacity
     expect Set.of(bin.layers.map(layer => layer.grain.crop)).size <= 1
   }
+
+  if not after.is_busy(:lift) { @move = none }
 }
 
 fn kg_outside_bins(plant: Plant) -> Int {
@@ -569,13 +603,14 @@ fn random_request(edit rng: random.Rng, ticket: Int, outlet: Int) -> Text {
   (pit, bin) = (1 + rng.below(4), 1 + rng.below(3))
   crop = if rng.below(5) == 4 { "oats" } else { "corn" }
   load = "{crop} {1 + rng.below(250)} {10 + rng.below(11)}"
-  match rng.below(9) {
+  match rng.below(11) {
     0 | 1 => "RECEIVE d{ticket} {pit} {load} 0"
     2 => "AIM {bin}"
     3 => "LIFT {pit} {bin}"
     4 | 5 => "LIFT {pit} {outlet}"
     6 => "STOP"
     7 => "SHIP t{ticket} {load}"
+    8 | 9 => "MOVE {bin} {outlet} {1 + rng.below(250)}"
     else => "SHIP t{ticket} {load} {bin} {outlet}"
   }
 }
@@ -583,8 +618,10 @@ fn random_request(edit rng: random.Rng, ticket: Int, outlet: Int) -> Text {
 test "whatever callers ask and whenever, each kilogram goes where it should" (seed: u32) {
   var rng = random.new(seed)
   var plant = plant_after(["BUILD 1 200", "BUILD 2 400", "BUILD 3 900"]), model = Model {}
-  for ticket in 0..120 {
-    _ = plant.send(random_request(edit rng, ticket, plant.elevator.outlet))
+  for ticket in 0..150 {
+    request = random_request(edit rng, ticket, plant.elevator.outlet)
+    reply = plant.send(request)
+    model.follow_request(plant, request, reply)
     for _ in 0..[0, 1, 2, 15][rng.below(4)] {
       before = copy plant
       plant.run_one_second()
@@ -609,10 +646,15 @@ fn weights_in(reply: Str) -> List<Int> {
   reply.words().filter_map(word => word.strip_prefix("kg=")?.to_int())
 }
 
+fn edges_ahead_of_move(plant: Plant) -> Int {
+  :moving(move) = plant.elevator.motion else return 0
+  max(grain.bottom(plant.bin(move.from).layers, move.kg_to_scoop).size - 1, 0)
+}
+
 test "whatever callers ask, the reports add up and the machinery comes to rest" (seed: u32) {
   var rng = random.new(seed)
   var plant = plant_after(["BUILD 1 200", "BUILD 2 400", "BUILD 3 900"])
-  for ticket in 0..80 {
+  for ticket in 0..100 {
     _ = plant.send(random_request(edit rng, ticket, plant.elevator.outlet))
     plant.run_for([0, 1, 2, 15][rng.below(4)])
     for (delivery, load) in plant.deliveries.all().to_list() {
@@ -621,8 +663,9 @@ test "whatever callers ask, the reports add up and the machinery comes to rest" 
     }
 
     // The longest job is lifting 250 kg, which takes 5 seconds to scoop and 10 to reach the top.
+    // A move may lose one more at each layer's edge.
     var later = copy plant
-    later.run_for(15)
+    later.run_for(15 + edges_ahead_of_move(plant))
     expect not later.is_moving()
   }
 
@@ -639,7 +682,7 @@ test "whatever is being loaded, a quote is the one that's given once the truck h
 ) {
   var rng = random.new(seed)
   var plant = plant_after(["BUILD 1 200", "BUILD 2 400", "BUILD 3 900"])
-  for ticket in 0..120 {
+  for ticket in 0..150 {
     _ = plant.send(random_request(edit rng, ticket, plant.elevator.outlet))
     plant.run_for([0, 1, 2, 15][rng.below(4)])
     if not plant.is_busy(:truck) or plant.is_busy(:lift) { continue }
