@@ -2,7 +2,8 @@
 import tasks
 import server/rules
 import server/scenarios {
-  checkpoint, power_loss, send_sigterm, set_disk_fault, start, wait, write_bytes, write_bytes_until,
+  checkpoint, kill, power_loss, send_sigterm, set_disk_fault, start, wait, write_bytes,
+  write_bytes_until,
 }
 import ./grain { Kg, Percent }
 
@@ -241,6 +242,7 @@ test "a failed check pauses the machinery, and the server goes on answering" {
     (plant.Check.scoop, "a pit isn't emptied", "to_scoop=10 in_buckets=0"),
     (plant.Check.pour, "a bin takes all", "to_scoop=0 in_buckets=11"),
     (plant.Check.draw, "a bin gives the layers", "shipment=t kg=0 of=10"),
+    (plant.Check.move, "a bin isn't emptied", "from=1 to=1 to_scoop=10 in_buckets=0"),
   )
   scenarios.run(() => main_on_unsound_plant(failing), settings: ["--port", "8090"], () => {
     since = checkpoint()
@@ -248,6 +250,102 @@ test "a failed check pauses the machinery, and the server goes on answering" {
     expect since.exit_codes().is_empty()
     expect since.was_logged("the machinery is paused") and since.was_logged(reason)
     expect send("a", "STATUS").contains(job)
+  })
+}
+
+// ## Moves
+
+// Leaves wet corn under dry corn in bin 1, and the spout over bin 2, which is empty.
+fn cover_gate(wet_kg: Int = 6_000, dry_kg: Int = 9_000) {
+  for request in [
+    "BUILD 1 50000",
+    "BUILD 2 50000",
+    "RECEIVE a 1 corn {wet_kg} 18 4",
+    "RECEIVE b 2 corn {dry_kg} 13 1",
+    "LIFT 1 1",
+    "WAIT lift",
+    "LIFT 2 1",
+    "WAIT lift",
+    "AIM 2",
+    "WAIT spout",
+  ] {
+    expect write_bytes("stocker", "{request}\n", 5m).bytes().starts_with("OK")
+  }
+}
+
+test "once the wet grain has been moved off a gate, the same order is shipped" {
+  with_fast_server(() => {
+    cover_gate()
+    expect send("a", "QUOTE corn 5000 15") == "ERR too_wet the driest blend would be 18.00"
+    expect send("a", "MOVE 1 2 6000") == "OK kg=6000" and send("a", "WAIT lift") == "OK"
+    expect send("a", "SHIP t corn 5000 15") == """
+      OK 3
+      blend crop=corn kg=5000 moisture=15.00 damage=2.20
+      bin 1 crop=corn kg=3000 moisture=13.00 damage=1.00
+      bin 2 crop=corn kg=2000 moisture=18.00 damage=4.00
+      """
+    expect send("a", "WAIT truck") == "OK"
+    expect send("a", "DELIVERY a") == """
+      OK 3
+      received crop=corn kg=6000 moisture=18.00 damage=4.00
+      bin 2 kg=4000
+      shipment t kg=2000
+      """
+  })
+}
+
+test "a move carries on after the server is killed with two deliveries in the buckets" {
+  with_server(() => {
+    cover_gate()
+    expect send("a", "MOVE 1 2 15000") == "OK kg=15000"
+    wait(125s)
+    for ticket in ["a", "b"] { expect send("b", "DELIVERY {ticket}").contains("\nlift kg=") }
+
+    kill()
+    start([])
+    expect write_bytes("c", "WAIT lift\n", 5m).bytes() == "OK\n"
+    expect send("c", "BINS") == """
+      OK 2
+      bin 1 capacity=50000 kg=0
+      bin 2 capacity=50000 crop=corn kg=15000 moisture=15.00 damage=2.20
+      """
+    expect send("c", "BIN 2") == """
+      OK 2
+      layer delivery=a crop=corn kg=6000 moisture=18.00 damage=4.00
+      layer delivery=b crop=corn kg=9000 moisture=13.00 damage=1.00
+      """
+  })
+}
+
+test "whatever fails, a move's layers land once and in order" {
+  with_server(() => {
+    cover_gate(60, 30)
+    layers = send("a", "BIN 1")
+    expect send("a", "MOVE 1 2 90") == "OK kg=90"
+    simulate(() => wait(14s))
+
+    expect send("b", "WAIT lift") == "OK"
+    expect send("b", "BIN 1") == "OK 0" and send("b", "BIN 2") == layers
+  })
+}
+
+test "when one caller moves the grain that another is ordering, only one gets it" {
+  with_server(() => {
+    stock_bins()
+    (moved, shipped) = simulate(only: [], () => {
+      tasks.all(() => send("a", "MOVE 1 2 300"), () => send("b", "SHIP t corn 400 14"))
+    })
+
+    expect_accepted(["WAIT lift", "WAIT truck"])
+    places = send("a", "DELIVERY dry")
+    if moved == "OK kg=300" {
+      // The blend was planned either before the move began, or after.
+      expect shipped.starts_with("ERR changed") or shipped.starts_with("ERR short")
+      expect places.lines()[2..] == ["bin 2 kg=300"]
+    } else {
+      expect moved.starts_with("ERR gate_in_use") and shipped.starts_with("OK")
+      expect send("a", "SHIPMENT t") == blended_truck
+    }
   })
 }
 
@@ -291,7 +389,7 @@ test "grain at the ends of every scale is lifted and shipped" {
   ])
 }
 
-test "a thousand layers with the longest names are lifted, and leave on one truck" {
+test "a thousand layers with the longest names are lifted and moved, and leave on one truck" {
   set_time_limit(120s)
   with_fast_server(() => {
     crop = "c".repeat(32)
@@ -301,6 +399,8 @@ test "a thousand layers with the longest names are lifted, and leave on one truc
         == "OK\nOK kg=1\nOK"
     }
 
+    expect_accepted(["BUILD 2 1000", "AIM 2", "WAIT spout"])
+    expect send("a", "MOVE 1 2 1000000000") == "OK kg=1000" and send("a", "WAIT lift") == "OK"
     expect_accepted(["SHIP {crop} {crop} 1000 14", "WAIT truck"])
     expect send("a", "SHIPMENT {crop}").starts_with("OK 1002\n")
   })
@@ -354,6 +454,20 @@ test "after STOP, WAIT lift lasts until the buckets are empty, and not for the d
 
     expect send_with_next_second("LIFT 1 1") == "OK kg=99000"
     expect poll("a") == "OK"
+  })
+}
+
+test "WAIT lift is answered when its move has landed, though the same move has begun again" {
+  with_server(() => {
+    stock_bins()
+    expect send("a", "MOVE 1 2 100\nWAIT lift") == "OK kg=100"
+    wait(11s)
+    expect send("b", "MOVE 1 2 100").starts_with("ERR flowing") and poll("a") == ""
+
+    expect send_with_next_second("MOVE 1 2 100") == "OK kg=100"
+    expect poll("a") == "OK"
+    expect send("a", "STATUS").contains("lift moving from=1 to=2")
+    expect send("a", "DELIVERY dry").ends_with("bin 2 kg=100")
   })
 }
 

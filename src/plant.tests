@@ -71,13 +71,14 @@ test "a truck can't leave too wet, or with another crop" {
 
 // ## Plants that no request could lead to
 
-pub type Check = scoop | pour | draw
+pub type Check = scoop | pour | draw | move
 
 // Starts a job that will fail that check.
 pub fn start_unsound_job(edit plant: Plant, failing: Check) {
   plant.build_bin(1, 10)
   match failing {
     :scoop => plant.elevator.start_lift(1, load("a", 10), 1)  // The pit is empty.
+    :move => plant.elevator.start_move(1, 1, 10)              // The bin is empty.
     :pour => {
       plant.receive(1, load("a", 11))
       plant.elevator.start_lift(1, load("a", 11), 1)  // The bin is too small.
