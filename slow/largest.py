@@ -97,7 +97,22 @@ def ship_every_layer(port):
     assert loaded.startswith("loaded crop=corn kg=96000 ") and len(sources) == 24000, loaded
 
 
-for scenario in [exercise, ship_every_layer]:
+def move_deep_bin(port):
+    """Moves 1,000 layers of 10 tonnes. Full truckloads would take ten times as long, at the same pace."""
+    caller = Caller(port)
+    for outlet in [1, 2]:
+        caller.ask(f"BUILD {outlet} 1000000000")
+    for layer in range(1000):
+        for request in [f"RECEIVE {layer:032} 1 corn 10000 14 1", "LIFT 1 1", "WAIT lift"]:
+            caller.ask(request)
+
+    layers = caller.ask("BIN 1")
+    for request in ["AIM 2", "WAIT spout", "MOVE 1 2 1000000000", "STATUS", "WAIT lift"]:
+        caller.timed(request)
+    assert caller.ask("BIN 1") == [] and caller.ask("BIN 2") == layers
+
+
+for scenario in [exercise, ship_every_layer, move_deep_bin]:
     with tempfile.TemporaryDirectory() as folder:
         command = [sys.argv[1], "--port", "0", "--data", folder, "--speed", "10000"]
         with subprocess.Popen(command, stdout=subprocess.PIPE, text=True) as server:
