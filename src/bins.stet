@@ -86,6 +86,17 @@ pub fn Bin.pour(edit self, poured: Layer) {
   }
 }
 
+// This bin is `was` with `drawn` taken from its bottom.
+pub spec fn Bin.is_after_draw(self, was: Bin, drawn: Layer) -> Bool {
+  @capacity == was.capacity
+    and is_taken(drawn, was.layers, @layers)
+    and kg_in(@layers) == kg_in(was.layers) - drawn.kg
+    and (every layer in @layers { layer.grain.crop == drawn.grain.crop })
+    and every kind: Grain {
+      kg_of(@layers, kind) == kg_of(was.layers, kind) - kg_of([drawn], kind)
+    }
+}
+
 // Lets out some or all of the layer that's at the gate.
 pub fn Bin.draw(edit self, kg: Kg) -> Layer {
   require not @layers.is_empty() and kg <= @layers[0].kg
@@ -98,6 +109,7 @@ pub fn Bin.draw(edit self, kg: Kg) -> Layer {
 
   claim @layers.last_items(old @layers.size - 1) == (old @layers)[1..]
   claim is_taken(result, old @layers, @layers)
+  claim @is_after_draw(old self, result)
 
   grain.take_from_bottom(edit @layers, kg)
 }

@@ -175,17 +175,17 @@ fn Run.layer_of(self, kg: Scoop) -> Layer? {
 
 fn Move.advance(edit self, at_gate: Layer?) -> Flow {
   var flow = Flow { source: :bin(@from), scooped: none, poured: none }
+  if @seconds_to_first_pour > 0 {
+    @seconds_to_first_pour -= 1
+  } else if not @buckets.is_empty() {
+    flow.poured = @buckets.remove(0)
+  }
+
   if @kg_to_scoop > 0 and at_gate is some(layer) {
     scooped = Layer { ..layer, kg: min(layer.kg, min(@kg_to_scoop, lift_kg_per_second)) }
     @kg_to_scoop -= scooped.kg
     @buckets.push(scooped)
     flow.scooped = scooped
-  }
-
-  if @seconds_to_first_pour > 0 {
-    @seconds_to_first_pour -= 1
-  } else if not @buckets.is_empty() {
-    flow.poured = @buckets.remove(0)
   }
 
   flow

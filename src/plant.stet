@@ -4,7 +4,7 @@ import server/saved_state
 import server/store
 import ./audit
 import ./bins { Bin, BinId, Capacity }
-import ./blend { Draw, Order }
+import ./blend { Draw, Order, layers_from }
 import ./elevator { Elevator, PitId }
 import ./grain { Kg, Layer, Ticket, is_bottom_of, is_taken, kg_in }
 import ./loading { Loading, Portion }
@@ -155,6 +155,15 @@ fn Plant.bin_to_edit(edit self, id: BinId) -> edit Bin fails Jam {
 }
 
 fn Plant.draw(edit self, id: BinId, wanted: Layer) {
+  claim @bins.differs_only_at(old @bins, id)
+  claim if succeeds {
+    (old @bins).row(id) is some(was)
+      and @bins.row(id) is some(now)
+      and now.is_after_draw(was, wanted)
+  }
+
+  claim if (old @bins).row(id) is some(was) and was.can_give(wanted) { succeeds }
+
   edit bin = @bin_to_edit(id)
   if not bin.can_give(wanted) { jam("a bin gives the layers that its job expects") }
   _ = bin.draw(wanted.kg)
@@ -235,6 +244,8 @@ pub fn Plant.start_lift(edit self, pit: PitId, id: BinId) -> Kg {
 
 // Returns how much will be moved.
 pub fn Plant.start_move(edit self, from: BinId, to: BinId, max_kg: Capacity) -> Capacity {
+  claim if is_sound(old self) { is_sound(self) }
+
   (source, target) = (@bin(from), @bin(to))
   crop = source.crop() else fail Refusal.bin_empty
   if not target.accepts(crop) { fail Refusal.other_crop }
@@ -258,11 +269,13 @@ pub fn Plant.stop_lift(edit self) {
 }
 
 fn Plant.run_elevator(edit self) {
-  claim if is_sound(old self) { is_sound(self) }
   claim if is_sound(old self) { succeeds }
+  claim if is_sound(old self) { is_sound(self) }
 
   proof soundness.top_layer_has_room(self)
+  proof soundness.top_layer_takes_bucket(self)
   flow = @elevator.run_one_second(@layer_to_move()) else return
+  if flow.poured is some(layer) { @pour(@elevator.outlet, layer) }
   if flow.scooped is some(layer) {
     match flow.source {
       :pit(pit) => @scoop(pit, layer.kg)
@@ -270,13 +283,15 @@ fn Plant.run_elevator(edit self) {
     }
   }
 
-  if flow.poured is some(layer) { @pour(@elevator.outlet, layer) }
-
-  prove every id: BinId { is_bottom_of(layers_in(old @bins, id), layers_in(@bins, id)) } by {
+  prove every id: BinId {
+    (old @elevator).uses_gate(id) or is_bottom_of(layers_in(old @bins, id), layers_in(@bins, id))
+  } by {
     cases id == @elevator.outlet
   }
 
   proof soundness.pouring_keeps_blend(old self, self)
+  prove if is_sound(old self) { books_balance(self) } by { cases old @elevator.motion }
+  prove if is_sound(old self) { bin_takes_lift(self) } by { cases old @elevator.motion }
 }
 
 fn Plant.layer_to_move(self) -> Layer? {
@@ -484,6 +499,13 @@ fn Plant.run_belt(edit self, edit loading: Loading) {
     are_at_gates(loading.draws, @bins)
   }
 
+  // A bin that owes the truck nothing is left alone.
+  claim every id: BinId {
+    if succeeds and layers_from(old loading.draws, id).size == 0 {
+      layers_from(loading.draws, id).size == 0 and layers_in(@bins, id) == layers_in(old @bins, id)
+    }
+  }
+
   claim loading.shipment == old loading.shipment and loading.order == old loading.order
   claim if succeeds {
     has_gained(
@@ -519,6 +541,11 @@ fn Plant.run_belt(edit self, edit loading: Loading) {
     invariant if cargo_was_ordered(old @cargo, @shipments)
         and @shipments.row(loading.shipment) == loading.order {
       cargo_was_ordered(@cargo, @shipments)
+    }
+
+    invariant every id: BinId {
+      layers_from(old loading.draws, id).size > 0
+        or layers_in(@bins, id) == layers_in(old @bins, id)
     }
 
     invariant if are_at_gates(old loading.draws, old @bins) {

@@ -3,7 +3,7 @@
 import server/store
 import ./bins { Bin, BinId }
 import ./blend { Draw, Order, layers_from }
-import ./elevator { Elevator }
+import ./elevator { Elevator, Move }
 import ./grain { Grain, Layer, Ticket, is_bottom_of, is_taken, kg_in, kg_of, max_truckload }
 import ./loading { Portion, are_passed }
 import ./plant { CargoIndexes, CargoKey, Job, Machine, Plant }
@@ -13,6 +13,7 @@ pub type Cargo = store.Table<CargoKey, Layer, store.InMemory, CargoIndexes>
 pub spec fn is_sound(plant: Plant) -> Bool {
   books_balance(plant)
     and pit_feeds_lift(plant)
+    and bin_feeds_move(plant)
     and bin_takes_lift(plant)
     and bins_hold_blend(plant)
     and log_is_numbered(plant.gate_log)
@@ -53,8 +54,12 @@ pub spec fn kg_if(layer: Layer, kind: Grain) -> Int {
   if layer.grain == kind { layer.kg } else { 0 }
 }
 
-spec fn kg_lifted(elevator: Elevator, kind: Grain) -> Int {
-  if elevator.motion is :lifting(run) and run.grain == kind { run.buckets.sum() } else { 0 }
+pub spec fn kg_lifted(elevator: Elevator, kind: Grain) -> Int {
+  match elevator.motion {
+    :still | :turning(_) => 0
+    :lifting(run) => if run.grain == kind { run.buckets.sum() } else { 0 }
+    :moving(move) => kg_of(move.buckets, kind)
+  }
 }
 
 // If a truck already has some of the delivery that's at a bin's gate, it's the same grain, and the
@@ -102,12 +107,40 @@ pub spec fn pit_feeds_lift(plant: Plant) -> Bool {
   plant.pits.row(run.pit) is some(load) and load.grain == run.grain and load.kg >= run.kg_to_scoop
 }
 
+// The bin still holds all that a move has yet to scoop, and owes nothing to the truck in the bay.
+pub spec fn bin_feeds_move(plant: Plant) -> Bool {
+  :moving(move) = plant.elevator.motion else return true
+  kg_in(layers_in(plant.bins, move.from)) >= move.kg_to_scoop
+    and (plant.bay is not some(loading) or layers_from(loading.draws, move.from).size == 0)
+}
+
 // The bin under the spout has no other crop, and has room for all that's still to be poured.
 pub spec fn bin_takes_lift(plant: Plant) -> Bool {
+  if plant.elevator.motion is :moving(move) {
+    return bin_takes_move(plant.bins, plant.elevator.outlet, move)
+  }
+
   :lifting(run) = plant.elevator.motion else return true
   bin = plant.bins.row(plant.elevator.outlet) else return false
   (bin.layers.size == 0 or bin.layers[0].grain.crop == run.grain.crop)
     and kg_in(bin.layers) + run.buckets.sum() + run.kg_to_scoop <= bin.capacity
+}
+
+spec fn bin_takes_move(bins: store.Table<BinId, Bin>, to: BinId, move: Move) -> Bool {
+  bin = bins.row(to) else return false
+  source = layers_in(bins, move.from)
+  kg_from_elsewhere = if move.from == to { 0 } else { move.kg_to_scoop }
+  have_one_crop(source, bin.layers)
+    and have_one_crop(source, move.buckets)
+    and have_one_crop(move.buckets, move.buckets)
+    and have_one_crop(move.buckets, bin.layers)
+    and kg_in(bin.layers) + kg_in(move.buckets) + kg_from_elsewhere <= bin.capacity
+}
+
+spec fn have_one_crop(first: [Layer], second: [Layer]) -> Bool {
+  every a in first {
+    every b in second { a.grain.crop == b.grain.crop }
+  }
 }
 
 // A layer that's being poured never grows past a truckload, since it's all from one delivery.
@@ -130,6 +163,24 @@ pub proof fn top_layer_has_room(plant: Plant) {
     prove plant.bins.sum(it => kg_of(it.layers, kind))
       >= kg_of(bin.layers, kind)
       >= kg_if(top, kind)
+    prove plant.cargo.sum(load => kg_if(load, kind)) >= 0
+  }
+}
+
+// The same goes for a move.
+pub proof fn top_layer_takes_bucket(plant: Plant) {
+  claim if books_balance(plant)
+      and plant.elevator.motion is :moving(move)
+      and layers_in(plant.bins, plant.elevator.outlet).last() is some(top) {
+    top.kg + kg_of(move.buckets, top.grain) <= max_truckload
+  }
+
+  if books_balance(plant)
+      and plant.bins.row(plant.elevator.outlet) is some(bin)
+      and bin.layers.last() is some(top) {
+    kind = top.grain
+    prove plant.pits.sum(load => kg_if(load, kind)) >= 0
+    prove plant.bins.sum(it => kg_of(it.layers, kind)) >= kg_of(bin.layers, kind) >= top.kg
     prove plant.cargo.sum(load => kg_if(load, kind)) >= 0
   }
 }
@@ -217,10 +268,11 @@ pub proof fn next_portions_follow(
 pub proof fn pouring_keeps_blend(before: Plant, after: Plant) {
   require after.bay == before.bay
   require every id: BinId {
-    is_bottom_of(layers_in(before.bins, id), layers_in(after.bins, id))
+    before.elevator.uses_gate(id)
+      or is_bottom_of(layers_in(before.bins, id), layers_in(after.bins, id))
   }
 
-  claim if bins_hold_blend(before) { bins_hold_blend(after) }
+  claim if bins_hold_blend(before) and bin_feeds_move(before) { bins_hold_blend(after) }
 }
 
 // ## The trucks
