@@ -1,6 +1,7 @@
 // One storage bin. Grain lands on the top and leaves from the bottom, and its layers don't mix.
 import server/store
 import ./grain { Crop, Grain, Kg, Layer, is_bottom_of, is_taken, kg_in, kg_of, weight }
+import ./moves { kilograms, kilograms_in }
 
 pub const outlet_count = 24  // The spout's outlets, each of which can have a bin below it.
 pub const max_capacity = 1_000_000_000
@@ -78,6 +79,7 @@ pub fn Bin.pour(edit self, poured: Layer) {
   claim @layers.last()?.grain == poured.grain
   claim every i in 0..@layers.size - 1 { (old @layers).get(i) == @layers[i] }
   claim @is_after_pour(old self, poured)
+  claim kilograms(@layers) == kilograms(old @layers) + kilograms_in(poured)
 
   if @layers.last()?.grain == poured.grain {
     @layers[@layers.size - 1].kg += poured.kg

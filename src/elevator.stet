@@ -3,6 +3,7 @@
 import server/store
 import ./bins { BinId, Capacity, outlet_count }
 import ./grain { Grain, Layer }
+import ./moves { kilograms, kilograms_in }
 import ./refusal { Refusal }
 
 const pit_count = 4
@@ -174,6 +175,16 @@ fn Run.layer_of(self, kg: Scoop) -> Layer? {
 }
 
 fn Move.advance(edit self, at_gate: Layer?) -> Flow {
+  // Grain leaves the buckets in the order that it was scooped.
+  claim kilograms(old @buckets) + kilograms_in(result.scooped)
+    == kilograms_in(result.poured) + kilograms(@buckets)
+  claim every kind: Grain {
+    grain.kg_of(@buckets, kind)
+      == grain.kg_of(old @buckets, kind)
+        + (if result.scooped is some(it) and it.grain == kind { it.kg } else { 0 })
+        - (if result.poured is some(it) and it.grain == kind { it.kg } else { 0 })
+  }
+
   var flow = Flow { source: :bin(@from), scooped: none, poured: none }
   if @seconds_to_first_pour > 0 {
     @seconds_to_first_pour -= 1

@@ -8,6 +8,7 @@ import ./blend { Draw, Order, layers_from }
 import ./elevator { Elevator, PitId }
 import ./grain { Kg, Layer, Ticket, is_bottom_of, is_taken, kg_in }
 import ./loading { Loading, Portion }
+import ./moves { kg_that_fits, kilograms, kilograms_in }
 import ./refusal { Refusal }
 import ./soundness {
   are_at_gates, are_in_one_change, bin_takes_lift, books_balance, cargo_was_ordered, has_gained,
@@ -162,11 +163,16 @@ fn Plant.draw(edit self, id: BinId, wanted: Layer) {
       and now.is_after_draw(was, wanted)
   }
 
+  claim if succeeds {
+    kilograms(layers_in(old @bins, id)) == kilograms_in(wanted) + kilograms(layers_in(@bins, id))
+  }
+
   claim if (old @bins).row(id) is some(was) and was.can_give(wanted) { succeeds }
 
   edit bin = @bin_to_edit(id)
   if not bin.can_give(wanted) { jam("a bin gives the layers that its job expects") }
   _ = bin.draw(wanted.kg)
+  proof moves.taking_keeps_order(wanted, layers_in(old @bins, id), layers_in(@bins, id))
 }
 
 pub fn Plant.build_bin(edit self, id: BinId, capacity: Capacity) {
@@ -244,6 +250,29 @@ pub fn Plant.start_lift(edit self, pit: PitId, id: BinId) -> Kg {
 
 // Returns how much will be moved.
 pub fn Plant.start_move(edit self, from: BinId, to: BinId, max_kg: Capacity) -> Capacity {
+  // It's refused only for these reasons, and moves as much as it can, up to `max_kg`.
+  claim succeeds
+    == (old @elevator.motion is :still
+      and old @elevator.outlet == to
+      and @bins.row(from) is some(giver)
+      and @bins.row(to) is some(taker)
+      and giver.layers.size > 0
+      and (every layer in taker.layers { layer.grain.crop == giver.layers[0].grain.crop })
+      and (from == to or kg_in(taker.layers) < taker.capacity)
+      and taker.layers.size < 1_000
+      and (@bay is not some(truck) or layers_from(truck.draws, from).size == 0))
+  claim if succeeds and @bins.row(from) is some(giver) and @bins.row(to) is some(taker) {
+    result == min(max_kg, if from == to { kg_in(giver.layers) } else { kg_that_fits(giver, taker) })
+  }
+
+  claim if succeeds {
+    @elevator.outlet == to
+      and @elevator.motion is :moving(move)
+      and move.from == from
+      and move.kg_to_scoop == result
+      and move.buckets.size == 0
+  }
+
   claim if is_sound(old self) { is_sound(self) }
 
   (source, target) = (@bin(from), @bin(to))
@@ -263,7 +292,9 @@ pub fn Plant.start_move(edit self, from: BinId, to: BinId, max_kg: Capacity) -> 
 
 pub fn Plant.stop_lift(edit self) {
   claim if @elevator.motion is :lifting(run) { run.kg_to_scoop == 0 }
-  claim if @elevator.motion is :moving(move) { move.kg_to_scoop == 0 }
+  claim if old @elevator.motion is :moving(move) {
+    @elevator.motion == :moving(elevator.Move { ..move, kg_to_scoop: 0 })
+  }
 
   @elevator.stop_scooping()
 }
@@ -271,11 +302,21 @@ pub fn Plant.stop_lift(edit self) {
 fn Plant.run_elevator(edit self) {
   claim if is_sound(old self) { succeeds }
   claim if is_sound(old self) { is_sound(self) }
+  claim if succeeds { moves.carries_in_order(old self, self) }
 
   proof soundness.top_layer_has_room(self)
   proof soundness.top_layer_takes_bucket(self)
   flow = @elevator.run_one_second(@layer_to_move()) else return
   if flow.poured is some(layer) { @pour(@elevator.outlet, layer) }
+  spec filled = @bins
+  prove every id: BinId {
+    kilograms(layers_in(filled, id))
+      == kilograms(layers_in(old @bins, id))
+        + (if id == @elevator.outlet { kilograms_in(flow.poured) } else { [] })
+  } by {
+    cases id == @elevator.outlet
+  }
+
   if flow.scooped is some(layer) {
     match flow.source {
       :pit(pit) => @scoop(pit, layer.kg)
@@ -292,6 +333,23 @@ fn Plant.run_elevator(edit self) {
   proof soundness.pouring_keeps_blend(old self, self)
   prove if is_sound(old self) { books_balance(self) } by { cases old @elevator.motion }
   prove if is_sound(old self) { bin_takes_lift(self) } by { cases old @elevator.motion }
+  prove every id: BinId {
+    kilograms(layers_in(filled, id))
+      == (if flow.source == :bin(id) { kilograms_in(flow.scooped) } else { [] })
+        + kilograms(layers_in(@bins, id))
+  } by {
+    cases flow.source == :bin(id)
+  }
+
+  prove if old @elevator.motion is :moving(move) {
+    moves.has_carried(
+      old self,
+      self,
+      move.from,
+      kilograms_in(flow.scooped),
+      kilograms_in(flow.poured),
+    )
+  }
 }
 
 fn Plant.layer_to_move(self) -> Layer? {
@@ -313,6 +371,10 @@ fn Plant.pour(edit self, id: BinId, poured: Layer) {
     (old @bins).row(id) is some(was)
       and @bins.row(id) is some(now)
       and now.is_after_pour(was, poured)
+  }
+
+  claim if succeeds {
+    kilograms(layers_in(@bins, id)) == kilograms(layers_in(old @bins, id)) + kilograms_in(poured)
   }
 
   claim if (old @bins).row(id) is some(was) and was.can_take(poured) { succeeds }
@@ -342,6 +404,11 @@ pub fn Plant.stock_for(self, order: Order, chosen: [BinId]) -> List<Draw> {
 
   claim if succeeds {
     every draw in result { chosen.size == 0 or chosen.has(draw.bin) }
+  }
+
+  // No blend counts on grain that a move may take.
+  claim if succeeds and @elevator.motion is :moving(move) {
+    every draw in result { draw.bin != move.from }
   }
 
   for id in chosen {
@@ -473,6 +540,12 @@ fn Plant.run_gates(edit self) {
   claim if succeeds { kg_to_load(self) <= max(kg_to_load(old self) - 1, 0) }
   claim if is_sound(old self) { is_sound(self) }
   claim if is_sound(old self) { succeeds }
+
+  // A truck never takes a move's grain.
+  claim @elevator == old @elevator
+  claim if is_sound(old self) and @elevator.motion is :moving(move) {
+    layers_in(@bins, move.from) == layers_in(old @bins, move.from)
+  }
 
   var loading = @bay.take() else return
   if loading.is_done() { jam("a full truck has left the bay") }
