@@ -1,6 +1,6 @@
 # Grain Bin Blending Plant
 
-A TCP server that plays a grain store. Deliveries are tipped into four pits, ride up a bucket lift, and fall through a rotating spout into one of up to 24 bins. Each bin keeps its grain as layers that leave from the bottom. To load a truck at a requested moisture, the plant meters several gates together, and adjusts them as new layers emerge.
+A TCP server that plays a grain store. Deliveries are tipped into four pits, ride up a bucket lift, and fall through a rotating spout into one of up to 24 bins. Each bin keeps its grain as layers that leave from the bottom, for a truck or to ride the lift again. To load a truck at a requested moisture, the plant meters several gates together, and adjusts them as new layers emerge.
 
 ## Running it
 
@@ -60,6 +60,17 @@ Connect with any line-based client, such as `nc 127.0.0.1 7000`, and type what f
 
 When the 13% layer reached bin 1's gate, the wet bin's share fell from a third to a fifth, and the stream stayed at 14%.
 
+`MOVE` takes grain from the bottom of a bin to the top of one, to uncover the dry grain above a wet load, or to free a bin for another crop. The spout is still over bin 2, so this empties bin 1:
+
+    > MOVE 1 2 500000
+    OK kg=9200
+    > WAIT lift
+    OK
+    > BIN 2
+    OK 2
+    layer delivery=colo-1 crop=corn kg=12800 moisture=18.00 damage=6.00
+    layer delivery=boone-1 crop=corn kg=9200 moisture=13.00 damage=2.00
+
 ## The protocol
 
 A request is one line of words. The reply is `OK …` or `ERR word explanation`, and a listing is `OK n` followed by n lines.
@@ -70,7 +81,8 @@ A request is one line of words. The reply is `OK …` or `ERR word explanation`,
 | `RECEIVE ticket pit crop kg moisture damage` | Tips a delivery into an empty pit, 1 to 4. |
 | `AIM bin` | Starts turning the spout, at one outlet a second. In a new plant it's at outlet 1. |
 | `LIFT pit bin` | Starts moving the pit's grain, at 50 kg a second, and says how much will move. The spout has to be at rest over that bin. |
-| `STOP` | Stops taking grain from the pit. The buckets take up to 10 seconds more to empty. |
+| `MOVE from to kg` | Starts lifting up to `kg` from the bottom of one bin to the top of another, or of the same one, and says how much will move. The spout has to be at rest over `to`. |
+| `STOP` | Stops taking grain from the pit, or from a move's bin. The buckets take up to 10 seconds more to empty. |
 | `SHIP ticket crop kg moisture [bin …]` | Lists a blend, and starts loading it at up to 100 kg a second. It draws on the named bins, or else on any that hold the crop. |
 | `QUOTE crop kg moisture [bin …]` | Lists the blend, and loads nothing. |
 | `WAIT spout`, `WAIT lift`, `WAIT truck` | Replies once the job that the machine is doing has ended, or at once if it's idle. |
@@ -83,15 +95,19 @@ A request is one line of words. The reply is `OK …` or `ERR word explanation`,
 
 A `WAIT` is for the job that's under way when the plant takes up the request, whoever started it. Its `OK` doesn't promise that the machine is still idle, since another job may have begun.
 
-- The lift's job ends when it has nothing more to scoop and its buckets are empty, also after `STOP`. Each accepted `LIFT` is a new job.
+- The lift's job ends when it has nothing more to scoop and its buckets are empty, also after `STOP`. Each accepted `LIFT` or `MOVE` is a new job.
 - A truck's job ends when it's fully loaded.
 - The spout's job ends when it comes to rest. Aiming it elsewhere while it turns carries on the same job.
 
-Weights are whole kilograms, up to 100,000 for a truck and 1,000,000,000 for a bin. Moisture and damage are percentages with up to two decimal places. Tickets and crops are up to 32 lower-case letters, digits and hyphens.
+A move takes no more than `from` holds. Into another bin, it takes no more than there's room for, and ends with the layer that would be the 1,000th there. It has the pace of `LIFT`, but may lose a second at each layer's edge. It's refused with the first that applies of `missing`, `bin_empty`, `other_crop`, `bin_full`, `gate_in_use`, and `flowing`, `turning` or `misaimed`.
+
+A bin's gate serves one job at a time. `MOVE` gets `ERR gate_in_use` if the truck in the bay has grain still to come from `from`. Until a move ends, `SHIP` and `QUOTE` leave `from` out, and get `ERR gate_in_use` if they name it. They may use the grain that has landed in `to`, if that's another bin.
+
+Weights are whole kilograms, up to 100,000 for a truck and 1,000,000,000 for a bin or a move. Moisture and damage are percentages with up to two decimal places. Tickets and crops are up to 32 lower-case letters, digits and hyphens.
 
 Every delivery and shipment is kept for good, and in memory, at about 600 bytes for a delivery and its shipment. So memory limits how many there can be. Once about three quarters of it is in use, a request that adds a record gets `ERR down`, and a job that's under way pauses until there's room. The limit is `STET_MEMORY` if that's set, and otherwise the machine's memory.
 
-A refused request changes nothing. `ERR overloaded` closes the connection, and the request can be sent again on a new one. After `ERR down` or no reply, a change may or may not have been saved. It's safe to send `RECEIVE` or `SHIP` again, since a ticket that has been used gets `ERR exists`.
+A refused request changes nothing. `ERR overloaded` closes the connection, and the request can be sent again on a new one. After `ERR down` or no reply, a change may or may not have been saved. It's safe to send `RECEIVE` or `SHIP` again, since a ticket that has been used gets `ERR exists`. **Sending `MOVE` again moves more grain,** since it has no ticket. So first look at `STATUS` and `BIN` to see whether it was accepted.
 
 ## What's proved
 
@@ -102,7 +118,8 @@ The numbers are those of the rules in NOTES.md.
 - Each delivery's kilograms in the pits, the lift, the bins and the trucks add up to what was received, with the same crop, moisture and damage. There's no other grain (3).
 - The cargo on record for each truck that has left has the ordered crop and weight, and is no wetter than its limit (5).
 - Deliveries, orders and the cargo of trucks that have left are never changed.
-- Once `LIFT` or `SHIP` is accepted, none of the machinery's checks can fail (8). The pit holds what's to be scooped, the bin has room and no other crop at every pour, and each bin gives the layer that the blend expects. Nothing else in the machinery can panic, apart from the store's own checks on keys.
+- Once `LIFT`, `MOVE` or `SHIP` is accepted, none of the machinery's checks can fail (8). The pit or bin holds what's to be scooped, the bin under the spout has room and no other crop at every pour, and each bin gives the layer that the blend expects. Nothing else in the machinery can panic, apart from the store's own checks on keys.
+- While a move is under way, the truck in the bay has nothing to come from the move's `from`, and loading leaves that bin and the buckets alone (11).
 - The run-time checks on weights, history and cargo (below) let every change to a sound plant through, at any weight, moisture, damage or number of layers, and the plant has no other rule that could refuse one (8). They don't panic either, apart from the store's own checks and an overflow of their totals, which isn't ruled out by proof.
 - Every second of loading loads at least a kilogram, and the plant asks for seconds until every machine is at rest, so loading finishes. The clock that supplies them, and that the belt usually loads 100, are only tested.
 - A machine has the same job until it comes to rest, and no later job is taken for one that has ended (9). That a `WAIT` watches the right job, and replies just when it ends, is only tested.
@@ -112,16 +129,18 @@ The numbers are those of the rules in NOTES.md.
 - **A bin** never holds two crops (1), or more than its capacity (7). A pour adds exactly what was poured, on top, and a draw takes exactly what was drawn, from the bottom (4).
 - **The spout** never turns with grain in the lift, or in a second when any is scooped or poured (2). It can be aimed at any bin whenever the lift isn't running, even while a truck loads, and then heads for that bin.
 - **`LIFT`** is accepted exactly when the pit has grain, the lift is idle, the spout is at rest over the named bin, and that bin isn't full and has no other crop. It sets out to move all that fits.
-- **`STOP`** leaves nothing more to be scooped.
+- **`MOVE`** is accepted exactly when `from` has grain and owes none to the truck, the lift is idle, the spout is at rest over `to`, and that bin has no other crop, has fewer than 1,000 layers, and has room or is `from`. It sets out to move just the weight that's described above. That `to` then never has more than 1,000 layers is only tested.
+- **Each second of a move** takes grain only from the bottom of `from`, and puts grain only on top of `to`, with every kilogram in the order that it left. The move can't end while any of its weight is still to be scooped, or in the buckets (10). That grain joins a layer of its own delivery is only tested.
+- **`STOP`** leaves nothing more to be scooped, and a move's buckets as they were.
 - **`BUILD`** is accepted exactly when the outlet has no bin, and makes an empty one of the given capacity.
 - **`RECEIVE`** is accepted exactly when the ticket is new and the pit is empty, and records the load that it's given.
 - **A blend** is found whenever some way of drawing from its bins would meet the limit, and the search always ends without a panic (6). A refusal as too wet names the lowest limit that would work. A blend has the ordered crop and weight, and is within the limit. It's less than a kilogram of water below that, unless no wetter load exists. That's 0.005 points on 20 tonnes, but a whole point on 100 kg, so for a small order only the tests say that it's close.
-- **A blend's bins** include every one that the order may use, as deep as the order could reach, if the bay is empty. `SHIP` requires that. If bins are named, there are no others. What a `QUOTE` leaves out while a truck is loading is only tested.
-- **A planned blend** starts loading exactly when its ticket is new, the bay is empty and its layers are still at the bottom of their bins.
+- **A blend's bins** include every one that the order may use, as deep as the order could reach, if the bay is empty. `SHIP` requires that. If bins are named, there are no others, and a move's `from` is never among them. What a `QUOTE` leaves out while a truck is loading is only tested.
+- **A planned blend** starts loading exactly when its ticket is new, the bay is empty, no move has one of its gates and its layers are still at the bottom of their bins.
 - **The gates** are never set to pass more than the layer that's at them, and each setting finishes some layer.
 - **Averages** of moisture and damage are by weight, and rounded up to the next 0.01. Choosing the layers that a report averages is only tested.
 
-**Where the proofs stop.** They start from a parsed request, and end before a reply is worded. `BUILD`, `RECEIVE`, `AIM` and `LIFT` never pass the plant other values than the request's. For `SHIP` and `QUOTE` each step is proved, but handing the request's order and bins from one step to the next is only tested. They assume that the store keeps and returns rows as its authors say, and that memory and time don't run out. The plant's data isn't checked as a whole at startup, so the proofs of the whole plant suppose that an earlier version left it sound.
+**Where the proofs stop.** They start from a parsed request, and end before a reply is worded. `BUILD`, `RECEIVE`, `AIM`, `LIFT` and `MOVE` never pass the plant other values than the request's. For `SHIP` and `QUOTE` each step is proved, but handing the request's order and bins from one step to the next is only tested. They assume that the store keeps and returns rows as its authors say, and that memory and time don't run out. The plant's data isn't checked as a whole at startup, so the proofs of the whole plant suppose that an earlier version left it sound.
 
 ## What's checked at run time
 
@@ -132,10 +151,10 @@ The first three rules of the whole plant are also checked on what each change ed
 - Parsing, the wording of replies, which refusal is named, and that the reports add up.
 - That the spout arrives and the lift finishes, and how long each machine takes.
 - That the gates keep the stream even, and that `GATES` lists what passed.
-- That the store's own checks, on keys and on the size of a row or a change, let every tick through. That's tried with any weight, moisture and damage, and with 1,000 layers on a truck.
+- That the store's own checks, on keys and on the size of a row or a change, let every tick through. That's tried with any weight, moisture and damage, and with 1,000 layers in a move and on a truck.
 - That slow blends, and callers who hang up, don't keep others from being served.
-- That a refused request changes nothing, and that races, crashes and disk failures lose nothing, while lifting or loading.
+- That a refused request changes nothing, and that races, crashes and disk failures lose nothing, while lifting, moving or loading.
 
 Beside the proofs, blends are compared with a plain search, and gates are run to the end, on as many as 24 bins, with 1 kg beside 99,999 kg and moistures 0.01 apart. A model follows every kilogram through random days at the plant.
 
-`slow/largest.py tmp/main` fills every bin with 1,000 thin layers and ships 100 tonnes. Finding that blend takes about 9 seconds, during which other callers are served. An ordinary blend takes a few milliseconds, even behind a crowd of those. The script also loads 24,000 layers onto one truck.
+`slow/largest.py tmp/main` fills every bin with 1,000 thin layers and ships 100 tonnes. Finding that blend takes about 9 seconds, during which other callers are served. An ordinary blend takes a few milliseconds, even behind a crowd of those. The script also loads 24,000 layers onto one truck, and moves 10,000 tonnes in 1,000 layers.

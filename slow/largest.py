@@ -98,7 +98,7 @@ def ship_every_layer(port):
 
 
 def move_deep_bin(port):
-    """Moves 1,000 layers of 10 tonnes. Full truckloads would take ten times as long, at the same pace."""
+    """Moves 1,000 layers of 10 tonnes. Full truckloads would only take ten times as long."""
     caller = Caller(port)
     for outlet in [1, 2]:
         caller.ask(f"BUILD {outlet} 1000000000")
