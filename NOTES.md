@@ -1,20 +1,22 @@
 # Notes
 
 ## Open questions
-None.
+- Should `FINISH` let a truck go while what's on it is over its moisture limit? The ticket doesn't say, so rule 5 stands: such a truck goes on loading until it's within the limit, which may take its whole order.
 
 ## Rules that must always hold
 1. Different crops never share a bin.
 2. The spout never turns while grain is flowing through it, or still riding up the lift. It may turn while a truck loads, since that grain doesn't pass through it.
 3. Every kilogram shipped traces to one delivery. None is lost, invented or shipped twice.
 4. Grain leaves a bin from the bottom, in the order that it came in.
-5. No truck leaves wetter than its limit, or with another crop or weight than was ordered.
+5. No truck leaves wetter than its limit, or with another crop than was ordered, even after `FINISH`. It leaves with the ordered weight, or else with the N that its `FINISH` gave, which is never more.
 6. A blend is refused as too wet only when no way of drawing from the bins that it may use could meet its limit.
 7. A bin never overflows.
 8. A lift, a move or a loading that was answered with `OK` never jams. No check of the plant's own stops it, at any weight, moisture, damage or number of layers that the limits allow, so long as the plant was sound.
 9. A `WAIT` never replies `OK` before its job has ended, and is never held for a later job.
 10. A move puts on top of `to` exactly the layers that it took from the bottom of `from`, in the same order. Unless it's stopped, they weigh the N of its reply.
 11. A move and a truck never take each other's grain. A bin's gate serves one job at a time.
+12. Once a truck has left, `SHIPMENT`, `GATES` and `DELIVERY` agree on what it took.
+13. `FINISH` never affects another truck, the lift or the spout. Sent again, it gives the same N and changes nothing.
 
 ## Other rules
 - A pit holds one delivery at a time. What doesn't fit in a bin when `LIFT` starts, or is left by `STOP`, stays in the pit and can go to another bin.
@@ -28,7 +30,9 @@ None.
 - The limit holds for the whole truck, by weight. So a wet layer may be drawn to reach a dry one above it.
 - A blend needn't prefer a matching bin, the fewest bins or the oldest grain. Within the swap of one kilogram is close enough, even for a tiny order.
 - Quality is the percentage of damaged kernels. It's kept for each layer and reported for each shipment, but nothing is refused for it.
-- One truck is loaded at a time. Loading can't be canceled, since a part of a blend may be over the limit.
+- One truck is loaded at a time.
+- After `FINISH`, a truck that's empty or within its limit leaves at once. Any other first takes the fewest kilograms that bring it within the limit, out of what its blend had still to come. The rest of the blend is free at once.
+- While a truck takes those kilograms, `STATUS` counts toward the N of its `FINISH`. The gates' current setting carries on, less any grain that's no longer to pass.
 - A bin can be filled while it's drawn. A blend counts only grain that's already in the bins, and not promised to the truck in the bay. It leaves out the bin whose gate a move has.
 - Blends that take more than about a tenth of a second to find are worked out two at a time. One that has waited 30 seconds for its turn gets `ERR overloaded`, and changes nothing. Quicker ones never wait for a turn.
 - A quote reserves nothing. `SHIP` gets `ERR changed` if, once its blend has been worked out, a move has one of its gates, or its layers are no longer at the bottom of their bins, because a truck or a move took them.
