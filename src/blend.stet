@@ -168,17 +168,44 @@ fn extreme_load(stock: [Draw], kg: Kg, extreme: Extreme) -> List<Int> {
     }
   }
 
-  // cheapest[n][k] is the least that k kilograms from the first n bins can cost.
-  var cheapest: List<List<Int>> = [[0]]
-  for n, draw in stock {
-    invariant cheapest.size == n + 1 and is_table(cheapest, stock, kg, extreme)
-    invariant every row in cheapest { is_in_range(row) }
-    invariant cheapest[n].size == min(kg_drawn(stock[..n]), kg) + 1
+  cheapest_load(least_costs(stock, kg, extreme), stock, kg, extreme)
+}
 
-    cheapest.push(add_bin(cheapest[n], draw.layers, kg, extreme))
+// result[n][k] is the least that k kilograms from the first n bins can cost, for k up to `max_kg`.
+fn least_costs(stock: [Draw], max_kg: Kg, extreme: Extreme) -> List<List<Int>> {
+  proved require every draw in stock { kg_in(draw.layers) <= max_capacity }
+  claim never panics
+  claim is_full_table(result, stock, max_kg, extreme)
+  claim every load: List<Int> {
+    if fits(stock, load) and load.sum() <= max_kg {
+      result[stock.size].get(load.sum()) is some(least)
+        and least <= extreme.cost_of(water_of(stock, load))
+    }
+  } by {
+    no_load_is_cheaper(result, stock, max_kg, extreme, load, stock.size)
   }
 
-  var load = List.filled(stock.size, 0), kg_left = Int(kg)
+  var cheapest: List<List<Int>> = [[0]]
+  for n, draw in stock {
+    invariant cheapest.size == n + 1 and is_table(cheapest, stock, max_kg, extreme)
+    invariant every row in cheapest { is_in_range(row) }
+    invariant cheapest[n].size == min(kg_drawn(stock[..n]), max_kg) + 1
+
+    cheapest.push(add_bin(cheapest[n], draw.layers, max_kg, extreme))
+  }
+
+  cheapest
+}
+
+// Works back through the table of least costs, to the load that has the cost it gives for `kg`.
+fn cheapest_load(cheapest: [List<Int>], stock: [Draw], kg: Int, extreme: Extreme) -> List<Int> {
+  proved require cheapest.size == stock.size + 1 and 0 <= kg < cheapest[stock.size].size
+  proved require is_full_table(cheapest, stock, cheapest[stock.size].size - 1, extreme)
+  claim never panics
+  claim is_load(stock, result, kg)
+  claim extreme.cost_of(water_of(stock, result)) == cheapest[stock.size][kg]
+
+  var load = List.filled(stock.size, 0), kg_left = kg
   for n, draw in reverse stock {
     invariant fits(stock, load)
       and 0 <= kg_left < cheapest[n].size
@@ -190,14 +217,6 @@ fn extreme_load(stock: [Draw], kg: Kg, extreme: Extreme) -> List<Int> {
     load[n] = find_share(cheapest[n], draw.layers, kg_left, cheapest[n + 1][kg_left], extreme)
     prove water_from(stock, load, n + 1, stock.size) == later_water
     kg_left -= load[n]
-  }
-
-  prove every other: List<Int> {
-    if is_load(stock, other, kg) {
-      cheapest[stock.size][kg] <= extreme.cost_of(water_of(stock, other))
-    }
-  } by {
-    no_load_is_cheaper(cheapest, stock, kg, extreme, other, stock.size)
   }
 
   load
@@ -438,4 +457,25 @@ fn water_at(layers: [Layer], kg_below: Int) -> Int {
   }
 
   panic("a load takes no more than a bin holds")
+}
+
+// ## Ending a blend early
+
+// Returns the lightest load that brings a truck within its limit. The truck has `excess_water` more
+// than the limit allows, which may be none or less. All of `rest` together has to be enough.
+pub fn lightest_top_up(rest: [Draw], limit: Percent, excess_water: Int) -> List<Int> {
+  proved require kg_drawn(rest) <= max_truckload
+  proved require excess_water + water_drawn(rest) <= kg_drawn(rest) * limit.units
+
+  // Most trucks need little or nothing, and a short search is much quicker among thin layers.
+  for max_kg in [100, 1_000, 10_000, max_truckload] {
+    driest = least_costs(rest, max_kg, :driest)
+    for kg, least_water in driest[rest.size] {
+      if excess_water <= kg * limit.units - least_water {
+        return cheapest_load(driest, rest, kg, :driest)
+      }
+    }
+  }
+
+  panic("the whole of a blend is within its limit")
 }

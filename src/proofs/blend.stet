@@ -17,6 +17,14 @@ spec fn is_table(cheapest: [List<Int>], stock: [Draw], kg: Int, extreme: Extreme
   }
 }
 
+// The table has a row for every bin, and its last reaches as far toward `kg` as the stock does.
+spec fn is_full_table(cheapest: [List<Int>], stock: [Draw], kg: Int, extreme: Extreme) -> Bool {
+  cheapest.size == stock.size + 1
+    and is_table(cheapest, stock, kg, extreme)
+    and cheapest[stock.size].size == min(kg_drawn(stock), kg) + 1
+    and every row in cheapest { is_in_range(row) }
+}
+
 // Each cost is the least among the ways to split its weight between the earlier bins and this one.
 spec fn is_next_row(
   costs: [Int],
