@@ -12,7 +12,7 @@ pub data Portion { bin: BinId, layer: Layer }
 
 pub type Loading {
   pub readonly shipment: Ticket,
-  pub readonly order: Order,
+  pub readonly order: Order,  // If the loading was cut short, this has the shorter weight.
   pub readonly loaded_kg: Size = 0,
   pub readonly loaded_water: Size = 0,
   pub readonly draws: List<Draw>,  // What's still to come from each bin.
@@ -170,6 +170,40 @@ fn Loading.pass(edit self, gate: Size, kg: Kg) -> Portion {
   @loaded_kg += kg
   @loaded_water += kg * layer.grain.moisture.units
   Portion { bin: @draws[gate].bin, layer }
+}
+
+// Returns this loading with only as much to come as brings the truck within its limit, or none if
+// the truck may leave as it is. The gates keep their setting, less what's no longer to pass.
+pub fn Loading.cut_short(self) -> Loading? {
+  excess_water = @loaded_water - @loaded_kg * @order.moisture.units
+  if excess_water <= 0 { return none }
+
+  top_up = blend.lightest_top_up(@draws, @order.moisture, excess_water)
+  Loading {
+    ..self,
+    order: Order { ..@order, kg: @loaded_kg + top_up.sum() },
+    draws: cut_draws(@draws, top_up),
+    shares: List.filled_by(@shares.size, gate => min(@shares[gate], top_up[gate])),
+  }
+}
+
+// A draw that's cut to nothing keeps its place, since the shares go by position.
+fn cut_draws(draws: [Draw], load: [Int]) -> List<Draw> {
+  var cut = List<Draw>()
+  for gate, draw in draws {
+    cut.push(Draw { bin: draw.bin, layers: grain.bottom(draw.layers, load[gate]) })
+  }
+
+  cut
+}
+
+// How much has yet to pass through a bin's gate at the current setting.
+pub fn Loading.share_of(self, bin: BinId) -> Size {
+  for gate, share in @shares {
+    if @draws[gate].bin == bin { return share }
+  }
+
+  0
 }
 
 // `after` is `before` less the portions, of which each bin gave at most one.

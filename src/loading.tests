@@ -2,11 +2,15 @@ import random
 import ./grain { Percent, moisture, weight }
 import ./samples { SmallBins, load, stock_of, uneven_stock }
 
-// Loads a truck, and returns each setting of the gates and what passed in each second.
-fn load_truck(draws: List<Draw>) -> (List<List<Portion>>, List<List<Portion>>) {
+fn start_loading(draws: List<Draw>) -> Loading {
   layers = blend.all_layers(draws)
   order = Order { crop: "corn", kg: weight(layers), moisture: moisture(layers) }
-  var loading = Loading.start("truck", order, draws) else panic("the draws fill the order")
+  Loading.start("truck", order, draws) else panic("the draws fill the order")
+}
+
+// Loads a truck, and returns each setting of the gates and what passed in each second.
+fn load_truck(draws: List<Draw>) -> (List<List<Portion>>, List<List<Portion>>) {
+  var loading = start_loading(draws)
   var settings = List<List<Portion>>(), seconds = List<List<Portion>>()
   while not loading.is_done() {
     if loading.adjust_gates() is some(setting) { settings.push(setting) }
@@ -149,4 +153,48 @@ test "the belt runs full until a setting's last second, and each gate keeps to i
   }
 
   expect second == seconds.size
+}
+
+// ## Cutting a loading short
+
+// Returns what reached the truck.
+fn Loading.run_for(edit self, seconds: Int) -> List<Layer> {
+  var cargo = List<Layer>()
+  for _ in 0..seconds {
+    if @is_done() { break }
+    _ = @adjust_gates()
+    cargo += @run_one_second().map(it => it.layer)
+  }
+
+  cargo
+}
+
+test "a truck that rounding has put just over its limit needs only a little dry grain" {
+  var loading = start_loading([
+    Draw { bin: 1, layers: [load("dry", 20_000, 12)] },
+    Draw { bin: 2, layers: [load("wet", 10_000, 18)] },
+  ])
+  expect loading.cut_short() is none
+  expect loading.run_for(1).map(it => Int(it.kg)) == [66, 34]
+
+  var shorter = loading.cut_short() else panic("the truck is too wet to leave")
+  expect shorter.order.kg == 102 and shorter.share_of(1) == 2 and shorter.share_of(2) == 0
+  expect not shorter.uses_gate(2)
+  expect shorter.run_for(1) == [load("dry", 2, 12)] and shorter.is_done()
+}
+
+test "whenever a loading is cut short, it ends within its limit, no later than the blend would be" (
+  seed: u32,
+) {
+  var rng = random.new(seed)
+  var loading = start_loading(uneven_stock(edit rng, 2_000))
+  limit = loading.order.moisture
+  var cargo = loading.run_for(1 + rng.below(20))
+  expect (loading.cut_short() is none) == (moisture(cargo) <= limit)
+
+  var shorter = loading.cut_short() else return
+  topped_up = cargo + shorter.run_for(2_000)
+  expect weight(topped_up) == shorter.order.kg and moisture(topped_up) <= limit
+  while moisture(cargo) > limit { cargo += loading.run_for(1) }
+  expect weight(topped_up) <= weight(cargo)
 }
