@@ -129,16 +129,20 @@ fn weight_received(plant: Plant, kind: Grain) -> Int {
   if plant.deliveries.get(kind.delivery) is some(load) { weight_if(load, kind) } else { 0 }
 }
 
-// Deliveries and orders are never edited, and only the truck in the bay has its cargo changed.
+// Deliveries, orders and the weights that FINISH gave are never edited. Only the truck in the bay
+// is given such a weight, or has its cargo changed.
 pub fn keeps_history(before: Plant, after: Plant) -> Bool {
   claim never panics except [store.panic_key_has_wrong_type, store.panic_rule_is_inconsistent]
 
   after.deliveries.all_old_rows(before.deliveries, _ => false)
     and after.shipments.all_old_rows(before.shipments, _ => false)
+    and after.finishes.all_old_rows(before.finishes, _ => false)
+    and after.finishes.all_changes(before.finishes, (key, _, _) => before.bay?.shipment == key)
     and after.cargo.all_changes(before.cargo, (key, _, _) => before.bay?.shipment == key.0)
 }
 
-// A truck that leaves the bay has the crop and the weight that were ordered, and isn't too wet.
+// A truck that leaves the bay has the ordered crop, and isn't too wet. It has the weight that
+// FINISH gave, or else the one that was ordered.
 pub fn fills_orders(before: Plant, after: Plant) -> Bool {
   // A truck that has what was ordered is never held back.
   claim if soundness.trucks_match_orders(after)
@@ -160,6 +164,6 @@ pub fn fills_orders(before: Plant, after: Plant) -> Bool {
   order = after.shipments.get(shipment) else return false
   cargo = after.cargo_of(shipment)
   cargo.all(layer => layer.grain.crop == order.crop)
-    and grain.weight(cargo) == order.kg
-    and grain.moisture(cargo) <= order.moisture
+    and grain.weight(cargo) == (after.finishes.get(shipment) else order.kg)
+    and (cargo.is_empty() or grain.moisture(cargo) <= order.moisture)
 }

@@ -11,6 +11,7 @@ pub fn run(edit plant: Plant, command: Command) -> Text {
   claim before Plant.start_lift(_, pit, bin) { command == :lift(pit, bin) }
   claim before Plant.start_move(_, from, to, kg) { command == :move(from, to, kg) }
   claim before Plant.stop_lift(_) { command == :stop }
+  claim before Plant.finish_shipment(_, shipment) { command == :finish(shipment) }
 
   match command {
     :build(bin, capacity) => plant.build_bin(bin, capacity)
@@ -19,6 +20,7 @@ pub fn run(edit plant: Plant, command: Command) -> Text {
     :lift(pit, bin) => return "OK kg={plant.start_lift(pit, bin)}"
     :move(from, to, kg) => return "OK kg={plant.start_move(from, to, kg)}"
     :stop => plant.stop_lift()
+    :finish(shipment) => return "OK kg={plant.finish_shipment(shipment)}"
   }
 
   "OK"

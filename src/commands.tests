@@ -529,6 +529,143 @@ test "a blend is refused if a move took its gate or its layers after it was plan
   expect plant.start_shipment("slow", order, draws) fails Refusal.changed
 }
 
+// ## Sending a truck off early
+
+// Bin 1 has a under b, and bin 2 has c. The spout is over bin 2.
+fn plant_with_dry_corn() -> Plant {
+  var plant = plant_after(["BUILD 1 50000", "BUILD 2 50000"])
+  plant.store(1, "a", "corn 6000 12 1")
+  plant.store(1, "b", "corn 9000 13 2")
+  plant.store(2, "c", "corn 15000 13 3")
+  plant
+}
+
+fn Plant.load_for(edit self, request: Str, seconds: Int) {
+  expect @send(request) == "OK"
+  @run_for(seconds)
+}
+
+test "a truck that's sent off keeps its order, and reports what it left with" {
+  var plant = plant_with_dry_corn()
+  plant.load_for("SHIP t corn 10000 15 1", 70)
+  expect plant.send("FINISH t") == "OK kg=7000" and not plant.is_busy(:truck)
+  expect plant.send("SHIPMENT t") == """
+    OK 4
+    order crop=corn kg=10000 moisture=15.00
+    loaded crop=corn kg=7000 moisture=12.15 damage=1.15
+    from delivery=a crop=corn kg=6000 moisture=12.00 damage=1.00
+    from delivery=b crop=corn kg=1000 moisture=13.00 damage=2.00
+    """
+  expect plant.send("GATES t") == """
+    OK 2
+    setting 1 crop=corn kg=6000 moisture=12.00 damage=1.00 gates=1:6000
+    setting 2 crop=corn kg=1000 moisture=13.00 damage=2.00 gates=1:1000
+    """
+  expect plant.stack(1) == "b 8000"
+}
+
+test "FINISH frees the grain and the gates that the truck didn't use" {
+  var plant = plant_with_dry_corn()
+  plant.load_for("SHIP t corn 30000 15", 50)
+  expect plant.send("QUOTE corn 25000 15") == "short"
+  expect plant.send("MOVE 1 2 1000") == "gate_in_use"
+  expect plant.send("FINISH t") == "OK kg=5000" and plant.send("WAIT truck") == "OK"
+  expect plant.send("GATES t")
+    == "OK 1\nsetting 1 crop=corn kg=5000 moisture=12.80 damage=2.60 gates=1:1000,2:4000"
+  expect plant.send("DELIVERY a").lines()[2..] == ["bin 1 kg=5000", "shipment t kg=1000"]
+  expect plant.send("QUOTE corn 25000 15").starts_with("OK")
+  expect plant.send("MOVE 1 2 1000") == "OK kg=1000"
+}
+
+test "a truck can leave empty, and its ticket stays used" {
+  var plant = plant_with_dry_corn()
+  plant.load_for("SHIP t corn 10000 15 1", 0)
+  expect plant.send("FINISH t") == "OK kg=0" and plant.send("WAIT truck") == "OK"
+  expect plant.send("SHIPMENT t") == "OK 2\norder crop=corn kg=10000 moisture=15.00\nloaded kg=0"
+  expect plant.send("GATES t") == "OK 0"
+  expect plant.stack(1) == "a 6000 b 9000" and plant.stack(2) == "c 15000"
+  expect plant.send("SHIP t corn 10000 15 1") == "exists" and plant.send("FINISH t") == "OK kg=0"
+}
+
+test "FINISH for a truck that has left, or for none, leaves the one in the bay alone" {
+  var plant = plant_with_dry_corn()
+  plant.load_for("SHIP t corn 10000 15 1", 70)
+  expect plant.send("FINISH t") == "OK kg=7000"
+  plant.load_for("SHIP u corn 5000 15 2", 10)
+  for (line, reply) in [
+    ("FINISH t", "OK kg=7000"),
+    ("FINISH", "args"),
+    ("FINISH u U", "args"),
+    ("FINISH U", "bad"),
+    ("FINISH a", "missing"),
+    ("WAIT truck", "OK"),
+    ("FINISH u", "OK kg=5000"),
+    ("SHIP v corn 300 15 2", "OK"),
+    ("FINISH u", "OK kg=5000"),
+    ("WAIT truck", "OK"),
+  ] {
+    expect plant.send(line) == reply
+  }
+
+  expect plant.send("DELIVERY c").lines()[3..] == ["shipment u kg=5000", "shipment v kg=300"]
+}
+
+test "FINISH between two settings leaves the first one whole" {
+  var plant = plant_with_dry_corn()
+  plant.load_for("SHIP t corn 10000 15 1", 60)
+  expect plant.send("FINISH t") == "OK kg=6000"
+  expect weights_in(plant.send("GATES t")) == [6_000]
+}
+
+test "a truck that's too wet to leave goes on loading until it's within its limit" {
+  var plant = plant_with_covered_gate()
+  plant.load_for("SHIP t corn 15000 16.01", each(1, 60, 99))
+  expect plant.send("FINISH t") == "OK kg=9967"
+  expect plant.send("STATUS").ends_with(" of=9967")
+  expect plant.send("SHIP u corn 1 20") == "bay_in_use"
+  expect plant.send("MOVE 1 2 1") == "gate_in_use"
+  expect plant.send("QUOTE corn 5033 13").starts_with("OK")
+  while plant.is_busy(:truck) {
+    plant.run_one_second()
+    expect plant.send("FINISH t") == "OK kg=9967"
+  }
+
+  expect plant.send("SHIPMENT t").lines()[1..3] == [
+    "order crop=corn kg=15000 moisture=16.01",
+    "loaded crop=corn kg=9967 moisture=16.01 damage=2.81",
+  ]
+  expect weights_in(plant.send("GATES t")) == [6_000, 3_967]
+}
+
+test "a truck that needs its whole order to be dry enough gets all of it" {
+  var plant = plant_with_covered_gate()
+  plant.load_for("SHIP t corn 15000 15", 30)
+  expect plant.send("FINISH t") == "OK kg=15000" and plant.seconds_to_rest() == 120
+  expect weights_in(plant.send("GATES t")) == [6_000, 9_000]
+}
+
+test "a truck that's a little too wet shuts its wet gate, and frees it at once" {
+  var plant = stocked_plant()
+  plant.rest_spout_over(4)
+  plant.load_for("SHIP t corn 10000 14", 10)
+  expect plant.send("SHIPMENT t").contains("loading crop=corn kg=1000 moisture=14.04 ")
+  expect plant.send("FINISH t") == "OK kg=1020"
+  expect plant.send("MOVE 1 4 9000") == "gate_in_use"
+  expect plant.send("MOVE 2 4 9000") == "OK kg=8660" and plant.send("WAIT truck") == "OK"
+  expect plant.send("GATES t")
+    == "OK 1\nsetting 1 crop=corn kg=1020 moisture=14.00 damage=2.67 gates=1:680,2:340"
+}
+
+test "a gate that was open, but had passed nothing, isn't listed" {
+  var plant = plant_after(["BUILD 1 9000", "BUILD 2 9000"])
+  plant.store(1, "a", "corn 1 14 0")
+  plant.store(2, "b", "corn 999 14 0")
+  plant.load_for("SHIP t corn 1000 14", 1)
+  expect plant.send("GATES t").ends_with(" gates=1:1,2:999")
+  expect plant.send("FINISH t") == "OK kg=100"
+  expect plant.send("GATES t").ends_with(" gates=2:100")
+}
+
 // ## Random days at the plant
 
 // A model that follows each kilogram, by its delivery's ticket. It learns how much moved by

@@ -41,6 +41,8 @@ pub type Plant {
   pub readonly cargo: store.Table<CargoKey, Layer, store.InMemory, CargoIndexes> = store.Table(),
   // Each shipment's settings of the gates, numbered from 1.
   pub readonly gate_log: store.Table<(Ticket, Int), List<Portion>> = store.Table(),
+  // The weight that FINISH gave, for each truck that was still loading then.
+  pub readonly finishes: store.Table<Ticket, Size> = store.Table(),
 }
 
 pub Plant is store.Tables
@@ -517,6 +519,33 @@ pub fn Plant.start_shipment(edit self, shipment: Ticket, order: Order, draws: Li
 
   @bay = Loading.start(shipment, order, draws) else panic("a planned blend fills its order")
   @shipments.insert(shipment, order)
+}
+
+// Ends a shipment's loading as soon as its moisture limit allows. Returns the weight that the truck
+// leaves with, or has left with.
+pub fn Plant.finish_shipment(edit self, shipment: Ticket) -> Size {
+  order = @shipments.get(shipment) else fail Refusal.missing
+  if @finishes.get(shipment) is some(kg) { return kg }
+  loading = @bay else return order.kg
+  if loading.shipment != shipment { return order.kg }
+
+  rest = loading.cut_short()
+  kg = rest?.order.kg else loading.loaded_kg
+  @shorten_last_setting(loading, rest)
+  @finishes.insert(shipment, kg)
+  @bay = rest
+  kg
+}
+
+// A setting is logged in full as it begins, so what will no longer pass has to be taken out.
+fn Plant.shorten_last_setting(edit self, loading: Loading, rest: Loading?) {
+  key: (Ticket, Int) = (loading.shipment, @gate_log.count_under(loading.shipment))
+  edit setting = @gate_log.get_to_edit(key) else return  // The gates haven't opened yet.
+  setting = setting.filter_map(portion => {
+    withheld = loading.share_of(portion.bin) - (rest?.share_of(portion.bin) else 0)
+    if withheld == portion.layer.kg { return none }
+    Portion { ..portion, layer: Layer { ..portion.layer, kg: portion.layer.kg - withheld } }
+  })
 }
 
 // Returns one layer for each delivery.

@@ -53,6 +53,16 @@ test "a truck can't leave half loaded" {
   expect broken_rule(plant => { plant.bay = none }) == "a truck leaves with what was ordered"
 }
 
+test "a truck can't leave with another weight than FINISH gave" {
+  expect broken_rule(plant => { _ = plant.finish_shipment("t") }) == "none"
+  expect broken_rule(plant => plant.finishes.put("other", 0)) == "history is never rewritten"
+  kg = each(0, 99, 101)
+  expect broken_rule(plant => {
+    plant.finishes.put("t", kg)
+    plant.bay = none
+  }) == "a truck leaves with what was ordered"
+}
+
 test "a truck can't leave too wet, or with another crop" {
   order = Order { crop: "corn", kg: 10, moisture: 14 }
   var before = Plant()

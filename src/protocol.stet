@@ -20,6 +20,7 @@ pub type Command =
   | lift(pit: PitId, bin: BinId)                // Start lifting a pit's grain.
   | move(from: BinId, to: BinId, kg: Capacity)  // Start lifting a bin's lowest grain.
   | stop                                        // Stop feeding the lift.
+  | finish(shipment: Ticket)                    // Send a truck off early.
 
 pub type Query =
   | status
@@ -53,6 +54,7 @@ pub fn parse(line: [u8]) -> Request {
       :quote(parse_order(crop, kg, moisture), words[4..].map(parse_bin))
     ["SHIP", ticket, crop, kg, moisture, ..] =>
       :ship(parse_ticket(ticket), parse_order(crop, kg, moisture), words[5..].map(parse_bin))
+    ["FINISH", ticket] => :command(:finish(parse_ticket(ticket)))
     ["WAIT", machine] => :wait(Machine.from_name(machine) else fail Refusal.bad)
     ["STATUS"] => :query(:status)
     ["BINS"] => :query(:bins)
@@ -67,8 +69,8 @@ pub fn parse(line: [u8]) -> Request {
 }
 
 fn is_command(word: Str) -> Bool {
-  word is "BUILD" | "RECEIVE" | "AIM" | "LIFT" | "MOVE" | "STOP" | "QUOTE" | "SHIP" | "WAIT"
-    | "STATUS" | "BINS" | "BIN" | "PITS" | "SHIPMENT" | "GATES" | "DELIVERY"
+  word is "BUILD" | "RECEIVE" | "AIM" | "LIFT" | "MOVE" | "STOP" | "QUOTE" | "SHIP" | "FINISH"
+    | "WAIT" | "STATUS" | "BINS" | "BIN" | "PITS" | "SHIPMENT" | "GATES" | "DELIVERY"
 }
 
 fn parse_order(crop: Str, kg: Str, moisture: Str) -> Order {
