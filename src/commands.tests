@@ -6,6 +6,7 @@ import ./grain { Layer }
 import ./plant { Jam }
 import ./refusal { Refusal }
 import ./reports
+import ./samples
 
 // Returns the reply, or just the name of a refusal. As in the store, a refused edit is discarded.
 fn Plant.send(edit self, line: Str) -> Text {
@@ -674,6 +675,7 @@ type Model {
   bins: List<List<Text>> = [[], [], []],
   trucks: Map<Text, List<Text>> = Map(),
   move: ModelMove? = none,
+  finishes: Map<Text, Int> = Map(),  // What each truck's first FINISH gave.
 }
 
 // `due` is the grain that has yet to land, of which the first `kg_riding` has left its bin.
@@ -685,6 +687,11 @@ fn by_kilogram(layers: [Layer]) -> List<Text> {
 
 fn Model.follow_request(edit self, plant: Plant, line: Str, reply: Str) {
   if line == "STOP" and edit @move is some(move) { move.due.truncate(move.kg_riding) }
+  if line.strip_prefix("FINISH ") is some(shipment) {
+    expect (reply == "missing") == not plant.shipments.has(shipment)
+    if weights_in(reply) is [kg] { expect @finishes.get_or_insert(shipment, kg) == kg }
+  }
+
   :command(:move(from, to, kg)) = protocol.parse(line) else return
   held = @bins[from - 1]
   room = if from == to { held.size } else { plant.bin(to).capacity - @bins[to - 1].size }
@@ -740,7 +747,7 @@ fn random_request(edit rng: random.Rng, ticket: Int, outlet: Int) -> Text {
   (pit, bin) = (1 + rng.below(4), 1 + rng.below(3))
   crop = if rng.below(5) == 4 { "oats" } else { "corn" }
   load = "{crop} {1 + rng.below(250)} {10 + rng.below(11)}"
-  match rng.below(11) {
+  match rng.below(13) {
     0 | 1 => "RECEIVE d{ticket} {pit} {load} 0"
     2 => "AIM {bin}"
     3 => "LIFT {pit} {bin}"
@@ -748,6 +755,7 @@ fn random_request(edit rng: random.Rng, ticket: Int, outlet: Int) -> Text {
     6 => "STOP"
     7 => "SHIP t{ticket} {load}"
     8 | 9 => "MOVE {bin} {outlet} {1 + rng.below(250)}"
+    10 | 11 => "FINISH t{ticket - [1, 1, 2, 9][rng.below(4)]}"
     else => "SHIP t{ticket} {load} {bin} {outlet}"
   }
 }
@@ -773,8 +781,9 @@ test "whatever callers ask and whenever, each kilogram goes where it should" (se
 
     order = plant.shipments.get(shipment) else panic("a truck has no order")
     sources = kilograms.filter_map(ticket => plant.deliveries.get(ticket)?.grain)
-    expect sources.size == order.kg and sources.all(it => it.crop == order.crop)
-    expect sources.sum(it => it.moisture.units) <= order.kg * order.moisture.units
+    kg = model.finishes.get(shipment) else order.kg
+    expect sources.size == kg <= order.kg and sources.all(it => it.crop == order.crop)
+    expect sources.sum(it => it.moisture.units) <= kg * order.moisture.units
   }
 }
 
@@ -791,8 +800,14 @@ fn edges_ahead_of_move(plant: Plant) -> Int {
 test "whatever callers ask, the reports add up and the machinery comes to rest" (seed: u32) {
   var rng = random.new(seed)
   var plant = plant_after(["BUILD 1 200", "BUILD 2 400", "BUILD 3 900"])
+  var finishes = Map<Text, Int>()
   for ticket in 0..100 {
-    _ = plant.send(random_request(edit rng, ticket, plant.elevator.outlet))
+    request = random_request(edit rng, ticket, plant.elevator.outlet)
+    reply = plant.send(request)
+    if request.strip_prefix("FINISH ") is some(shipment) and weights_in(reply) is [kg] {
+      finishes[shipment] = kg
+    }
+
     plant.run_for([0, 1, 2, 15][rng.below(4)])
     for (delivery, load) in plant.deliveries.all().to_list() {
       weights = weights_in(plant.send("DELIVERY {delivery}"))
@@ -809,8 +824,50 @@ test "whatever callers ask, the reports add up and the machinery comes to rest" 
   plant.run_for(15)
   for (shipment, order) in plant.shipments.all().to_list() {
     weights = weights_in(plant.send("SHIPMENT {shipment}"))
-    expect weights[0] == order.kg and weights[1] == order.kg and weights[2..].sum() == order.kg
-    expect weights_in(plant.send("GATES {shipment}")).sum() == order.kg
+    kg = finishes.get(shipment) else order.kg
+    expect weights[0] == order.kg and weights[1] == kg and weights[2..].sum() == kg
+    expect weights_in(plant.send("GATES {shipment}")).sum() == kg
+  }
+}
+
+test "whenever FINISH comes, the gates' log has what left each bin, and a move isn't disturbed" (
+  bins: samples.SmallBins,
+  seed: u32,
+) {
+  var rng = random.new(seed), plant = plant_after(["BUILD 5 9000"])
+  stock = samples.stock_of(bins, scale: 137)
+  layers = blend.all_layers(stock)
+  if layers.is_empty() { return }
+
+  for draw in stock {
+    expect plant.send("BUILD {draw.bin} 9000") == "OK"
+    for it in draw.layers {
+      plant.store(draw.bin, it.grain.delivery, "corn {it.kg} {it.grain.moisture} 0")
+    }
+  }
+
+  plant.store(5, "oats", "oats 9000 14 0")
+  expect plant.send("MOVE 5 5 9000") == "OK kg=9000"
+  (ordered, limit) = (grain.weight(layers), grain.moisture(layers) + each(0, 1))
+  plant.load_for("SHIP t corn {ordered} {limit}", rng.below(ordered / 100 + 2))
+
+  var undisturbed = copy plant
+  reply = plant.send("FINISH t")
+  while plant.is_busy(:truck) {
+    plant.run_one_second()
+    undisturbed.run_one_second()
+    expect plant.send("FINISH t") == reply
+  }
+
+  cargo = plant.cargo_of("t")
+  expect reply == "OK kg={grain.weight(cargo)}"
+  expect cargo.is_empty() or grain.moisture(cargo) <= limit
+  expect plant.elevator == undisturbed.elevator and plant.stack(5) == undisturbed.stack(5)
+
+  logged = plant.gate_log.all().values().flat_map(setting => setting)
+  for draw in stock {
+    passed = logged.filter(it => it.bin == draw.bin).map(it => it.layer)
+    expect by_kilogram(passed + plant.bin(draw.bin).layers) == by_kilogram(draw.layers)
   }
 }
 
