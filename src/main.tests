@@ -349,6 +349,103 @@ test "when one caller moves the grain that another is ordering, only one gets it
   })
 }
 
+// ## Sending a truck off early
+
+// Leaves a under b in bin 1, and c in bin 2, with the spout over it.
+fn stock_dry_corn() {
+  expect_accepted(["BUILD 1 50000", "BUILD 2 50000"])
+  for (bin, load) in [
+    (1, "a 1 corn 6000 12 1"),
+    (1, "b 1 corn 9000 13 2"),
+    (2, "c 1 corn 15000 13 3"),
+  ] {
+    expect_accepted(["RECEIVE {load}", "AIM {bin}", "WAIT spout", "LIFT 1 {bin}"])
+    expect write_bytes("a", "WAIT lift\n", 10m).bytes() == "OK\n"
+  }
+}
+
+fn wait_until_loaded(kg: Int) {
+  while not send("watcher", "STATUS").contains(" kg={kg} of=") { wait(200ms) }
+}
+
+test "FINISH answers another caller's WAIT" {
+  with_server(() => {
+    stock_dry_corn()
+    expect_accepted(["SHIP t corn 10000 15 1"])
+    expect poll("waiter", "WAIT truck\n") == ""
+    wait_until_loaded(7_000)
+    expect poll("waiter") == ""
+    expect send("b", "FINISH t") == "OK kg=7000" and poll("waiter") == "OK"
+  })
+}
+
+test "a FINISH outlasts a crash, and the move beside it carries on" {
+  with_server(() => {
+    stock_dry_corn()
+    expect_accepted(["SHIP t corn 10000 15 2", "MOVE 1 2 15000"])
+    wait_until_loaded(2_000)
+    expect send("a", "FINISH t") == "OK kg=2000"
+
+    kill()
+    start([])
+    expect send("b", "WAIT truck") == "OK"
+    expect write_bytes("b", "WAIT lift\n", 10m).bytes() == "OK\n"
+    expect send("b", "DELIVERY c").lines()[2..] == ["bin 2 kg=13000", "shipment t kg=2000"]
+    expect send("b", "BIN 1") == "OK 0"
+    expect send("b", "BIN 2") == """
+      OK 3
+      layer delivery=c crop=corn kg=13000 moisture=13.00 damage=3.00
+      layer delivery=a crop=corn kg=6000 moisture=12.00 damage=1.00
+      layer delivery=b crop=corn kg=9000 moisture=13.00 damage=2.00
+      """
+  })
+}
+
+test "whatever fails, a truck that's still too wet leaves with the weight that FINISH gave" {
+  with_server(() => {
+    cover_gate(200, 400)
+    expect_accepted(["SHIP t corn 600 15"])
+    wait_until_loaded(100)
+    reply = simulate(() => {
+      first_reply = send("a", "FINISH t")
+      wait(5s)
+      first_reply
+    })
+
+    expect send("b", "WAIT truck") == "OK"
+    retried = send("b", "FINISH t")
+    if reply.starts_with("OK") { expect retried == reply }
+
+    // A FINISH that was lost, or that came after the truck was full, leaves it the whole order.
+    kg = if retried == "OK kg=600" { 600 } else { 500 }
+    expect retried == "OK kg={kg}"
+    expect send("b", "SHIPMENT t").contains("loaded crop=corn kg={kg} ")
+    expect send("b", "GATES t").lines()[1..].map(line => line.cut_last('=').1 else "")
+      == ["1:200", "1:{kg - 200}"]
+  })
+}
+
+test "when two callers send a truck off as a third orders the next, both are told its weight" {
+  with_server(() => {
+    stock_bins()
+    expect_accepted(["SHIP t corn 300 14 1"])
+    wait_until_loaded(100)
+    (first, second, shipped) = simulate(only: [], () => {
+      tasks.all(
+        () => send("a", "FINISH t"),
+        () => send("b", "FINISH t"),
+        () => send("c", "SHIP u corn 300 20 2"),
+      )
+    })
+
+    expect first == second
+    expect send("a", "DELIVERY dry").ends_with("shipment t {first.trim_prefix("OK ")}")
+    if shipped.starts_with("ERR bay_in_use") { expect_accepted(["SHIP u corn 300 20 2"]) }
+    expect send("a", "WAIT truck") == "OK"
+    expect send("a", "DELIVERY wet").lines()[2..] == ["shipment u kg=300"]
+  })
+}
+
 // ## The store's checks let fair work through
 
 fn with_fast_server(scenario: fn()) {
