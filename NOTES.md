@@ -32,6 +32,7 @@
 - Quality is the percentage of damaged kernels. It's kept for each layer and reported for each shipment, but nothing is refused for it.
 - One truck is loaded at a time.
 - After `FINISH`, a truck that's empty or within its limit leaves at once. Any other first takes the fewest kilograms that bring it within the limit, out of what its blend had still to come. The rest of the blend is free at once.
+- If that's over 1,000 kg, and over 1,000 layers were still to come, it takes whole steps of 20 kg from each bin instead, or all the rest if no steps will do. An exact search would hold up the whole plant for many seconds.
 - While a truck takes those kilograms, `STATUS` counts toward the N of its `FINISH`. The gates' current setting carries on, less any grain that's no longer to pass.
 - A bin can be filled while it's drawn. A blend counts only grain that's already in the bins, and not promised to the truck in the bay. It leaves out the bin whose gate a move has.
 - Blends that take more than about a tenth of a second to find are worked out two at a time. One that has waited 30 seconds for its turn gets `ERR overloaded`, and changes nothing. Quicker ones never wait for a turn.

@@ -97,6 +97,30 @@ def ship_every_layer(port):
     assert loaded.startswith("loaded crop=corn kg=96000 ") and len(sources) == 24000, loaded
 
 
+def finish_among_thin_layers(port):
+    """The hardest FINISH: a wet truck that needs most of 100 tonnes, in 23,000 layers, to dry it."""
+    caller = Caller(port)
+    for outlet in range(1, 25):
+        for request in [f"BUILD {outlet} 1000000000", f"AIM {outlet}", "WAIT spout"]:
+            caller.ask(request)
+        loads = ["40000 30", "34746 10"] if outlet == 1 else ["100 30"] + ["1 10", "1 11"] * 499
+        for layer, load in enumerate(loads):
+            caller.ask(f"RECEIVE {outlet:016}{layer:016} 1 corn {load} 1")
+            caller.ask(f"LIFT 1 {outlet}")
+            caller.ask("WAIT lift")
+
+    caller.timed("SHIP t corn 100000 18.7")
+    while total_kg(caller.ask("STATUS")[2:]) < 15000:
+        pass
+    caller.timed("FINISH t")
+    caller.timed("FINISH t")
+    caller.timed("WAIT truck")
+    _, loaded, *sources = caller.timed("SHIPMENT t")
+    assert " moisture=18.70 " in loaded, loaded
+    assert total_kg(sources) == total_kg(caller.timed("GATES t")) < 100000
+    print(loaded)
+
+
 def move_deep_bin(port):
     """Moves 1,000 layers of 10 tonnes. Full truckloads would only take ten times as long."""
     caller = Caller(port)
@@ -112,7 +136,7 @@ def move_deep_bin(port):
     assert caller.ask("BIN 1") == [] and caller.ask("BIN 2") == layers
 
 
-for scenario in [exercise, ship_every_layer, move_deep_bin]:
+for scenario in [exercise, ship_every_layer, finish_among_thin_layers, move_deep_bin]:
     with tempfile.TemporaryDirectory() as folder:
         command = [sys.argv[1], "--port", "0", "--data", folder, "--speed", "10000"]
         with subprocess.Popen(command, stdout=subprocess.PIPE, text=True) as server:

@@ -461,21 +461,15 @@ fn water_at(layers: [Layer], kg_below: Int) -> Int {
 
 // ## Ending a blend early
 
-// Returns the lightest load that brings a truck within its limit. The truck has `excess_water` more
-// than the limit allows, which may be none or less. All of `rest` together has to be enough.
-pub fn lightest_top_up(rest: [Draw], limit: Percent, excess_water: Int) -> List<Int> {
-  proved require kg_drawn(rest) <= max_truckload
-  proved require excess_water + water_drawn(rest) <= kg_drawn(rest) * limit.units
-
-  // Most trucks need little or nothing, and a short search is much quicker among thin layers.
-  for max_kg in [100, 1_000, 10_000, max_truckload] {
-    driest = least_costs(rest, max_kg, :driest)
-    for kg, least_water in driest[rest.size] {
-      if excess_water <= kg * limit.units - least_water {
-        return cheapest_load(driest, rest, kg, :driest)
-      }
+// Returns the lightest load of up to `max_kg` that brings a truck within its limit, if there is
+// one. The truck has `excess_water` more than the limit allows.
+pub fn lightest_top_up(rest: [Draw], limit: Percent, excess_water: Int, max_kg: Kg) -> List<Int>? {
+  driest = least_costs(rest, max_kg, :driest)
+  for kg, least_water in driest[rest.size] {
+    if excess_water <= kg * limit.units - least_water {
+      return cheapest_load(driest, rest, kg, :driest)
     }
   }
 
-  panic("the whole of a blend is within its limit")
+  none
 }

@@ -80,18 +80,20 @@ test "a top-up goes through a wet layer only if that's the lightest way" {
     Draw { bin: 1, layers: [load("fair", 90_000, 13)] },
     Draw { bin: 2, layers: [load("wet", 100, 20), load("dry", 900, 8)] },
   ]
-  expect lightest_top_up(rest, 14, each(-1, 0)) == [0, 0]
-  expect lightest_top_up(rest, 14, 1) == [1, 0]
-  expect lightest_top_up(rest, 14, 20_000) == [200, 0]
-  expect lightest_top_up(rest, 14, 30_000) == [0, 250]
-  expect lightest_top_up(rest, 14, 9_480_000) == [90_000, 1_000]
+  expect lightest_top_up(rest, 14, each(-1, 0), 100_000) == [0, 0]
+  expect lightest_top_up(rest, 14, 1, 100_000) == [1, 0]
+  expect lightest_top_up(rest, 14, 20_000, 100_000) == [200, 0]
+  expect lightest_top_up(rest, 14, 30_000, 100_000) == [0, 250]
+  expect lightest_top_up(rest, 14, 9_480_000, 100_000) == [90_000, 1_000]
+  expect lightest_top_up(rest, 14, 30_000, 249) is none
 }
 
 test "a top-up agrees with trying every load" (bins: SmallBins, limit: Wetness) {
   rest = stock_of(bins)
   (layers, loads) = (all_layers(rest), every_load(bins).keys())
   for excess in 0..=100 * limit * weight(layers) - water(layers) by 50 {
-    top_up = all_layers(draws_for(rest, lightest_top_up(rest, percent(limit), excess)))
+    shares = lightest_top_up(rest, percent(limit), excess, 100) else panic("all of it is enough")
+    top_up = all_layers(draws_for(rest, shares))
     enough = loads.filter(it => excess + it.1 <= 100 * limit * it.0)
     expect enough.has((weight(top_up), water(top_up)))
     expect enough.all(it => it.0 >= weight(top_up))

@@ -4,6 +4,7 @@ import ./bins { BinId }
 import ./blend { Draw, Order, kg_drawn, layers_from }
 import ./grain { Kg, Layer, Ticket, is_taken }
 import ./metering { kg_at_gate }
+import ./top_up
 
 const belt_kg_per_second = 100
 
@@ -178,12 +179,12 @@ pub fn Loading.cut_short(self) -> Loading? {
   excess_water = @loaded_water - @loaded_kg * @order.moisture.units
   if excess_water <= 0 { return none }
 
-  top_up = blend.lightest_top_up(@draws, @order.moisture, excess_water)
+  load = top_up.choose(@draws, @order.moisture, excess_water)
   Loading {
     ..self,
-    order: Order { ..@order, kg: @loaded_kg + top_up.sum() },
-    draws: cut_draws(@draws, top_up),
-    shares: List.filled_by(@shares.size, gate => min(@shares[gate], top_up[gate])),
+    order: Order { ..@order, kg: @loaded_kg + load.sum() },
+    draws: cut_draws(@draws, load),
+    shares: List.filled_by(@shares.size, gate => min(@shares[gate], load[gate])),
   }
 }
 
