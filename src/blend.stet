@@ -7,7 +7,7 @@ part proofs/blend
 
 import ./bins { BinId, max_capacity }
 import ./grain { Crop, Kg, Layer, Percent, bottom, kg_in, max_truckload, water, water_in, weight }
-import ./loads { fits, has_load, is_load, water_below, water_from, water_of }
+import ./loads { fits, has_load, is_load, makes_up, water_below, water_from, water_of }
 import ./refusal { Refusal }
 
 // `moisture` is both what to aim for and the limit.
@@ -201,6 +201,7 @@ fn least_costs(stock: [Draw], max_kg: Kg, extreme: Extreme) -> List<List<Int>> {
 fn cheapest_load(cheapest: [List<Int>], stock: [Draw], kg: Int, extreme: Extreme) -> List<Int> {
   proved require cheapest.size == stock.size + 1 and 0 <= kg < cheapest[stock.size].size
   proved require is_full_table(cheapest, stock, cheapest[stock.size].size - 1, extreme)
+  proved require every draw in stock { kg_in(draw.layers) <= max_capacity }
   claim never panics
   claim is_load(stock, result, kg)
   claim extreme.cost_of(water_of(stock, result)) == cheapest[stock.size][kg]
@@ -464,6 +465,18 @@ fn water_at(layers: [Layer], kg_below: Int) -> Int {
 // Returns the lightest load of up to `max_kg` that brings a truck within its limit, if there is
 // one. The truck has `excess_water` more than the limit allows.
 pub fn lightest_top_up(rest: [Draw], limit: Percent, excess_water: Int, max_kg: Kg) -> List<Int>? {
+  proved require every draw in rest { kg_in(draw.layers) <= max_capacity }
+  claim never panics
+  claim if result is some(load) {
+    makes_up(rest, load, limit.units, excess_water) and load.sum() <= max_kg
+  }
+
+  claim every other: List<Int> {
+    if makes_up(rest, other, limit.units, excess_water) and other.sum() <= max_kg {
+      result is some(load) and load.sum() <= other.sum()
+    }
+  }
+
   driest = least_costs(rest, max_kg, :driest)
   for kg, least_water in driest[rest.size] {
     if excess_water <= kg * limit.units - least_water {

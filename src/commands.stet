@@ -1,4 +1,5 @@
 // The requests that change the plant.
+import ./grain { Ticket }
 import ./plant { Plant }
 import ./protocol { Command }
 
@@ -12,6 +13,12 @@ pub fn run(edit plant: Plant, command: Command) -> Text {
   claim before Plant.start_move(_, from, to, kg) { command == :move(from, to, kg) }
   claim before Plant.stop_lift(_) { command == :stop }
   claim before Plant.finish_shipment(_, shipment) { command == :finish(shipment) }
+
+  // Only its own FINISH changes the weight that a truck is due.
+  claim every shipment: Ticket {
+    command == :finish(shipment)
+      or plant.finishes.row(shipment) == (old plant.finishes).row(shipment)
+  }
 
   match command {
     :build(bin, capacity) => plant.build_bin(bin, capacity)

@@ -2,7 +2,8 @@
 import server/store
 import ./bins { BinId }
 import ./blend { Draw, Order, kg_drawn, layers_from }
-import ./grain { Kg, Layer, Ticket, is_taken }
+import ./grain { Kg, Layer, Ticket, is_bottom_of, is_taken }
+import ./loads
 import ./metering { kg_at_gate }
 import ./top_up
 
@@ -176,23 +177,61 @@ fn Loading.pass(edit self, gate: Size, kg: Kg) -> Portion {
 // Returns this loading with only as much to come as brings the truck within its limit, or none if
 // the truck may leave as it is. The gates keep their setting, less what's no longer to pass.
 pub fn Loading.cut_short(self) -> Loading? {
+  claim never panics
+  claim (result is none) == (@loaded_water <= @loaded_kg * @order.moisture.units)
+  claim if result is some(rest) {
+    rest.shipment == @shipment
+      and rest.order == Order { ..@order, kg: rest.order.kg }
+      and rest.loaded_kg == @loaded_kg < rest.order.kg <= @order.kg
+      and rest.loaded_water == @loaded_water
+      and every bin: BinId {
+        is_bottom_of(layers_from(rest.draws, bin), layers_from(@draws, bin))
+      }
+  }
+
+  claim if result is some(rest) { @needs_at_least(rest.order.kg) }
+
   excess_water = @loaded_water - @loaded_kg * @order.moisture.units
   if excess_water <= 0 { return none }
 
   load = top_up.choose(@draws, @order.moisture, excess_water)
-  Loading {
-    ..self,
-    order: Order { ..@order, kg: @loaded_kg + load.sum() },
-    draws: cut_draws(@draws, load),
-    shares: List.filled_by(@shares.size, gate => min(@shares[gate], load[gate])),
+  draws = cut_draws(@draws, load)
+  var shares = List<Size>()
+  for gate, share in @shares { shares.push(min(share, load[gate])) }
+
+  Loading { ..self, order: Order { ..@order, kg: @loaded_kg + load.sum() }, draws, shares }
+}
+
+// No way of going on that the exact search covers has the truck within its limit at a lower weight.
+pub spec fn Loading.needs_at_least(self, kg: Int) -> Bool {
+  every load: List<Int> {
+    total = @loaded_kg + load.sum()
+    if loads.fits(@draws, load) and total < kg and top_up.is_searched_exactly(@draws, load.sum()) {
+      @loaded_water + loads.water_of(@draws, load) > total * @order.moisture.units
+    }
   }
 }
 
 // A draw that's cut to nothing keeps its place, since the shares go by position.
 fn cut_draws(draws: [Draw], load: [Int]) -> List<Draw> {
+  proved require loads.fits(draws, load) and kg_drawn(draws) <= grain.max_truckload
+  claim never panics
+  claim kg_drawn(result) == load.sum() <= kg_drawn(draws)
+  claim blend.water_drawn(result) == loads.water_of(draws, load)
+  claim result.size == draws.size and every gate, draw in result {
+    draw.bin == draws[gate].bin
+      and is_bottom_of(draw.layers, draws[gate].layers)
+      and kg_at_gate(draw) == min(kg_at_gate(draws[gate]), load[gate])
+  }
+
   var cut = List<Draw>()
   for gate, draw in draws {
-    cut.push(Draw { bin: draw.bin, layers: grain.bottom(draw.layers, load[gate]) })
+    invariant kg_drawn(cut) == load[..gate].sum() <= kg_drawn(draws[..gate])
+    invariant blend.water_drawn(cut) == loads.water_from(draws, load, 0, gate)
+
+    layers = grain.bottom(draw.layers, load[gate])
+    proof loads.water_of_bottom(layers, draw.layers, load[gate])
+    cut.push(Draw { bin: draw.bin, layers })
   }
 
   cut

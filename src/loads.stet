@@ -14,6 +14,11 @@ pub spec fn is_load(stock: [Draw], load: [Int], kg: Int) -> Bool {
   fits(stock, load) and load.sum() == kg
 }
 
+// The load is enough drier than `limit` to make up for `excess_water`.
+pub spec fn makes_up(stock: [Draw], load: [Int], limit: Int, excess_water: Int) -> Bool {
+  fits(stock, load) and excess_water + water_of(stock, load) <= load.sum() * limit
+}
+
 pub spec fn fits(stock: [Draw], load: [Int]) -> Bool {
   load.size == stock.size and every i in 0..load.size { 0 <= load[i] <= kg_in(stock[i].layers) }
 }

@@ -120,6 +120,7 @@ pub fn Plant.run_for(edit self, seconds: Int) {
   claim @elevator.has_no_new_job(old @elevator)
   claim if succeeds { loads_only_bay(old self, self) }
   claim if is_sound(old self) { is_sound(self) }
+  claim identical(@finishes, old @finishes)
 
   // Loading always finishes.
   claim if is_sound(old self) and seconds >= kg_to_load(old self) { @bay is none }
@@ -509,6 +510,7 @@ pub fn Plant.start_shipment(edit self, shipment: Ticket, order: Order, draws: Li
   }
 
   claim if is_sound(old self) { is_sound(self) }
+  claim identical(@finishes, old @finishes)
 
   @check_can_ship(shipment)
   for draw in draws {
@@ -524,6 +526,38 @@ pub fn Plant.start_shipment(edit self, shipment: Ticket, order: Order, draws: Li
 // Ends a shipment's loading as soon as its moisture limit allows. Returns the weight that the truck
 // leaves with, or has left with.
 pub fn Plant.finish_shipment(edit self, shipment: Ticket) -> Size {
+  claim succeeds == (@shipments.row(shipment) is not none)
+  claim if is_sound(old self) { is_sound(self) }
+
+  // The reply is the weight that's due from now on, which a sound plant's truck leaves with.
+  claim if succeeds and @shipments.row(shipment) is some(placed) {
+    result == (@finishes.row(shipment) else placed.kg)
+  }
+
+  // No grain moves, and the lift and the spout are left alone.
+  claim identical(self, Plant { ..old self, bay: @bay, gate_log: @gate_log, finishes: @finishes })
+  claim every key: (Ticket, Int) {
+    key.0 == shipment or @gate_log.row(key) == (old @gate_log).row(key)
+  }
+
+  // Nothing changes for a truck that has left, or for one that has had its FINISH.
+  claim if old @bay?.shipment != shipment or (old @finishes).row(shipment) is not none {
+    identical(self, old self)
+  }
+
+  // Otherwise it leaves at once if it's within its limit, and else takes no more than it needs to.
+  claim if succeeds
+      and old @bay is some(truck)
+      and truck.shipment == shipment
+      and (old @finishes).row(shipment) is none {
+    @finishes.row(shipment) == result
+      and if truck.loaded_water <= truck.loaded_kg * truck.order.moisture.units {
+        @bay is none and result == truck.loaded_kg
+      } else {
+        truck.needs_at_least(result)
+      }
+  }
+
   order = @shipments.get(shipment) else fail Refusal.missing
   if @finishes.get(shipment) is some(kg) { return kg }
   loading = @bay else return order.kg
@@ -539,13 +573,20 @@ pub fn Plant.finish_shipment(edit self, shipment: Ticket) -> Size {
 
 // A setting is logged in full as it begins, so what will no longer pass has to be taken out.
 fn Plant.shorten_last_setting(edit self, loading: Loading, rest: Loading?) {
+  claim if log_is_numbered(old @gate_log) { log_is_numbered(@gate_log) }
+  claim every other: (Ticket, Int) {
+    other.0 == loading.shipment or @gate_log.row(other) == (old @gate_log).row(other)
+  }
+
   key: (Ticket, Int) = (loading.shipment, @gate_log.count_under(loading.shipment))
-  edit setting = @gate_log.get_to_edit(key) else return  // The gates haven't opened yet.
-  setting = setting.filter_map(portion => {
+  setting = @gate_log.get(key) else return  // The gates haven't opened yet.
+  shortened = setting.filter_map(portion => {
     withheld = loading.share_of(portion.bin) - (rest?.share_of(portion.bin) else 0)
     if withheld == portion.layer.kg { return none }
     Portion { ..portion, layer: Layer { ..portion.layer, kg: portion.layer.kg - withheld } }
   })
+
+  @gate_log.put(key, shortened)
 }
 
 // Returns one layer for each delivery.
@@ -621,7 +662,7 @@ fn Plant.run_belt(edit self, edit loading: Loading) {
 
   claim if succeeds
       and cargo_was_ordered(old @cargo, @shipments)
-      and @shipments.row(loading.shipment) == loading.order {
+      and @shipments.row(loading.shipment)?.crop == loading.order.crop {
     cargo_was_ordered(@cargo, @shipments)
   }
 
@@ -641,7 +682,7 @@ fn Plant.run_belt(edit self, edit loading: Loading) {
       portions[..at].sum(it => it.layer.kg * it.layer.grain.moisture.units),
     )
     invariant if cargo_was_ordered(old @cargo, @shipments)
-        and @shipments.row(loading.shipment) == loading.order {
+        and @shipments.row(loading.shipment)?.crop == loading.order.crop {
       cargo_was_ordered(@cargo, @shipments)
     }
 

@@ -278,7 +278,7 @@ pub proof fn pouring_keeps_blend(before: Plant, after: Plant) {
 // ## The trucks
 
 // The truck in the bay holds just what its loading has counted. Each other truck has left with the
-// ordered weight, and within the limit. All cargo was ordered, and is of the ordered crop.
+// weight that was due, and within the limit. All cargo was ordered, and is of the ordered crop.
 pub spec fn trucks_match_orders(plant: Plant) -> Bool {
   cargo_was_ordered(plant.cargo, plant.shipments)
     and every shipment: Ticket { truck_matches_order(plant, shipment) }
@@ -286,14 +286,22 @@ pub spec fn trucks_match_orders(plant: Plant) -> Bool {
 
 pub spec fn truck_matches_order(plant: Plant, shipment: Ticket) -> Bool {
   (kg, water) = (kg_on(plant.cargo, shipment), water_on(plant.cargo, shipment))
+  finished_kg = plant.finishes.row(shipment)
+  order = plant.shipments.row(shipment)
+    else return kg == 0 and water == 0 and finished_kg is none and plant.bay?.shipment != shipment
+
+  // The whole order is due, unless FINISH gave a weight, which is never more.
+  due = finished_kg else order.kg
+  if due > order.kg { return false }
   if plant.bay is some(loading) and loading.shipment == shipment {
-    return plant.shipments.row(shipment) == loading.order
+    return loading.order.crop == order.crop
+      and loading.order.moisture == order.moisture
+      and loading.order.kg == due
       and kg == loading.loaded_kg
       and water == loading.loaded_water
   }
 
-  order = plant.shipments.row(shipment) else return kg == 0 and water == 0
-  kg == order.kg and water <= kg * order.moisture.units
+  kg == due and water <= kg * order.moisture.units
 }
 
 pub spec fn cargo_was_ordered(cargo: Cargo, shipments: store.Table<Ticket, Order>) -> Bool {
