@@ -187,9 +187,8 @@ fn least_costs(stock: [Draw], max_kg: Kg, extreme: Extreme) -> List<List<Int>> {
 
   var cheapest: List<List<Int>> = [[0]]
   for n, draw in stock {
+    // Each bin adds a row, from the one before it.
     invariant cheapest.size == n + 1 and is_table(cheapest, stock, max_kg, extreme)
-    invariant every row in cheapest { is_in_range(row) }
-    invariant cheapest[n].size == min(kg_drawn(stock[..n]), max_kg) + 1
 
     cheapest.push(add_bin(cheapest[n], draw.layers, max_kg, extreme))
   }

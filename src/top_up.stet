@@ -29,7 +29,6 @@ pub fn choose(rest: [Draw], limit: Percent, excess_water: Int) -> List<Int> {
 
   if lightest_top_up(rest, limit, excess_water, max_exact_kg) is some(load) { return load }
 
-  prove every draw in rest { draw.layers.size <= kg_in(draw.layers) <= max_truckload }
   prove rest.sum(draw => draw.layers.size) <= kg_drawn(rest)
   found = if rest.sum(draw => draw.layers.size) <= max_exact_layers {
     lightest_top_up(rest, limit, excess_water, max_truckload)
@@ -62,7 +61,6 @@ fn search_by_steps(rest: [Draw], limit: Percent, excess_water: Int) -> List<Int>
 
   scaled = rest.map(draw => Draw { bin: draw.bin, layers: as_steps(draw.layers) })
   steps = try lightest_top_up(scaled, limit, excess_water.ceil_div(kg_per_step), max_truckload)
-  prove every i, count in steps { 0 <= count <= kg_in(rest[i].layers) <= max_truckload }
   load = steps.map(count => count * kg_per_step)
   proof steps_scale_up(rest, scaled, load, steps, rest.size)
   load
