@@ -85,6 +85,7 @@ A request is one line of words. The reply is `OK …` or `ERR word explanation`,
 | `STOP` | Stops taking grain from the pit, or from a move's bin. The buckets take up to 10 seconds more to empty. |
 | `SHIP ticket crop kg moisture [bin …]` | Lists a blend, and starts loading it at up to 100 kg a second. It draws on the named bins, or else on any that hold the crop. |
 | `QUOTE crop kg moisture [bin …]` | Lists the blend, and loads nothing. |
+| `FINISH ticket` | Ends that shipment's loading as soon as its moisture limit allows, and says what weight the truck leaves with. |
 | `WAIT spout`, `WAIT lift`, `WAIT truck` | Replies once the job that the machine is doing has ended, or at once if it's idle. |
 | `STATUS` | Lists what the spout, the lift and the loading bay are doing. |
 | `PITS`, `BINS` | List the pits that hold grain, or all the bins. |
@@ -96,18 +97,25 @@ A request is one line of words. The reply is `OK …` or `ERR word explanation`,
 A `WAIT` is for the job that's under way when the plant takes up the request, whoever started it. Its `OK` doesn't promise that the machine is still idle, since another job may have begun.
 
 - The lift's job ends when it has nothing more to scoop and its buckets are empty, also after `STOP`. Each accepted `LIFT` or `MOVE` is a new job.
-- A truck's job ends when it's fully loaded.
+- A truck's job ends when it has its whole order, or the weight that `FINISH` gave.
 - The spout's job ends when it comes to rest. Aiming it elsewhere while it turns carries on the same job.
 
 A move takes no more than `from` holds. Into another bin, it takes no more than there's room for, and ends with the layer that would be the 1,000th there. It has the pace of `LIFT`, but may lose a second at each layer's edge. It's refused with the first that applies of `missing`, `bin_empty`, `other_crop`, `bin_full`, `gate_in_use`, and `flowing`, `turning` or `misaimed`.
 
 A bin's gate serves one job at a time. `MOVE` gets `ERR gate_in_use` if the truck in the bay has grain still to come from `from`. Until a move ends, `SHIP` and `QUOTE` leave `from` out, and get `ERR gate_in_use` if they name it. They may use the grain that has landed in `to`, if that's another bin.
 
+`FINISH` sends a truck off early. The reply is `OK kg=N`, where N is the weight that it leaves with, which may be 0. A ticket that no shipment has gets `ERR missing`.
+
+- A truck that's empty or within its moisture limit leaves at once.
+- **One that's over its limit goes on loading until it's within it,** so send `WAIT truck` before it drives off. It takes the least of its blend that will do, which may be all of it. With a limit of 16, a truck that has begun on 6,000 kg at 18%, under grain at 13%, gets `OK kg=10000`. If it needs over 1,000 kg more, and over 1,000 layers are still to come, it may take more than the least.
+- Grain that isn't loaded stays in its bins, and is free for other jobs. The ticket stays used, and `SHIPMENT` keeps the order as it was placed. Once the truck has left, `GATES` lists only what passed.
+- Sent again, or for a truck that has left, it gives that truck's weight and changes nothing.
+
 Weights are whole kilograms, up to 100,000 for a truck and 1,000,000,000 for a bin or a move. Moisture and damage are percentages with up to two decimal places. Tickets and crops are up to 32 lower-case letters, digits and hyphens.
 
 Every delivery and shipment is kept for good, and in memory, at about 600 bytes for a delivery and its shipment. So memory limits how many there can be. Once about three quarters of it is in use, a request that adds a record gets `ERR down`, and a job that's under way pauses until there's room. The limit is `STET_MEMORY` if that's set, and otherwise the machine's memory.
 
-A refused request changes nothing. `ERR overloaded` closes the connection, and the request can be sent again on a new one. After `ERR down` or no reply, a change may or may not have been saved. It's safe to send `RECEIVE` or `SHIP` again, since a ticket that has been used gets `ERR exists`. **Sending `MOVE` again moves more grain,** since it has no ticket. So first look at `STATUS` and `BIN` to see whether it was accepted.
+A refused request changes nothing. `ERR overloaded` closes the connection, and the request can be sent again on a new one. After `ERR down` or no reply, a change may or may not have been saved. It's safe to send `RECEIVE` or `SHIP` again, since a ticket that has been used gets `ERR exists`, and to send `FINISH` again. **Sending `MOVE` again moves more grain,** since it has no ticket. So first look at `STATUS` and `BIN` to see whether it was accepted.
 
 ## What's proved
 
@@ -116,8 +124,8 @@ The numbers are those of the rules in NOTES.md.
 **The whole plant.** These are true of a new plant, and every change that the server can make keeps them true (src/soundness.stet).
 
 - Each delivery's kilograms in the pits, the lift, the bins and the trucks add up to what was received, with the same crop, moisture and damage. There's no other grain (3).
-- The cargo on record for each truck that has left has the ordered crop and weight, and is no wetter than its limit (5).
-- Deliveries, orders and the cargo of trucks that have left are never changed.
+- The cargo on record for each truck that has left has the ordered crop, and is no wetter than its limit. It has the ordered weight, or else the one that its own `FINISH` gave, which is never more (5).
+- Deliveries, orders, the weights that `FINISH` gave and the cargo of trucks that have left are never changed.
 - Once `LIFT`, `MOVE` or `SHIP` is accepted, none of the machinery's checks can fail (8). The pit or bin holds what's to be scooped, the bin under the spout has room and no other crop at every pour, and each bin gives the layer that the blend expects. Nothing else in the machinery can panic, apart from the store's own checks on keys.
 - While a move is under way, the truck in the bay has nothing to come from the move's `from`, and loading leaves that bin and the buckets alone (11).
 - The run-time checks on weights, history and cargo (below) let every change to a sound plant through, at any weight, moisture, damage or number of layers, and the plant has no other rule that could refuse one (8). They don't panic either, apart from the store's own checks and an overflow of their totals, which isn't ruled out by proof.
@@ -137,10 +145,11 @@ The numbers are those of the rules in NOTES.md.
 - **A blend** is found whenever some way of drawing from its bins would meet the limit, and the search always ends without a panic (6). A refusal as too wet names the lowest limit that would work. A blend has the ordered crop and weight, and is within the limit. It's less than a kilogram of water below that, unless no wetter load exists. That's 0.005 points on 20 tonnes, but a whole point on 100 kg, so for a small order only the tests say that it's close.
 - **A blend's bins** include every one that the order may use, as deep as the order could reach, if the bay is empty. `SHIP` requires that. If bins are named, there are no others, and a move's `from` is never among them. What a `QUOTE` leaves out while a truck is loading is only tested.
 - **A planned blend** starts loading exactly when its ticket is new, the bay is empty, no move has one of its gates and its layers are still at the bottom of their bins.
-- **The gates** are never set to pass more than the layer that's at them, and each setting finishes some layer.
+- **`FINISH`** is accepted exactly when a shipment has the ticket. It moves no grain, and leaves the lift, the spout and other trucks alone. It changes nothing if it's a repeat, or the truck has left (13). A truck that's within its limit leaves at once. Any other takes the fewest kilograms of its blend that bring it within the limit, if those are at most 1,000, or at most 1,000 layers were still to come. Beyond that, it's only tested that the weight is near the least.
+- **The gates** are never set to pass more than the layer that's at them, and each setting finishes some layer, unless `FINISH` shortens it.
 - **Averages** of moisture and damage are by weight, and rounded up to the next 0.01. Choosing the layers that a report averages is only tested.
 
-**Where the proofs stop.** They start from a parsed request, and end before a reply is worded. `BUILD`, `RECEIVE`, `AIM`, `LIFT` and `MOVE` never pass the plant other values than the request's. For `SHIP` and `QUOTE` each step is proved, but handing the request's order and bins from one step to the next is only tested. They assume that the store keeps and returns rows as its authors say, and that memory and time don't run out. The plant's data isn't checked as a whole at startup, so the proofs of the whole plant suppose that an earlier version left it sound.
+**Where the proofs stop.** They start from a parsed request, and end before a reply is worded. `BUILD`, `RECEIVE`, `AIM`, `LIFT`, `MOVE` and `FINISH` never pass the plant other values than the request's. For `SHIP` and `QUOTE` each step is proved, but handing the request's order and bins from one step to the next is only tested. They assume that the store keeps and returns rows as its authors say, and that memory and time don't run out. The plant's data isn't checked as a whole at startup, so the proofs of the whole plant suppose that an earlier version left it sound.
 
 ## What's checked at run time
 
@@ -150,11 +159,11 @@ The first three rules of the whole plant are also checked on what each change ed
 
 - Parsing, the wording of replies, which refusal is named, and that the reports add up.
 - That the spout arrives and the lift finishes, and how long each machine takes.
-- That the gates keep the stream even, and that `GATES` lists what passed.
+- That the gates keep the stream even, and that `GATES` lists what passed, also after `FINISH` (12).
 - That the store's own checks, on keys and on the size of a row or a change, let every tick through. That's tried with any weight, moisture and damage, and with 1,000 layers in a move and on a truck.
 - That slow blends, and callers who hang up, don't keep others from being served.
-- That a refused request changes nothing, and that races, crashes and disk failures lose nothing, while lifting, moving or loading.
+- That a refused request changes nothing, and that races, crashes and disk failures lose nothing, while lifting, moving, loading or sending a truck off.
 
 Beside the proofs, blends are compared with a plain search, and gates are run to the end, on as many as 24 bins, with 1 kg beside 99,999 kg and moistures 0.01 apart. A model follows every kilogram through random days at the plant.
 
-`slow/largest.py tmp/main` fills every bin with 1,000 thin layers and ships 100 tonnes. Finding that blend takes about 9 seconds, during which other callers are served. An ordinary blend takes a few milliseconds, even behind a crowd of those. The script also loads 24,000 layers onto one truck, and moves 10,000 tonnes in 1,000 layers.
+`slow/largest.py tmp/main` fills every bin with 1,000 thin layers and ships 100 tonnes. Finding that blend takes about 9 seconds, during which other callers are served. An ordinary blend takes a few milliseconds, even behind a crowd of those. The script also loads 24,000 layers onto one truck, sends a wet truck off with 23,000 still to come, and moves 10,000 tonnes in 1,000 layers. The whole plant waits while a `FINISH` is worked out, which usually takes a few milliseconds, and about a second at worst.
