@@ -107,7 +107,7 @@ A bin's gate serves one job at a time. `MOVE` gets `ERR gate_in_use` if the truc
 `FINISH` sends a truck off early. The reply is `OK kg=N`, where N is the weight that it leaves with, which may be 0. A ticket that no shipment has gets `ERR missing`.
 
 - A truck that's empty or within its moisture limit leaves at once.
-- **One that's over its limit goes on loading until it's within it,** so send `WAIT truck` before it drives off. It takes the least of its blend that will do, which may be all of it. With a limit of 16, a truck that has begun on 6,000 kg at 18%, under grain at 13%, gets `OK kg=10000`. If it needs over 1,000 kg more, and over 1,000 layers are still to come, it may take more than the least.
+- **One that's over its limit goes on loading until it's within it,** so send `WAIT truck` before it drives off. It takes the least of its blend that will do, which may be all of it. With a limit of 16, a truck that has begun on 6,000 kg at 18%, under grain at 13%, gets `OK kg=10000`. If it needs over 1,000 kg more, and over 1,000 layers are still to come, it may take far more than the least, up to its whole order.
 - Grain that isn't loaded stays in its bins, and is free for other jobs. The ticket stays used, and `SHIPMENT` keeps the order as it was placed. Once the truck has left, `GATES` lists only what passed.
 - Sent again, or for a truck that has left, it gives that truck's weight and changes nothing.
 
@@ -126,30 +126,37 @@ The numbers are those of the rules in NOTES.md.
 - Each delivery's kilograms in the pits, the lift, the bins and the trucks add up to what was received, with the same crop, moisture and damage. There's no other grain (3).
 - The cargo on record for each truck that has left has the ordered crop, and is no wetter than its limit. It has the ordered weight, or else the one that its own `FINISH` gave, which is never more (5).
 - Deliveries, orders, the weights that `FINISH` gave and the cargo of trucks that have left are never changed.
-- Once `LIFT`, `MOVE` or `SHIP` is accepted, none of the machinery's checks can fail (8). The pit or bin holds what's to be scooped, the bin under the spout has room and no other crop at every pour, and each bin gives the layer that the blend expects. Nothing else in the machinery can panic, apart from the store's own checks on keys.
-- While a move is under way, the truck in the bay has nothing to come from the move's `from`, and loading leaves that bin and the buckets alone (11).
-- The run-time checks on weights, history and cargo (below) let every change to a sound plant through, at any weight, moisture, damage or number of layers, and the plant has no other rule that could refuse one (8). They don't panic either, apart from the store's own checks and an overflow of their totals, which isn't ruled out by proof.
-- Every second of loading loads at least a kilogram, and the plant asks for seconds until every machine is at rest, so loading finishes. The clock that supplies them, and that the belt usually loads 100, are only tested.
+- An accepted `LIFT`, `MOVE` or `SHIP` never jams (8). The grain that it needs is still there, and the bin under the spout has room and no other crop. The machinery can't crash the server, unless one of the store's own checks fails.
+- A truck never takes grain from a bin that's being moved from, or from the lift's buckets (11).
+- The run-time checks on weights, history and cargo (below) never refuse a change, at any weight, moisture, damage or number of layers (8). Nor do they crash, unless one of the store's own checks fails or a total overflows.
+- Loading finishes, since each second of it loads at least a kilogram. That the clock keeps running, and that a second usually loads 100 kg, are only tested.
 - A machine has the same job until it comes to rest, and no later job is taken for one that has ended (9). That a `WAIT` watches the right job, and replies just when it ends, is only tested.
 
-**Its parts.** These are about calls that don't panic, except where they say more.
+**Its parts.** Unless a rule says more, it's proved of the answer that a step gives, and it's only tested that the step doesn't crash instead.
 
 - **A bin** never holds two crops (1), or more than its capacity (7). A pour adds exactly what was poured, on top, and a draw takes exactly what was drawn, from the bottom (4).
 - **The spout** never turns with grain in the lift, or in a second when any is scooped or poured (2). It can be aimed at any bin whenever the lift isn't running, even while a truck loads, and then heads for that bin.
-- **`LIFT`** is accepted exactly when the pit has grain, the lift is idle, the spout is at rest over the named bin, and that bin isn't full and has no other crop. It sets out to move all that fits.
-- **`MOVE`** is accepted exactly when `from` has grain and owes none to the truck, the lift is idle, the spout is at rest over `to`, and that bin has no other crop, has fewer than 1,000 layers, and has room or is `from`. It sets out to move just the weight that's described above. That `to` then never has more than 1,000 layers is only tested.
+- **`LIFT`** is accepted exactly when the pit has grain, the lift is idle, the spout is at rest over the named bin, and that bin isn't full and has no other crop. It sets out to move all that fits. That it doesn't end short of that is only tested.
+- **`MOVE`** is accepted exactly when `from` has grain and owes none to the truck, the lift is idle, the spout is at rest over `to`, and that bin has no other crop, has fewer than 1,000 layers, and has room or is `from`. It sets out to move the weight that was asked for, or as much of it as `from` holds and `to` can take. That `to` then never has more than 1,000 layers is only tested.
 - **Each second of a move** takes grain only from the bottom of `from`, and puts grain only on top of `to`, with every kilogram in the order that it left. The move can't end while any of its weight is still to be scooped, or in the buckets (10). That grain joins a layer of its own delivery is only tested.
 - **`STOP`** leaves nothing more to be scooped, and a move's buckets as they were.
 - **`BUILD`** is accepted exactly when the outlet has no bin, and makes an empty one of the given capacity.
 - **`RECEIVE`** is accepted exactly when the ticket is new and the pit is empty, and records the load that it's given.
-- **A blend** is found whenever some way of drawing from its bins would meet the limit, and the search always ends without a panic (6). A refusal as too wet names the lowest limit that would work. A blend has the ordered crop and weight, and is within the limit. It's less than a kilogram of water below that, unless no wetter load exists. That's 0.005 points on 20 tonnes, but a whole point on 100 kg, so for a small order only the tests say that it's close.
-- **A blend's bins** include every one that the order may use, as deep as the order could reach, if the bay is empty. `SHIP` requires that. If bins are named, there are no others, and a move's `from` is never among them. What a `QUOTE` leaves out while a truck is loading is only tested.
+- **A blend** is found whenever some way of drawing from its bins would meet the limit, and the search always ends without a crash (6). A refusal as too wet names the lowest limit that would work.
+- **A blend's grain** has the ordered crop and weight, and is within the limit. It's less than a kilogram of water below the limit, unless no wetter load exists. That's 0.005 points on 20 tonnes, but a whole point on 100 kg, so a tiny order may be much drier than was asked.
+- **A blend's bins** are all of those that the order may use: the named ones, or else any with the crop, but never one that's being moved from. For a `QUOTE` while a truck is loading, it's only tested that just that truck's grain is left out.
 - **A planned blend** starts loading exactly when its ticket is new, the bay is empty, no move has one of its gates and its layers are still at the bottom of their bins.
-- **`FINISH`** is accepted exactly when a shipment has the ticket. It moves no grain, and leaves the lift, the spout and other trucks alone. It changes nothing if it's a repeat, or the truck has left (13). A truck that's within its limit leaves at once. Any other takes the fewest kilograms of its blend that bring it within the limit, if those are at most 1,000, or at most 1,000 layers were still to come. Beyond that, it's only tested that the weight is near the least.
+- **`FINISH`** is accepted exactly when a shipment has the ticket. It moves no grain, and leaves the lift, the spout and other trucks alone. It changes nothing if it's a repeat, or the truck has left (13).
+- **After `FINISH`,** a truck that's within its limit leaves at once. Any other takes the fewest kilograms of its own blend that bring it within the limit. The exception is one that needs over 1,000 kg with over 1,000 layers still to come. It too leaves within its limit, but may take its whole order where far less would do.
 - **The gates** are never set to pass more than the layer that's at them, and each setting finishes some layer, unless `FINISH` shortens it.
 - **Averages** of moisture and damage are by weight, and rounded up to the next 0.01. Choosing the layers that a report averages is only tested.
 
-**Where the proofs stop.** They start from a parsed request, and end before a reply is worded. `BUILD`, `RECEIVE`, `AIM`, `LIFT`, `MOVE` and `FINISH` never pass the plant other values than the request's. For `SHIP` and `QUOTE` each step is proved, but handing the request's order and bins from one step to the next is only tested. They assume that the store keeps and returns rows as its authors say, and that memory and time don't run out. The plant's data isn't checked as a whole at startup, so the proofs of the whole plant suppose that an earlier version left it sound.
+**Where the proofs stop.**
+
+- They cover the plant's steps. Reading a request, starting the right step and wording the reply are only tested.
+- `BUILD`, `RECEIVE`, `AIM`, `LIFT`, `MOVE` and `FINISH` are proved never to hand the plant other values than the request's. For the order and the bins of `SHIP` and `QUOTE`, that's only tested.
+- They assume that the store gives back what was saved, and that memory, disk space and time don't run out. So a request that's called accepted above may still get `ERR down` or `ERR overloaded`.
+- A saved plant isn't checked as a whole at startup. They assume that it already kept the rules of the whole plant.
 
 ## What's checked at run time
 
