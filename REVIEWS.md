@@ -34,3 +34,30 @@ The program replied `OK kg=83040`, and loaded it all. With 490 layers in each of
 - Plants that 0f45bf4 and 64b798e saved partway through a lift and a loading. Both opened, and the truck could be sent off.
 - 23,000 layers with the longest tickets and crop, loaded onto one truck through two kills. My slowest `QUOTE` took 27 seconds on a busy machine, and my slowest `FINISH` half a second.
 - 300 abandoned quotes, each just small enough not to take turns. `STOP` was answered at once, and a small quote in 4 seconds.
+
+## 2027-01-08, second review, of 0090bf6
+
+I found one more minor bug, which needs hundreds of thin layers in a bin and other callers' slow blends. I saw no panic, lost grain or wrong weight. The code hasn't changed since the review above, so its bug is still open.
+
+### Bug: a blend that takes milliseconds can wait behind slow ones, and be refused
+
+Input: the first plant of slow/largest.py, which has 24 bins, each with 1,000 layers of 100 kg of corn. Twelve callers each send `QUOTE corn 100000 15`. Half a second later, another sends `SHIP t corn 60000 20 1`, which draws on one bin.
+
+The right answer is `OK 2` and the blend, at once. NOTES.md says that only blends that take more than about a tenth of a second take turns, and "Quicker ones never wait for a turn". On the idle server, `QUOTE corn 60000 20 1` finds this one in under 0.01 seconds.
+
+The program waited 30 seconds, replied `ERR overloaded` and closed the connection. With just two slow quotes ahead of it, the `SHIP` was accepted after 16 seconds. Behind the same twelve, `QUOTE corn 50000 20 1` was answered in 0.01 seconds.
+
+### For the owner to decide
+
+1. **A server that's started with too little memory for its plant listens, but answers nothing.** I saved 24,000 layers with a truck in the bay, and restarted with `STET_MEMORY` at 16 MB. `STATUS`, `STOP` and `FINISH` each had no reply in 40 seconds, and only the log said why. It warns that this limit is too small for the program. A plant that filled its own limit of 32 MB went on answering.
+
+### What else I tried
+
+- About 850 rounds of a move beside a truck, in bins at or near 1,000 layers, with `STOP`, `FINISH` and 137 kills. A separate model of every kilogram agreed with each move's weight, each `bin_full`, the order of the layers and each truck's cargo. No bin passed 1,000 layers.
+- A disk that takes 1.5 seconds to sync, with repeats of `RECEIVE`, `SHIP` and `FINISH`, reports and `WAIT` sent meanwhile. No reply told of a change before it was saved.
+- Filling 32 MB with 49,000 deliveries and their shipments. New records got `ERR down`, while reports, `STOP` and a repeated `FINISH` worked, also after a kill. A `FINISH` that searches 24 bins worked with as little as 24 MB.
+- 200 callers who ask for the largest `SHIPMENT` and never read it, 3,000 callers waiting for one truck, and 20,000 requests piped behind a `WAIT`. A long piped script with a blank line still got its earlier replies.
+- Small quotes and `STOP` behind slow blends, with the server held to one core and to two. They were answered at once.
+- A plant that 64b798e saved partway through a move, beside a truck that was over its limit. The truck was sent off, and the move landed in order. That old build refuses to start on today's data.
+- A suspended server, a hang-up signal during a move, and one plant's folder inside another's.
+- README.md's example, word for word, and 600 trucks of 25 tonnes from 24 bins of ordinary loads.
