@@ -667,6 +667,14 @@ test "a gate that was open, but had passed nothing, isn't listed" {
   expect plant.send("GATES t").ends_with(" gates=2:100")
 }
 
+test "a truck is dried only with its own blend, though another bin would do it sooner" {
+  var plant = plant_with_covered_gate()
+  plant.store(2, "c", "corn 20000 10 1")
+  plant.load_for("SHIP t corn 15000 15 1", 1)
+  expect plant.send("FINISH t") == "OK kg=15000" and plant.send("WAIT truck") == "OK"
+  expect plant.stack(2) == "c 20000"
+}
+
 // ## Random days at the plant
 
 // A model that follows each kilogram, by its delivery's ticket. It learns how much moved by

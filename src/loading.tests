@@ -183,6 +183,58 @@ test "a truck that rounding has put just over its limit needs only a little dry 
   expect shorter.run_for(1) == [load("dry", 2, 12)] and shorter.is_done()
 }
 
+// Bin 1 has these weights and moistures, and each of the others has `count` layers of 1 kg at 15%.
+fn beside_thin_layers(first: [(Kg, Percent)], other_bins: Int, count: Int) -> List<Draw> {
+  layers = List.filled_by(first.size, i => load("d1-{i}", first[i].0, first[i].1))
+  var draws: List<Draw> = [Draw { bin: 1, layers }]
+  for bin in 2..2 + other_bins {
+    draws.push(Draw { bin, layers: List.filled_by(count, i => load("d{bin}-{i}", 1, 15)) })
+  }
+
+  draws
+}
+
+// Cuts an order at 15% short after one second, when it has `first_kg` from bin 1 and a kilogram
+// from each of the others. Returns the weight that it leaves with.
+fn weight_if_cut_at(first_kg: Int, draws: List<Draw>) -> Int {
+  var loading = start_loading(draws)
+  var cargo = loading.run_for(1)
+  expect loading.order.moisture == 15 and cargo[0].kg == first_kg
+  expect cargo.size == draws.size and cargo[1..].all(layer => layer.kg == 1)
+
+  var shorter = loading.cut_short() else panic("the truck is too wet to leave")
+  cargo += shorter.run_for(2_000)
+  expect weight(cargo) == shorter.order.kg and moisture(cargo) == 15
+  weight(cargo)
+}
+
+test "with over a thousand layers to come, a truck that needs two tonnes takes just those" {
+  first: List<(Kg, Percent)> = [
+    (1_001, 16.01),
+    (1_001, 13.99),
+    (18, 15),
+    (40_000, 16),
+    (40_000, 14),
+  ]
+  expect weight_if_cut_at(98, beside_thin_layers(first, 2, 510)) == 2_004
+}
+
+test "with over a thousand layers to come, a truck that no steps would dry takes the least" {
+  first: List<(Kg, Percent)> = [(1_005, 16), (1_005, 14), (40_000, 16), (40_000, 14)]
+  expect weight_if_cut_at(98, beside_thin_layers(first, 2, 510)) == 2_012
+}
+
+test "with 23,000 layers to come, a truck takes no more than the lightest steps that will do" {
+  first: List<(Kg, Percent)> = [
+    (3_001, 16.01),
+    (3_001, 13.99),
+    (18, 15),
+    (35_000, 16),
+    (35_000, 14),
+  ]
+  expect 6_025 <= weight_if_cut_at(76, beside_thin_layers(first, 23, 1_000)) <= 6_039
+}
+
 test "whenever a loading is cut short, it ends within its limit, no later than the blend would be" (
   seed: u32,
 ) {
