@@ -202,11 +202,11 @@ pub fn Loading.cut_short(self) -> Loading? {
   Loading { ..self, order: Order { ..@order, kg: @loaded_kg + load.sum() }, draws, shares }
 }
 
-// No way of going on that the exact search covers has the truck within its limit at a lower weight.
+// No way of going on that the search covers has the truck within its limit at a lower weight.
 pub spec fn Loading.needs_at_least(self, kg: Int) -> Bool {
   every load: List<Int> {
     total = @loaded_kg + load.sum()
-    if loads.fits(@draws, load) and total < kg and top_up.is_searched_exactly(@draws, load.sum()) {
+    if loads.fits(@draws, load) and total < kg and top_up.is_searched(@draws, load) {
       @loaded_water + loads.water_of(@draws, load) > total * @order.moisture.units
     }
   }

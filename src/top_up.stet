@@ -22,7 +22,7 @@ pub fn choose(rest: [Draw], limit: Percent, excess_water: Int) -> List<Int> {
   claim never panics
   claim makes_up(rest, result, limit.units, excess_water)
   claim every other: List<Int> {
-    if makes_up(rest, other, limit.units, excess_water) and is_searched_exactly(rest, other.sum()) {
+    if makes_up(rest, other, limit.units, excess_water) and is_searched(rest, other) {
       result.sum() <= other.sum()
     }
   }
@@ -39,8 +39,10 @@ pub fn choose(rest: [Draw], limit: Percent, excess_water: Int) -> List<Int> {
   found else whole_load(rest)
 }
 
-pub spec fn is_searched_exactly(rest: [Draw], kg: Int) -> Bool {
-  kg <= 1_000 or (kg <= max_truckload and rest.sum(draw => draw.layers.size) <= 1_000)
+// The loads that a top-up may be no heavier than, if they would do.
+pub spec fn is_searched(rest: [Draw], load: [Int]) -> Bool {
+  load.sum() * rest.sum(draw => draw.layers.size) <= 100_000_000
+    or every kg in load { kg % 20 == 0 }
 }
 
 fn whole_load(rest: [Draw]) -> List<Int> {
