@@ -1,8 +1,5 @@
 # Notes
 
-## Open questions
-- Should `FINISH` let a truck go while what's on it is over its moisture limit? The ticket doesn't say, so rule 5 stands: such a truck goes on loading until it's within the limit, which may take its whole order.
-
 ## Rules that must always hold
 1. Different crops never share a bin.
 2. The spout never turns while grain is flowing through it, or still riding up the lift. It may turn while a truck loads, since that grain doesn't pass through it.
@@ -17,6 +14,7 @@
 11. A move and a truck never take each other's grain. A bin's gate serves one job at a time.
 12. Once a truck has left, `SHIPMENT`, `GATES` and `DELIVERY` agree on what it took.
 13. `FINISH` never affects another truck, the lift or the spout. Sent again, it gives the same N and changes nothing.
+14. After `FINISH`, a truck that's over its limit takes only the grain of its own blend, and the fewest kilograms that will do, if those times the layers still to come is at most 100,000,000. Beyond that, it takes no more than the lightest load of whole 20 kg steps from each bin that would do, by the grain's true moisture. It takes all the rest only if no lighter steps would do.
 
 ## Other rules
 - A pit holds one delivery at a time. What doesn't fit in a bin when `LIFT` starts, or is left by `STOP`, stays in the pit and can go to another bin.
@@ -31,9 +29,8 @@
 - A blend needn't prefer a matching bin, the fewest bins or the oldest grain. Within the swap of one kilogram is close enough, even for a tiny order.
 - Quality is the percentage of damaged kernels. It's kept for each layer and reported for each shipment, but nothing is refused for it.
 - One truck is loaded at a time.
-- After `FINISH`, a truck that's empty or within its limit leaves at once. Any other first takes the fewest kilograms that bring it within the limit, out of what its blend had still to come. The rest of the blend is free at once.
-- If that's over 1,000 kg, and over 1,000 layers were still to come, it takes whole steps of 20 kg from each bin instead, or all the rest if no steps will do. An exact search would hold up the whole plant for many seconds.
-- While a truck takes those kilograms, `STATUS` counts toward the N of its `FINISH`. The gates' current setting carries on, less any grain that's no longer to pass.
+- After `FINISH`, a truck that's empty or within its limit leaves at once. Whatever a truck won't take of its blend is free at once.
+- While a truck takes the kilograms of rule 14, `STATUS` counts toward the N of its `FINISH`. The gates' current setting carries on, less any grain that's no longer to pass.
 - A bin can be filled while it's drawn. A blend counts only grain that's already in the bins, and not promised to the truck in the bay. It leaves out the bin whose gate a move has.
 - Blends that take more than about a tenth of a second to find are worked out two at a time. One that has waited 30 seconds for its turn gets `ERR overloaded`, and changes nothing. Quicker ones never wait for a turn.
 - A quote reserves nothing. `SHIP` gets `ERR changed` if, once its blend has been worked out, a move has one of its gates, or its layers are no longer at the bottom of their bins, because a truck or a move took them.

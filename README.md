@@ -107,7 +107,8 @@ A bin's gate serves one job at a time. `MOVE` gets `ERR gate_in_use` if the truc
 `FINISH` sends a truck off early. The reply is `OK kg=N`, where N is the weight that it leaves with, which may be 0. A ticket that no shipment has gets `ERR missing`.
 
 - A truck that's empty or within its moisture limit leaves at once.
-- **One that's over its limit goes on loading until it's within it,** so send `WAIT truck` before it drives off. It takes the least of its blend that will do, which may be all of it. With a limit of 16, a truck that has begun on 6,000 kg at 18%, under grain at 13%, gets `OK kg=10000`. If it needs over 1,000 kg more, and over 1,000 layers are still to come, it may take far more than the least, up to its whole order.
+- **One that's over its limit goes on loading until it's within it,** so send `WAIT truck` before it drives off. It takes the least of its blend that will do, which may be all of it. With a limit of 16, a truck that has begun on 6,000 kg at 18%, under grain at 13%, gets `OK kg=10000`.
+- That weight is exact whenever the extra kilograms times the layers still to come is at most 100,000,000, so always with up to 1,000 layers, or up to 4,166 kg. Beyond that, it takes the lightest load of whole 20 kg steps from each bin that will do, or all the rest if none will.
 - Grain that isn't loaded stays in its bins, and is free for other jobs. The ticket stays used, and `SHIPMENT` keeps the order as it was placed. Once the truck has left, `GATES` lists only what passed.
 - Sent again, or for a truck that has left, it gives that truck's weight and changes nothing.
 
@@ -147,7 +148,7 @@ The numbers are those of the rules in NOTES.md.
 - **A blend's bins** are all of those that the order may use: the named ones, or else any with the crop, but never one that's being moved from. For a `QUOTE` while a truck is loading, it's only tested that just that truck's grain is left out.
 - **A planned blend** starts loading exactly when its ticket is new, the bay is empty, no move has one of its gates and its layers are still at the bottom of their bins.
 - **`FINISH`** is accepted exactly when a shipment has the ticket. It moves no grain, and leaves the lift, the spout and other trucks alone. It changes nothing if it's a repeat, or the truck has left (13).
-- **After `FINISH`,** a truck that's within its limit leaves at once. Any other takes the fewest kilograms of its own blend that bring it within the limit. The exception is one that needs over 1,000 kg with over 1,000 layers still to come. It too leaves within its limit, but may take its whole order where far less would do.
+- **After `FINISH`,** a truck that's within its limit leaves at once. Any other takes the fewest kilograms of its own blend that bring it within the limit, if those times the layers still to come is at most 100,000,000. It never takes more than a load of whole 20 kg steps that would do (14).
 - **The gates** are never set to pass more than the layer that's at them, and each setting finishes some layer, unless `FINISH` shortens it.
 - **Averages** of moisture and damage are by weight, and rounded up to the next 0.01. Choosing the layers that a report averages is only tested.
 

@@ -5,13 +5,10 @@
 part proofs/top_up
 
 import ./blend { Draw, kg_drawn, lightest_top_up, water_drawn }
-import ./grain { Grain, Hundredths, Layer, Percent, kg_in, max_truckload, weight }
-import ./loads { makes_up, water_below, water_from }
+import ./grain { Layer, Percent, kg_in, max_truckload, weight }
+import ./loads { fits, is_load, makes_up, water_below, water_from, water_of }
 
-// The search is exact within either of these.
-const max_exact_kg = 1_000
-const max_exact_layers = 1_000
-
+const max_exact_work = 100_000_000  // Kilograms times layers, which takes about a second.
 const kg_per_step = 20
 
 // Returns how many kilograms to take of each draw. The truck has `excess_water` more than the limit
@@ -27,73 +24,144 @@ pub fn choose(rest: [Draw], limit: Percent, excess_water: Int) -> List<Int> {
     }
   }
 
-  if lightest_top_up(rest, limit, excess_water, max_exact_kg) is some(load) { return load }
-
   prove rest.sum(draw => draw.layers.size) <= kg_drawn(rest)
-  found = if rest.sum(draw => draw.layers.size) <= max_exact_layers {
-    lightest_top_up(rest, limit, excess_water, max_truckload)
-  } else {
-    search_by_steps(rest, limit, excess_water)
+  max_exact_kg = min(max_exact_work / rest.sum(draw => draw.layers.size), max_truckload)
+
+  // Most trucks need little, and a short search takes less time and memory.
+  for max_kg in [max_exact_kg / 100, max_exact_kg / 10, max_exact_kg] {
+    if lightest_top_up(rest, limit, excess_water, max_kg) is some(load) { return load }
   }
 
-  found else whole_load(rest)
+  search_by_steps(rest, limit, excess_water) else whole_load(rest)
 }
 
 // The loads that a top-up may be no heavier than, if they would do.
 pub spec fn is_searched(rest: [Draw], load: [Int]) -> Bool {
-  load.sum() * rest.sum(draw => draw.layers.size) <= 100_000_000
-    or every kg in load { kg % 20 == 0 }
+  load.sum() * rest.sum(draw => draw.layers.size) <= 100_000_000 or is_in_steps(load)
+}
+
+spec fn is_in_steps(load: [Int]) -> Bool {
+  every kg in load { kg % 20 == 0 }
 }
 
 fn whole_load(rest: [Draw]) -> List<Int> {
   proved require kg_drawn(rest) <= max_truckload
   claim never panics
-  claim loads.is_load(rest, result, kg_drawn(rest))
-  claim loads.water_of(rest, result) == water_drawn(rest)
+  claim is_load(rest, result, kg_drawn(rest))
+  claim water_of(rest, result) == water_drawn(rest)
 
   load = rest.map(draw => weight(draw.layers))
   proof whole_load_has_all_water(rest, load, rest.size)
   load
 }
 
+// ## The search by steps
+
+// Returns the lightest load of whole steps that will do. A step's water isn't rounded to a
+// moisture, since a load that missed by a gram might not be matched for many tonnes.
 fn search_by_steps(rest: [Draw], limit: Percent, excess_water: Int) -> List<Int>? {
-  proved require kg_drawn(rest) <= max_truckload and excess_water > 0
+  proved require kg_drawn(rest) <= max_truckload
   claim never panics
   claim if result is some(load) { makes_up(rest, load, limit.units, excess_water) }
+  claim every other: List<Int> {
+    if makes_up(rest, other, limit.units, excess_water) and is_in_steps(other) {
+      result is some(load) and load.sum() <= other.sum()
+    }
+  }
 
-  scaled = rest.map(draw => Draw { bin: draw.bin, layers: as_steps(draw.layers) })
-  steps = try lightest_top_up(scaled, limit, excess_water.ceil_div(kg_per_step), max_truckload)
-  load = steps.map(count => count * kg_per_step)
-  proof steps_scale_up(rest, scaled, load, steps, rest.size)
-  load
+  // The driest load of each number of steps, from the bins so far.
+  var driest: List<Mix> = [Mix { load: [], water: 0 }]
+  for n, draw in rest {
+    invariant are_mixes_of(driest, rest[..n]) and are_driest(driest, rest[..n])
+    invariant is_in_range(driest) and (driest.size - 1) * kg_per_step <= kg_drawn(rest[..n])
+
+    prove kg_drawn(rest[..n]) + kg_in(draw.layers) == kg_drawn(rest[..n + 1]) <= max_truckload
+    spec earlier = driest
+    waters = water_by_step(draw.layers)
+    driest = add_bin(driest, waters)
+    proof mixes_gain_a_bin(earlier, driest, waters, rest[..n + 1])
+    prove every load: List<Int> {
+      if fits(rest[..n + 1], load) and is_in_steps(load) { has_as_dry(driest, rest[..n + 1], load) }
+    } by {
+      no_load_is_drier(earlier, driest, waters, rest[..n + 1], load)
+    }
+  }
+
+  for steps, mix in driest {
+    if excess_water <= steps * kg_per_step * limit.units - mix.water { return mix.load }
+  }
+
+  none
 }
 
-// Returns a kilogram for each whole step of the layers, which is no drier than that step's average.
-fn as_steps(layers: [Layer]) -> List<Layer> {
+data Mix { load: List<Int>, water: Int }
+
+fn add_bin(earlier: [Mix], waters: [Int]) -> List<Mix> {
+  proved require can_be_added(earlier, waters)
+  claim never panics
+  claim is_next_row(result, earlier, waters)
+
+  var mixes = List<Mix>()
+  for steps in 0..earlier.size + waters.size - 1 {
+    invariant mixes.size == steps and every i, mix in mixes { is_best_mix(mix, earlier, waters, i) }
+
+    share = driest_share(earlier, waters, steps)
+    mix = earlier[steps - share]
+    mixes.push(Mix { load: mix.load + [share * kg_per_step], water: mix.water + waters[share] })
+  }
+
+  mixes
+}
+
+// How many of the steps should come from this bin, and not from the earlier ones.
+fn driest_share(earlier: [Mix], waters: [Int], steps: Int) -> Int {
+  proved require can_be_added(earlier, waters) and 0 <= steps < earlier.size + waters.size - 1
+  claim never panics
+  claim 0 <= result < waters.size and 0 <= steps - result < earlier.size
+  claim is_least(
+    earlier[steps - result].water + waters[result],
+    earlier,
+    waters,
+    steps,
+    waters.size,
+  )
+
+  var best = max(steps + 1 - earlier.size, 0)
+  var least = earlier[steps - best].water + waters[best]
+  for share in best + 1..min(steps + 1, waters.size) {
+    invariant 0 <= best < waters.size and 0 <= steps - best < earlier.size
+    invariant least == earlier[steps - best].water + waters[best]
+    invariant is_least(least, earlier, waters, steps, share)
+
+    water = earlier[steps - share].water + waters[share]
+    if water < least { (best, least) = (share, water) }
+  }
+
+  best
+}
+
+// The water in a stack's lowest 0, 1, 2… whole steps.
+fn water_by_step(layers: [Layer]) -> List<Int> {
   proved require kg_in(layers) <= max_truckload
   claim never panics
-  claim are_steps_of(result, layers)
+  claim are_steps_of(result, layers, kg_in(layers))
 
-  var steps = List<Layer>(), kg = 0, step_water = 0
+  var waters: List<Int> = [0], kg = 0, water = 0
   for at, layer in layers {
-    invariant has_stepped_to(kg_in(layers[..at]), layers, steps, kg, step_water)
+    invariant kg == kg_in(layers[..at]) and water == water_below(layers, kg)
+    invariant are_steps_of(waters, layers, kg)
 
     for taken in 0..layer.kg {
-      invariant has_stepped_to(kg_in(layers[..at]) + taken, layers, steps, kg, step_water)
+      invariant kg == kg_in(layers[..at]) + taken and water == water_below(layers, kg)
+      invariant are_steps_of(waters, layers, kg)
 
       proof loads.water_within(layers, at, taken)
       proof loads.water_within(layers, at, taken + 1)
       kg += 1
-      step_water += layer.grain.moisture.units
-      if kg == kg_per_step {
-        moisture = Hundredths.units(step_water.ceil_div(kg_per_step))
-        step = Layer { grain: Grain { ..layer.grain, moisture }, kg: 1 }
-        proof one_more_step(steps, step, layers)
-        steps.push(step)
-        (kg, step_water) = (0, 0)
-      }
+      water += layer.grain.moisture.units
+      if kg % kg_per_step == 0 { waters.push(water) }
     }
   }
 
-  steps
+  waters
 }

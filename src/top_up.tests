@@ -1,21 +1,54 @@
 import random
 import ./samples { load }
 
-// Two bins with `count` layers of 3 kg between them, all at 10%.
-fn thin_layers(count: Int) -> List<Draw> {
-  layers = List.filled_by(count, i => load("d{i}", 3, 10))
-  [Draw { bin: 1, layers: layers[..500] }, Draw { bin: 2, layers: layers[500..] }]
+// Bins with `count` layers of `kg` between them, all at 10%.
+fn thin_layers(count: Int, kg: grain.Kg) -> List<Draw> {
+  stacks = List.filled_by(count, i => load("d{i}", kg, 10))
+  List.filled_by(count.ceil_div(1_000), b => {
+    Draw { bin: b + 1, layers: stacks[1_000 * b..].first_items(1_000) }
+  })
 }
 
-test "only over a tonne, from over a thousand layers, is rounded up to a step" {
-  for (layer_count, needed, taken) in [
-    (1_000, 1_001, 1_001),
-    (1_001, 999, 999),
-    (1_001, 1_001, 1_020),
-    (1_001, 3_000, 3_000),
-    (1_001, 3_001, 3_003),  // No number of whole steps is enough.
-  ] {
-    expect choose(thin_layers(layer_count), 14, 400 * needed).sum() == taken
+test "a top-up is rounded up to a step only if its kilograms times the layers is over 100,000,000" {
+  set_time_limit(120s)
+  (layer_count, layer_kg, needed, taken) = each(
+    (1_000, 3, 1_001, 1_001),
+    (1_001, 3, 999, 999),
+    (1_001, 3, 1_001, 1_001),
+    (1_001, 3, 3_000, 3_000),
+    (1_001, 3, 3_001, 3_001),
+    (12_800, 1, 7_812, 7_812),
+    (12_800, 1, 7_813, 7_820),
+    (10_003, 1, 10_001, 10_003),  // No number of whole steps is enough.
+  )
+  expect choose(thin_layers(layer_count, layer_kg), 14, 400 * needed).sum() == taken
+}
+
+// The weight and the water of every load of whole steps.
+fn every_load_in_steps(rest: [Draw]) -> List<(Int, Int)> {
+  var found = Set.of([(0, 0)])
+  for draw in rest {
+    earlier = found.keys()
+    for kg in 0..=weight(draw.layers) by 20 {
+      water = grain.water(grain.bottom(draw.layers, kg))
+      for other in earlier { found.add((other.0 + kg, other.1 + water)) }
+    }
+  }
+
+  found.keys()
+}
+
+test "a search by steps agrees with trying every load, even one with no water to spare" (
+  seed: u32,
+) {
+  var rng = random.new(seed)
+  rest = samples.uneven_stock(edit rng, 300)
+  stepped = every_load_in_steps(rest)
+  for (kg, water) in stepped {
+    for excess in [1_401 * kg - water, 1_401 * kg - water + 1] {
+      enough = stepped.filter(it => excess + it.1 <= 1_401 * it.0)
+      expect search_by_steps(rest, 14.01, excess)?.sum() == enough.map(it => it.0).min()
+    }
   }
 }
 
@@ -26,7 +59,7 @@ test "among thin wet layers under thin dry ones, a search by steps is close to t
   for bin in 1..=4 {
     layers = List.filled_by(100, i => {
       units = rng.below(200) + (if i < 20 { 1_600 } else { 900 })
-      load("d{bin}-{i}", 1 + rng.below(7), Hundredths.units(units))
+      load("d{bin}-{i}", 1 + rng.below(7), grain.Hundredths.units(units))
     })
 
     rest.push(Draw { bin, layers })

@@ -1,4 +1,4 @@
-// Why a top-up that wasn't found by the exact search is still dry enough.
+// Why a top-up that wasn't found by the exact search is dry enough, and that no steps are lighter.
 part of top_up
 
 proof fn whole_load_has_all_water(rest: [Draw], load: [Int], n: Int) {
@@ -11,43 +11,102 @@ proof fn whole_load_has_all_water(rest: [Draw], load: [Int], n: Int) {
   }
 }
 
-proof fn steps_scale_up(rest: [Draw], scaled: [Draw], load: [Int], steps: [Int], n: Int) {
-  require 0 <= n <= rest.size, rest.size == scaled.size == load.size, loads.fits(scaled, steps)
-  require every i in 0..n {
-    are_steps_of(scaled[i].layers, rest[i].layers) and load[i] == steps[i] * kg_per_step
-  }
+// ## The search by steps
 
-  claim load[..n].sum() == steps[..n].sum() * kg_per_step
-  claim water_from(rest, load, 0, n) <= water_from(scaled, steps, 0, n) * kg_per_step
-
-  if n > 0 { steps_scale_up(rest, scaled, load, steps, n - 1) }
+// `waters` has the water below each whole step of the layers' lowest `kg`.
+spec fn are_steps_of(waters: [Int], layers: [Layer], kg: Int) -> Bool {
+  waters.size == kg / kg_per_step + 1
+    and every steps, water in waters { water == water_below(layers, steps * kg_per_step) }
 }
 
-spec fn are_steps_of(steps: [Layer], layers: [Layer]) -> Bool {
-  kg_in(steps) * kg_per_step <= kg_in(layers) and every count in 0..kg_in(steps) + 1 {
-    water_below(layers, count * kg_per_step) <= water_below(steps, count) * kg_per_step
+// No step holds more than its weight in water, so sums can't overflow.
+spec fn is_in_range(mixes: [Mix]) -> Bool {
+  mixes.size >= 1 and every steps, mix in mixes { 0 <= mix.water <= 10_000 * kg_per_step * steps }
+}
+
+spec fn can_be_added(earlier: [Mix], waters: [Int]) -> Bool {
+  is_in_range(earlier)
+    and 1 <= waters.size <= max_truckload - earlier.size
+    and every steps, water in waters { 0 <= water <= 10_000 * kg_per_step * steps }
+}
+
+// No split of the steps has less water, among those that take fewer than `end` from this bin.
+spec fn is_least(water: Int, earlier: [Mix], waters: [Int], steps: Int, end: Int) -> Bool {
+  every share in 0..min(end, waters.size) {
+    if 0 <= steps - share < earlier.size { water <= earlier[steps - share].water + waters[share] }
   }
 }
 
-// The lowest `kg_done` of the layers are the steps, and then `kg` more with `water` in them.
-spec fn has_stepped_to(kg_done: Int, layers: [Layer], steps: [Layer], kg: Int, water: Int) -> Bool {
-  are_steps_of(steps, layers)
-    and 0 <= kg < kg_per_step
-    and 0 <= water <= 10_000 * kg
-    and kg_done == kg_in(steps) * kg_per_step + kg
-    and water_below(layers, kg_done) <= grain.water_in(steps) * kg_per_step + water
+spec fn is_best_mix(mix: Mix, earlier: [Mix], waters: [Int], steps: Int) -> Bool {
+  is_least(mix.water, earlier, waters, steps, waters.size) and any share in 0..waters.size {
+    0 <= steps - share < earlier.size
+      and mix.load == earlier[steps - share].load + [share * kg_per_step]
+      and mix.water == earlier[steps - share].water + waters[share]
+  }
 }
 
-proof fn one_more_step(steps: [Layer], step: Layer, layers: [Layer]) {
-  require are_steps_of(steps, layers), step.kg == 1
-  require (kg_in(steps) + 1) * kg_per_step <= kg_in(layers)
-  require water_below(layers, (kg_in(steps) + 1) * kg_per_step)
-    <= grain.water_in(steps + [step]) * kg_per_step
-  claim are_steps_of(steps + [step], layers)
+spec fn is_next_row(mixes: [Mix], earlier: [Mix], waters: [Int]) -> Bool {
+  mixes.size == earlier.size + waters.size - 1
+    and every steps, mix in mixes { is_best_mix(mix, earlier, waters, steps) }
+}
 
-  more = steps + [step]
-  loads.water_of_bottom(more, more, kg_in(more))
-  prove every count in 0..kg_in(more) { water_below(more, count) == water_below(steps, count) } by {
-    loads.water_of_bottom(steps, more, count)
+spec fn is_mix_of(mix: Mix, stock: [Draw], steps: Int) -> Bool {
+  is_load(stock, mix.load, steps * kg_per_step) and mix.water == water_of(stock, mix.load)
+}
+
+spec fn are_mixes_of(mixes: [Mix], stock: [Draw]) -> Bool {
+  every steps, mix in mixes { is_mix_of(mix, stock, steps) }
+}
+
+// There's a mix of the load's weight, which has no more water.
+spec fn has_as_dry(mixes: [Mix], stock: [Draw], load: [Int]) -> Bool {
+  load.sum() % kg_per_step == 0
+    and mixes.get(load.sum() / kg_per_step) is some(mix)
+    and mix.water <= water_of(stock, load)
+}
+
+spec fn are_driest(mixes: [Mix], stock: [Draw]) -> Bool {
+  every load: List<Int> {
+    if fits(stock, load) and is_in_steps(load) { has_as_dry(mixes, stock, load) }
   }
+}
+
+proof fn last_bin_adds_its_water(stock: [Draw], load: [Int], n: Int) {
+  require n >= 0, stock.size == load.size == n + 1
+  claim water_of(stock, load)
+    == water_of(stock[..n], load[..n]) + water_below(stock[n].layers, load[n])
+
+  sum_same(
+    range_list(0, n),
+    i => loads.water_from_bin(stock, load, i),
+    i => loads.water_from_bin(stock[..n], load[..n], i),
+  )
+}
+
+proof fn mixes_gain_a_bin(earlier: [Mix], mixes: [Mix], waters: [Int], stock: [Draw]) {
+  require stock.size > 0, is_next_row(mixes, earlier, waters), can_be_added(earlier, waters)
+  require are_steps_of(waters, stock[stock.size - 1].layers, kg_in(stock[stock.size - 1].layers))
+  require are_mixes_of(earlier, stock[..stock.size - 1])
+  claim are_mixes_of(mixes, stock) and is_in_range(mixes)
+
+  prove every steps in 0..mixes.size { is_mix_of(mixes[steps], stock, steps) } by {
+    prove is_best_mix(mixes[steps], earlier, waters, steps)
+    last_bin_adds_its_water(stock, mixes[steps].load, stock.size - 1)
+  }
+}
+
+proof fn no_load_is_drier(earlier: [Mix], mixes: [Mix], waters: [Int], stock: [Draw], load: [Int]) {
+  require stock.size > 0, is_next_row(mixes, earlier, waters)
+  require are_steps_of(waters, stock[stock.size - 1].layers, kg_in(stock[stock.size - 1].layers))
+  require are_driest(earlier, stock[..stock.size - 1]), fits(stock, load), is_in_steps(load)
+  claim has_as_dry(mixes, stock, load)
+
+  n = stock.size - 1
+  last_bin_adds_its_water(stock, load, n)
+  prove fits(stock[..n], load[..n]) and is_in_steps(load[..n])
+  prove has_as_dry(earlier, stock[..n], load[..n])
+  (share, steps) = (load[n] / kg_per_step, load.sum() / kg_per_step)
+  prove steps - share == load[..n].sum() / kg_per_step
+  prove waters[share] == water_below(stock[n].layers, load[n])
+  prove mixes[steps].water <= earlier[steps - share].water + waters[share]
 }
