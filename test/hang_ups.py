@@ -4,54 +4,14 @@
 The test runner sets PROGRAM, and starts this in an empty folder.
 """
 import contextlib
-import os
-import resource
 import shutil
 import socket
-import subprocess
 import tempfile
+
+from driver import Caller, server
 
 CROWD = 300
 FEW_FILES = 256  # Too few for the server to keep a whole crowd's connections open.
-PROMPT = 5  # Seconds, for a reply that usually takes milliseconds.
-
-
-@contextlib.contextmanager
-def server(folder, speed, max_files=None):
-    def limit_files():
-        if max_files:
-            resource.setrlimit(resource.RLIMIT_NOFILE, (max_files, max_files))
-
-    command = [os.environ["PROGRAM"], "--port", "0", "--data", folder, "--speed", str(speed)]
-    with subprocess.Popen(command, stdout=subprocess.PIPE, preexec_fn=limit_files) as process:
-        try:
-            yield int(process.stdout.readline().split(b":")[-1])
-        finally:
-            process.kill()
-
-
-class Caller:
-    def __init__(self, port, timeout=PROMPT):
-        self.socket = socket.create_connection(("127.0.0.1", port), timeout)
-        self.replies = self.socket.makefile()
-
-    def send(self, request):
-        self.socket.sendall(f"{request}\n".encode())
-
-    def receive(self):
-        """Returns the reply's lines, and fails unless it's OK."""
-        first = self.replies.readline().strip()
-        assert first.startswith("OK"), first
-        count = int(first[3:]) if first[3:].isdigit() else 0
-        return [first] + [self.replies.readline().strip() for _ in range(count)]
-
-    def ask(self, request):
-        self.send(request)
-        return self.receive()
-
-    def hang_up(self):
-        self.replies.close()
-        self.socket.close()
 
 
 def stock_bins():

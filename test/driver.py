@@ -1,0 +1,61 @@
+"""Starts the built server, which PROGRAM names, and talks to it. This is for the other scripts."""
+import contextlib
+import os
+import resource
+import socket
+import subprocess
+
+PROMPT = 5  # Seconds, for a reply that usually takes milliseconds.
+
+
+@contextlib.contextmanager
+def server(folder, speed, max_files=None):
+    def limit_files():
+        if max_files:
+            resource.setrlimit(resource.RLIMIT_NOFILE, (max_files, max_files))
+
+    command = [os.environ["PROGRAM"], "--port", "0", "--data", folder, "--speed", str(speed)]
+    with subprocess.Popen(command, stdout=subprocess.PIPE, preexec_fn=limit_files) as process:
+        try:
+            yield int(process.stdout.readline().split(b":")[-1])
+        finally:
+            process.kill()
+
+
+class Caller:
+    def __init__(self, port, timeout=PROMPT):
+        self.socket = socket.create_connection(("127.0.0.1", port), timeout)
+        self.replies = self.socket.makefile()
+
+    def send(self, request):
+        self.socket.sendall(f"{request}\n".encode())
+
+    def receive(self, expected="OK"):
+        """Returns the reply's lines, and fails unless it begins as expected."""
+        first = self.replies.readline().strip()
+        assert first.startswith(expected), first
+        count = int(first[3:]) if first[3:].isdigit() else 0
+        return [first] + [self.replies.readline().strip() for _ in range(count)]
+
+    def ask(self, request, expected="OK"):
+        self.send(request)
+        return self.receive(expected)
+
+    def hang_up(self):
+        self.replies.close()
+        self.socket.close()
+
+    def store(self, outlet, layers, crop="corn", prefix="d"):
+        """Lifts a delivery of each weight and moisture into a bin."""
+        for request in [f"AIM {outlet}", "WAIT spout"]:
+            self.ask(request)
+        for layer, (kg, moisture) in enumerate(layers):
+            self.ask(f"RECEIVE {prefix}{outlet:02}-{layer:03} 1 {crop} {kg} {moisture} 1")
+            self.ask(f"LIFT 1 {outlet}")
+            self.ask("WAIT lift")
+
+    def build_bins(self, bins, **names):
+        """Builds bins 1, 2, 3…, with these layers in them."""
+        for outlet, layers in enumerate(bins, 1):
+            self.ask(f"BUILD {outlet} 1000000000")
+            self.store(outlet, layers, **names)
