@@ -15,6 +15,7 @@
 12. Once a truck has left, `SHIPMENT`, `GATES` and `DELIVERY` agree on what it took.
 13. `FINISH` never affects another truck, the lift or the spout. Sent again, it gives the same N and changes nothing.
 14. After `FINISH`, a truck that's over its limit takes only the grain of its own blend, and the fewest kilograms that will do, if those times the layers still to come is at most 100,000,000. Beyond that, it takes no more than the lightest load of whole 20 kg steps from each bin that would do, by the grain's true moisture. It takes all the rest only if no lighter steps would do.
+15. Slow blends never hold up a `SHIP` or `QUOTE` that can draw on only one bin, or that's refused as `short`. README.md says which others take turns.
 
 ## Other rules
 - A pit holds one delivery at a time. What doesn't fit in a bin when `LIFT` starts, or is left by `STOP`, stays in the pit and can go to another bin.
@@ -32,7 +33,6 @@
 - After `FINISH`, a truck that's empty or within its limit leaves at once. Whatever a truck won't take of its blend is free at once.
 - While a truck takes the kilograms of rule 14, `STATUS` counts toward the N of its `FINISH`. The gates' current setting carries on, less any grain that's no longer to pass.
 - A bin can be filled while it's drawn. A blend counts only grain that's already in the bins, and not promised to the truck in the bay. It leaves out the bin whose gate a move has.
-- Blends that take more than about a tenth of a second to find are worked out two at a time. One that has waited 30 seconds for its turn gets `ERR overloaded`, and changes nothing. Quicker ones never wait for a turn.
 - A quote reserves nothing. `SHIP` gets `ERR changed` if, once its blend has been worked out, a move has one of its gates, or its layers are no longer at the bottom of their bins, because a truck or a move took them.
 - Deliveries and shipments have separate tickets.
 - Reported averages of moisture and damage are rounded up to two places. So ordering at the moisture that `ERR too_wet` names will work, if the bins haven't changed.

@@ -104,6 +104,8 @@ A move takes no more than `from` holds. Into another bin, it takes no more than 
 
 A bin's gate serves one job at a time. `MOVE` gets `ERR gate_in_use` if the truck in the bay has grain still to come from `from`. Until a move ends, `SHIP` and `QUOTE` leave `from` out, and get `ERR gate_in_use` if they name it. They may use the grain that has landed in `to`, if that's another bin.
 
+A `SHIP` or `QUOTE` that can draw on only one bin, or that's refused as `short`, never waits for a turn. Any other takes a turn if its kilograms times the layers that it could reach is over 25,000,000. Those are the layers within its weight of the bottom of each bin that it may use. Such blends are worked out two at a time, and one that has waited 30 seconds gets `ERR overloaded`.
+
 `FINISH` sends a truck off early. The reply is `OK kg=N`, where N is the weight that it leaves with, which may be 0. A ticket that no shipment has gets `ERR missing`.
 
 - A truck that's empty or within its moisture limit leaves at once.
@@ -169,7 +171,7 @@ The first three rules of the whole plant are also checked on what each change ed
 - That the spout arrives and the lift finishes, and how long each machine takes.
 - That the gates keep the stream even, and that `GATES` lists what passed, also after `FINISH` (12).
 - That the store's own checks, on keys and on the size of a row or a change, let every tick through. That's tried with any weight, moisture and damage, and with 1,000 layers in a move and on a truck.
-- That slow blends, and callers who hang up, don't keep others from being served.
+- That slow blends, and callers who hang up, don't keep others from being served (15).
 - That a refused request changes nothing, and that races, crashes and disk failures lose nothing, while lifting, moving, loading or sending a truck off.
 
 Beside the proofs, blends are compared with a plain search, and gates are run to the end, on as many as 24 bins, with 1 kg beside 99,999 kg and moistures 0.01 apart. A model follows every kilogram through random days at the plant.

@@ -23,7 +23,12 @@ pub data TooWet { driest: Percent }
 // About how many bytes `plan` needs.
 pub fn memory_needed(stock: [Draw], order: Order) -> Int { (stock.size + 4) * order.kg * 8 }
 
-// Whether `plan` takes no more than about a tenth of a second.
+// With one bin or too little grain, `plan` has nothing to choose, and takes about a millisecond.
+pub fn has_choice(stock: [Draw], order: Order) -> Bool {
+  stock.size > 1 and stock.sum(draw => weight(draw.layers)) >= order.kg
+}
+
+// Whether `plan` is sure to take no more than about a tenth of a second.
 pub fn is_quick(stock: [Draw], order: Order) -> Bool {
   stock.sum(draw => draw.layers.size) * order.kg <= 25_000_000
 }

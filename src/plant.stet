@@ -390,7 +390,7 @@ fn Plant.pour(edit self, id: BinId, poured: Layer) {
 // ## Shipping
 
 // Returns as much of each bin as the order could reach. If no bins are chosen, that's every bin
-// that holds the crop, unless a move is using its gate.
+// that holds the crop, unless a move is using its gate or the truck in the bay will empty it.
 pub fn Plant.stock_for(self, order: Order, chosen: [BinId]) -> List<Draw> {
   claim succeeds == every id in chosen {
     not @elevator.uses_gate(id)
@@ -433,7 +433,8 @@ pub fn Plant.stock_for(self, order: Order, chosen: [BinId]) -> List<Draw> {
 
     if @elevator.uses_gate(id) { continue }
     if bin.crop() == order.crop and (chosen.is_empty() or chosen.has(id)) {
-      stock.push(Draw { bin: id, layers: grain.bottom(@unpromised_layers(id, bin), order.kg) })
+      layers = grain.bottom(@unpromised_layers(id, bin), order.kg)
+      if not layers.is_empty() { stock.push(Draw { bin: id, layers }) }
     }
   }
 

@@ -85,13 +85,20 @@ fn respond(edit connection: listener.Connection, edit has_peer_closed: Bool, lin
 
 // Slow searches take turns, so that they can't hold up the quick ones. A caller that's in line
 // holds no copy of the stock, and its search starts from what the bins hold when its turn comes.
+// An order with nothing to search for waits for no turn, no memory and no other thread.
 inline fn find_blend(
   edit connection: listener.Connection,
   order: Order,
   read_stock: fn() -> List<Draw> fails Refusal,
 ) -> List<Draw> {
   connection.flush()
-  if blend.is_quick(read_stock(), order) { return search(edit connection, read_stock(), order) }
+  is_quick = {
+    stock = read_stock()
+    if not blend.has_choice(stock, order) { return blend.plan(stock, order) }
+    blend.is_quick(stock, order)
+  }
+
+  if is_quick { return search(edit connection, read_stock(), order) }
 
   slots.run_when_free(
     "slow searches",
