@@ -9,13 +9,16 @@ PROMPT = 5  # Seconds, for a reply that usually takes milliseconds.
 
 
 @contextlib.contextmanager
-def server(folder, speed, max_files=None):
+def server(folder, speed, max_files=None, megabytes=None):
     def limit_files():
         if max_files:
             resource.setrlimit(resource.RLIMIT_NOFILE, (max_files, max_files))
 
     command = [os.environ["PROGRAM"], "--port", "0", "--data", folder, "--speed", str(speed)]
-    with subprocess.Popen(command, stdout=subprocess.PIPE, preexec_fn=limit_files) as process:
+    env = dict(os.environ, STET_MEMORY=f"{megabytes}M") if megabytes else None
+    with subprocess.Popen(
+        command, stdout=subprocess.PIPE, env=env, preexec_fn=limit_files
+    ) as process:
         try:
             yield int(process.stdout.readline().split(b":")[-1])
         finally:
