@@ -2,8 +2,10 @@
 import contextlib
 import os
 import resource
+import shutil
 import socket
 import subprocess
+import tempfile
 
 PROMPT = 5  # Seconds, for a reply that usually takes milliseconds.
 
@@ -23,6 +25,13 @@ def server(folder, speed, max_files=None, megabytes=None):
             yield int(process.stdout.readline().split(b":")[-1])
         finally:
             process.kill()
+
+
+@contextlib.contextmanager
+def copy_of(plant):
+    with tempfile.TemporaryDirectory() as folder:
+        shutil.copytree(plant, folder, dirs_exist_ok=True)
+        yield folder
 
 
 class Caller:

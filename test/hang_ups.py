@@ -4,11 +4,10 @@
 The test runner sets PROGRAM, and starts this in an empty folder.
 """
 import contextlib
-import shutil
 import socket
 import tempfile
 
-from driver import Caller, server
+from driver import Caller, copy_of, server
 
 CROWD = 300
 FEW_FILES = 256  # Too few for the server to keep a whole crowd's connections open.
@@ -29,10 +28,8 @@ def stock_bins():
 
 @contextlib.contextmanager
 def stocked_server(max_files=None, speed=1):
-    with tempfile.TemporaryDirectory(dir=".") as folder:
-        shutil.copytree("stocked", folder, dirs_exist_ok=True)
-        with server(folder, speed, max_files) as port:
-            yield port
+    with copy_of("stocked") as folder, server(folder, speed, max_files) as port:
+        yield port
 
 
 def abandon(port, request, count=CROWD):

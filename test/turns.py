@@ -4,11 +4,9 @@
 The test runner sets PROGRAM, and starts this in an empty folder.
 """
 import random
-import shutil
-import tempfile
 import time
 
-from driver import Caller, server
+from driver import Caller, copy_of, server
 
 SLOW_QUOTE = "QUOTE oats 100000 15"
 LARGEST_QUICK_QUOTE = "QUOTE oats 24000 15"
@@ -27,26 +25,24 @@ def stock_bins():
 
 def expect_no_wait(job, crowd_request, orders):
     """Each order gets the answer that the idle server gives. The last is shipped too."""
-    with tempfile.TemporaryDirectory(dir=".") as folder:
-        shutil.copytree("stocked", folder, dirs_exist_ok=True)
-        with server(folder, 1) as port:
-            caller = Caller(port, 2)
-            caller.ask(job)
-            answers = [caller.ask(f"QUOTE {order}", ("OK", "ERR")) for order in orders]
+    with copy_of("stocked") as folder, server(folder, 1) as port:
+        caller = Caller(port, 2)
+        caller.ask(job)
+        answers = [caller.ask(f"QUOTE {order}", ("OK", "ERR")) for order in orders]
 
-            crowd = [Caller(port) for _ in range(200)]
-            for other in crowd:
-                other.ask("PITS")
-            for other in crowd:
-                other.send(crowd_request)
-            time.sleep(0.5)
-            Caller(port, 30).ask("PITS")  # The crowd's requests have all been read by now.
+        crowd = [Caller(port) for _ in range(200)]
+        for other in crowd:
+            other.ask("PITS")
+        for other in crowd:
+            other.send(crowd_request)
+        time.sleep(0.5)
+        Caller(port, 30).ask("PITS")  # The crowd's requests have all been read by now.
 
-            for order, answer in zip(orders, answers):
-                print(f"{order}, after {job} and behind {crowd_request}", flush=True)
-                assert caller.ask(f"QUOTE {order}", answer[0]) == answer
-            if not job.startswith("SHIP"):
-                assert caller.ask(f"SHIP last {order}", answer[0]) == answer
+        for order, answer in zip(orders, answers):
+            print(f"{order}, after {job} and behind {crowd_request}", flush=True)
+            assert caller.ask(f"QUOTE {order}", answer[0]) == answer
+        if not job.startswith("SHIP"):
+            assert caller.ask(f"SHIP last {order}", answer[0]) == answer
 
 
 def draw_orders(least_kg, most_kg, choices_of_bins):
