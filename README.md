@@ -118,6 +118,10 @@ Weights are whole kilograms, up to 100,000 for a truck and 1,000,000,000 for a b
 
 Every delivery and shipment is kept for good, and in memory, at about 600 bytes for a delivery and its shipment. So memory limits how many there can be. Once about three quarters of it is in use, a request that adds a record gets `ERR down`, and a job that's under way pauses until there's room. The limit is `STET_MEMORY` if that's set, and otherwise the machine's memory.
 
+An order from several bins needs 150 bytes for each layer that it could reach. Beside that, it needs 8 × (bins + 4) bytes for each kilogram ordered, or 600 bytes for each layer that it could load, if that's more. So 25 tonnes from 24 bins needs about 6 MB, 100 tonnes 22 MB, and no order more than 26 MB. That has to fit in three quarters of the limit, along with the plant and up to 5 MB of the program. With a small plant, 48 MB is enough for any order. One from a single bin needs about 1 MB, and any order first needs up to 7 MB to read the bins.
+
+An order that doesn't fit gets `ERR no_memory` at once, and the connection stays open. Raise the limit, or order less or from fewer bins. One that would fit by itself waits up to 30 seconds for other orders to free their memory, and then gets `ERR overloaded`.
+
 A refused request changes nothing. `ERR overloaded` closes the connection, and the request can be sent again on a new one. After `ERR down` or no reply, a change may or may not have been saved. It's safe to send `RECEIVE` or `SHIP` again, since a ticket that has been used gets `ERR exists`, and to send `FINISH` again. **Sending `MOVE` again moves more grain,** since it has no ticket. So first look at `STATUS` and `BIN` to see whether it was accepted.
 
 ## What's proved

@@ -20,8 +20,26 @@ pub data Draw { bin: BinId, layers: List<Layer> }
 
 pub data TooWet { driest: Percent }
 
-// About how many bytes `plan` needs.
-pub fn memory_needed(stock: [Draw], order: Order) -> Int { (stock.size + 4) * order.kg * 8 }
+// About how many bytes `plan` needs, with the stock. It holds first its table of costs, and then up
+// to four copies of the layers that it has drawn.
+pub fn memory_needed(stock: [Draw], order: Order) -> Size {
+  stock_bytes = stock.sum(draw => draw.layers.size) * grain.max_layer_bytes
+  table_bytes = (stock.size + 4) * order.kg * 8
+  drawn_bytes = 4 * most_layers_in(stock, order.kg) * grain.max_layer_bytes
+  stock_bytes + max(table_bytes, drawn_bytes)
+}
+
+// How many of the stock's thinnest layers it takes to make up `kg`.
+fn most_layers_in(stock: [Draw], kg: Kg) -> Size {
+  var count = 0, total = 0
+  for thickness in stock.flat_map(draw => draw.layers.map(layer => layer.kg)).sorted() {
+    if total >= kg { break }
+    count += 1
+    total += thickness
+  }
+
+  count
+}
 
 // With one bin or too little grain, `plan` has nothing to choose, and takes about a millisecond.
 pub fn has_choice(stock: [Draw], order: Order) -> Bool {
@@ -237,8 +255,9 @@ fn add_bin(earlier: [Int], layers: [Layer], kg: Kg, extreme: Extreme) -> List<In
   claim result.size == min(earlier.size + kg_in(layers), kg + 1)
   claim is_next_row(result, earlier, layers, kg, extreme)
 
-  var costs = copy earlier
-  costs.grow_to(min(earlier.size + weight(layers), kg + 1), Int.max_value())
+  // A row that grew to its size could take twice the memory.
+  size = min(earlier.size + weight(layers), kg + 1)
+  var costs = List.filled_by(size, k => earlier.get(k) else Int.max_value())
 
   reachable = bottom(layers, kg)
   var kg_below = 0, cost_below = 0

@@ -22,6 +22,8 @@ pub data Grain { delivery: Ticket, crop: Crop, moisture: Percent, damage: Percen
 // Some of the grain of one delivery.
 pub data Layer { grain: Grain, kg: Kg }
 
+pub const max_layer_bytes = 150  // About what one takes in memory, with the longest names.
+
 pub fn weight(layers: [Layer]) -> Int {
   claim result == kg_in(layers)
 

@@ -17,4 +17,5 @@ pub table Refusal | explanation: Str {
   bay_in_use      | "another truck is being loaded"
   gate_in_use     | "the bin's gate is serving another job"
   changed         | "another truck or a move took some of this blend's grain, so ask again"
+  no_memory       | "there's too little memory for this order, so raise the limit (STET_MEMORY)"
 }

@@ -6,9 +6,12 @@ import tasks
 import server/listener
 import server/rules
 import server/slots
+import ./bins { BinId }
 import ./blend { Draw, Order, TooWet }
 import ./commands
+import ./grain { Ticket }
 import ./loads
+import ./memory
 import ./plant { Job, Machine, database }
 import ./protocol
 import ./refusal { Refusal }
@@ -17,6 +20,7 @@ import ./reports
 const max_line_size = 1_024
 const max_slow_searches = 2
 const max_wait_for_turn = 30s
+const max_uncounted_bytes = 64 << 10  // A search this small never waits for memory.
 
 pub const options: listener.Options = listener.Options {
   files_per_connection: 0,
@@ -63,19 +67,9 @@ fn respond(edit connection: listener.Connection, edit has_peer_closed: Bool, lin
     :query(query) => reports.answer(database.state(), query)
     :command(command) =>
       database.change(rules.no_caller(), (plant, _) => commands.run(edit plant, command))
-    :quote(order, chosen) => {
-      draws = find_blend(edit connection, order, () => database.state().stock_for(order, chosen))
-      reports.describe_blend(draws)
-    }
-    :ship(shipment, order, chosen) => {
-      draws = find_blend(
-        edit connection,
-        order,
-        () => database.state().stock_to_ship(shipment, order, chosen),
-      )
-      database.change(rules.no_caller(), (plant, _) => plant.start_shipment(shipment, order, draws))
-      reports.describe_blend(draws)
-    }
+    :quote(order, chosen) => answer_order(edit connection, () => quote(order, chosen))
+    :ship(shipment, order, chosen) =>
+      answer_order(edit connection, () => ship(shipment, order, chosen))
     :wait(machine) => {
       wait_for_job(edit connection, edit has_peer_closed, machine)
       "OK"
@@ -83,33 +77,60 @@ fn respond(edit connection: listener.Connection, edit has_peer_closed: Bool, lin
   }
 }
 
+// An order is a task of its own, so that running out of memory doesn't end its connection.
+fn answer_order(
+  edit connection: listener.Connection,
+  answer: concurrent fn() -> Text fails Refusal | TooWet | listener.EndReason | error.Error,
+) -> Text {
+  connection.flush()
+  tasks.isolated(answer) catch tasks.StopReport(stop) {
+    if stop.reason is :memory and not stop.had_side_effect { fail Refusal.no_memory }
+    fail listener.EndReason.stopped(stop.reason)
+  }
+}
+
+fn quote(order: Order, chosen: [BinId]) -> Text {
+  reports.describe_blend(find_blend(order, () => database.state().stock_for(order, chosen)))
+}
+
+fn ship(shipment: Ticket, order: Order, chosen: [BinId]) -> Text {
+  draws = find_blend(order, () => database.state().stock_to_ship(shipment, order, chosen))
+  reply = reports.describe_blend(draws)  // There may be no memory for this once they're saved.
+  database.change(rules.no_caller(), (plant, _) => plant.start_shipment(shipment, order, draws))
+  reply
+}
+
 // Slow searches take turns, so that they can't hold up the quick ones. A caller that's in line
 // holds no copy of the stock, and its search starts from what the bins hold when its turn comes.
 // An order with nothing to search for waits for no turn, no memory and no other thread.
-inline fn find_blend(
-  edit connection: listener.Connection,
-  order: Order,
-  read_stock: fn() -> List<Draw> fails Refusal,
-) -> List<Draw> {
-  connection.flush()
-  is_quick = {
+inline fn find_blend(order: Order, read_stock: fn() -> List<Draw> fails Refusal) -> List<Draw> {
+  (is_quick, bytes) = {
     stock = read_stock()
     if not blend.has_choice(stock, order) { return blend.plan(stock, order) }
-    blend.is_quick(stock, order)
+    (blend.is_quick(stock, order), blend.memory_needed(stock, order))
   }
 
-  if is_quick { return search(edit connection, read_stock(), order) }
+  if memory.room_for_orders() is some(room) and bytes > room { fail Refusal.no_memory }
+  if is_quick { return with_room(bytes, () => search(read_stock(), order)) }
 
   slots.run_when_free(
     "slow searches",
     () => if listener.is_draining() { none } else { max_slow_searches },
     max_wait_for_turn,
-    () => search(edit connection, read_stock(), order),
+    () => with_room(bytes, () => search(read_stock(), order)),
   ) else fail listener.EndReason.full
 }
 
+// Waits until the other searches have left enough memory for this one.
+inline fn with_room<E>(bytes: Size, run: fn() -> List<Draw> fails E) -> List<Draw> {
+  if bytes <= max_uncounted_bytes { return run() }
+  room = memory.room_for_orders() else return run()
+  slots.run_when_free_by_size("searches", bytes, room, max_wait_for_turn, run)
+    else fail listener.EndReason.full
+}
+
 // It runs on another thread, and outside any change.
-fn search(edit connection: listener.Connection, stock: [Draw], order: Order) -> List<Draw> {
+fn search(stock: [Draw], order: Order) -> List<Draw> {
   proved require blend.is_stock_for(stock, order)
   claim if succeeds {
     blend.fills(result, order) and blend.are_drawn_from(result, stock)
@@ -119,7 +140,6 @@ fn search(edit connection: listener.Connection, stock: [Draw], order: Order) -> 
   claim if fails Refusal(_) { blend.kg_drawn(stock) < order.kg }
   claim if fails TooWet(_) { not loads.has_load(stock, order.kg, order.moisture.units) }
 
-  connection.reserve_memory(blend.memory_needed(stock, order))
   cores.compute(() => blend.plan(stock, order)) else fail listener.EndReason.aborted
 }
 
