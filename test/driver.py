@@ -10,8 +10,12 @@ import tempfile
 PROMPT = 5  # Seconds, for a reply that usually takes milliseconds.
 
 
+class NotStarted(Exception):
+    """The server exited with this code, and printed no line that it's listening."""
+
+
 @contextlib.contextmanager
-def server(folder, speed, max_files=None, megabytes=None):
+def server(folder, speed, max_files=None, megabytes=None, log=None):
     def limit_files():
         if max_files:
             resource.setrlimit(resource.RLIMIT_NOFILE, (max_files, max_files))
@@ -19,10 +23,13 @@ def server(folder, speed, max_files=None, megabytes=None):
     command = [os.environ["PROGRAM"], "--port", "0", "--data", folder, "--speed", str(speed)]
     env = dict(os.environ, STET_MEMORY=f"{megabytes}M") if megabytes else None
     with subprocess.Popen(
-        command, stdout=subprocess.PIPE, env=env, preexec_fn=limit_files
+        command, stdout=subprocess.PIPE, stderr=log, env=env, preexec_fn=limit_files
     ) as process:
         try:
-            yield int(process.stdout.readline().split(b":")[-1])
+            line = process.stdout.readline()
+            if not line:
+                raise NotStarted(process.wait(PROMPT))
+            yield int(line.split(b":")[-1])
         finally:
             process.kill()
 

@@ -1,8 +1,10 @@
 """Tries a saved plant under each of several memory limits. This is for the other scripts."""
+import tempfile
 import time
 
-from driver import Caller, copy_of, server
+from driver import Caller, NotStarted, copy_of, server
 
+LONG_NAMES = {"crop": "c" * 32, "prefix": "d" * 26}
 NO_MEMORY = "ERR no_memory there's too little memory for this order, so raise the limit (STET_MEMORY)"
 
 
@@ -25,3 +27,19 @@ def try_order_under(limits, plant, request):
             else:
                 assert reply == answer
     return refused
+
+
+def starts_under(megabytes, plant):
+    """The server either refuses to start, or answers STATUS, also once its machinery has run."""
+    print(f"starting in {megabytes} MB", flush=True)
+    with tempfile.TemporaryFile("a+") as log:
+        try:
+            with server(plant, 1, megabytes=megabytes, log=log) as port:
+                for _ in range(15):
+                    Caller(port, 2).ask("STATUS")
+                    time.sleep(0.1)
+            return True
+        except NotStarted as refusal:
+            log.seek(0)
+            assert refusal.args == (1,) and "too little memory" in log.readlines()[-1]
+            return False
