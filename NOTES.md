@@ -16,6 +16,7 @@
 13. `FINISH` never affects another truck, the lift or the spout. Sent again, it gives the same N and changes nothing.
 14. After `FINISH`, a truck that's over its limit takes only the grain of its own blend, and the fewest kilograms that will do, if those times the layers still to come is at most 100,000,000. Beyond that, it takes no more than the lightest load of whole 20 kg steps from each bin that would do, by the grain's true moisture. It takes all the rest only if no lighter steps would do.
 15. Slow blends never hold up a `SHIP` or `QUOTE` that can draw on only one bin, or that's refused as `short`. README.md says which others take turns.
+16. Too little memory never costs saved grain or records.
 
 ## Other rules
 - A pit holds one delivery at a time. What doesn't fit in a bin when `LIFT` starts, or is left by `STOP`, stays in the pit and can go to another bin.

@@ -122,6 +122,14 @@ An order from several bins needs 150 bytes for each layer that it could reach. B
 
 An order that doesn't fit gets `ERR no_memory` at once, and the connection stays open. Raise the limit, or order less or from fewer bins. One that would fit by itself waits up to 30 seconds for other orders to free their memory, and then gets `ERR overloaded`.
 
+The server refuses to start if it would be using more than seven eighths of its limit. That counts the plant, the program and 450 bytes more for each layer that a truck has still to come. It then exits with code 1, says on standard error that there's too little memory, and keeps all that was saved. A plant stops growing sooner than that, so one that filled its own limit still starts under it.
+
+Take a plant of 24,000 layers with the longest names, all of them due on one truck:
+
+- 64 MB is enough to load that truck or send it off, and 128 MB leaves room to go on working.
+- With less, the loading may pause, and changes may get `ERR down`. A request that needs more memory than is left loses its connection with no reply. That's likeliest for `STOP`, `FINISH` and long reports, but can happen to any while a truck is in the bay. Nothing that was saved is lost, so restart with more memory.
+- Below about 30 MB, it refuses to start.
+
 A refused request changes nothing. `ERR overloaded` closes the connection, and the request can be sent again on a new one. After `ERR down` or no reply, a change may or may not have been saved. It's safe to send `RECEIVE` or `SHIP` again, since a ticket that has been used gets `ERR exists`, and to send `FINISH` again. **Sending `MOVE` again moves more grain,** since it has no ticket. So first look at `STATUS` and `BIN` to see whether it was accepted.
 
 ## What's proved
@@ -176,8 +184,11 @@ The first three rules of the whole plant are also checked on what each change ed
 - That the gates keep the stream even, and that `GATES` lists what passed, also after `FINISH` (12).
 - That the store's own checks, on keys and on the size of a row or a change, let every tick through. That's tried with any weight, moisture and damage, and with 1,000 layers in a move and on a truck.
 - That slow blends, and callers who hang up, don't keep others from being served (15).
+- That an order gets `ERR no_memory` just when it should, that the server either answers or refuses to start, and that too little memory loses nothing (16). The amounts of memory above are measured, and so is the time that `FINISH` takes.
 - That a refused request changes nothing, and that races, crashes and disk failures lose nothing, while lifting, moving, loading or sending a truck off.
 
 Beside the proofs, blends are compared with a plain search, and gates are run to the end, on as many as 24 bins, with 1 kg beside 99,999 kg and moistures 0.01 apart. A model follows every kilogram through random days at the plant.
 
 `slow/largest.py tmp/main` fills every bin with 1,000 thin layers and ships 100 tonnes. Finding that blend takes about 9 seconds, during which other callers are served. An ordinary blend takes a few milliseconds, even behind a crowd of those. The script also loads 24,000 layers onto one truck, sends a wet truck off with 23,000 still to come, and moves 10,000 tonnes in 1,000 layers. The whole plant waits while a `FINISH` is worked out, which usually takes a few milliseconds, and about a second at worst.
+
+With `PROGRAM=tmp/main`, `slow/turns.py` sends orders behind the slowest blends, and `slow/start_memory.py` starts the largest plants with little memory.

@@ -9,7 +9,7 @@ import sys
 import tempfile
 
 sys.path.append(str(pathlib.Path(__file__).resolve().parents[1] / "test"))
-from driver import Caller, server
+from driver import Caller, copy_of, server
 from limits import LONG_NAMES, starts_under
 
 CROP, TRUCK = LONG_NAMES["crop"], "t" * 32
@@ -21,7 +21,17 @@ def test_truck_of_24000_layers(plant):
     with server(plant, 1) as port:
         Caller(port, 120).ask(f"SHIP {TRUCK} {CROP} 96000 100")
 
-    starts_under(16, plant)
+    for megabytes in range(16, 30):
+        starts_under(megabytes, plant)
+
+    # Between these two, a request may lose its connection during a tick, as README.md says.
+    with server(plant, 1, megabytes=32) as port:
+        Caller(port, 2).ask("STATUS")
+    assert starts_under(64, plant)
+    with copy_of(plant) as folder, server(folder, 1, megabytes=64) as port:
+        for request in ["BINS", "STOP", f"FINISH {TRUCK}"]:
+            Caller(port, 2).ask(request)
+
     with server(plant, 10000, megabytes=128) as port:
         caller = Caller(port, 300)
         caller.ask("WAIT truck")

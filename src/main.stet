@@ -7,6 +7,7 @@ import system
 import tasks
 import server/listener
 import server/saved_state
+import ./memory
 import ./pace
 import ./plant { database }
 import ./talk
@@ -31,12 +32,13 @@ fn serve(port: net.Port, speed: pace.Speed) {
 }
 
 // The exit code is 2 for a bad option, 3 if the data is in use, 4 if it's damaged, and 1 for any
-// other failure.
+// other failure, such as too little memory.
 fn main() {
   system.private_file_modes()
   options = cli.read<Options>("grain-plant")
   folder: Path = options.data?.path() else "data"
   with saved_state.Store = database.open_in(folder) {
+    memory.check_plant_fits()
     database.upkeep().run(() => serve(options.port, options.speed))
   }
 }
