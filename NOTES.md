@@ -39,7 +39,7 @@
 - Reported averages of moisture and damage are rounded up to two places. So ordering at the moisture that `ERR too_wet` names will work, if the bins haven't changed.
 - Records are kept for good, in memory. Once that's full, new ones get `ERR down`.
 - An order that needs nearly all the memory that there's room for may get `ERR no_memory` while others are being worked out, though it would just fit by itself.
-- A full memory pauses a job, as a full disk does. The job carries on after a restart with more memory.
+- A full memory pauses a job, as a full disk does. So does one with no room for the next second's work, which can come sooner for a truck of thousands of layers. The job carries on after a restart with more memory.
 - There's no sign-in, and the server listens only on the loopback address.
 - The machinery stands still while the server is down or can't save, and that time isn't made up.
 - A caller that closes its sending side during a `WAIT` still gets its reply, unless such callers already hold a quarter of the server's connections. Then it gets `ERR overloaded`.

@@ -7,6 +7,7 @@ import itertools
 import pathlib
 import sys
 import tempfile
+import time
 
 sys.path.append(str(pathlib.Path(__file__).resolve().parents[1] / "test"))
 from driver import Caller, copy_of, server
@@ -31,6 +32,12 @@ def test_truck_of_24000_layers(plant):
     with copy_of(plant) as folder, server(folder, 1, megabytes=64) as port:
         for request in ["BINS", "STOP", f"FINISH {TRUCK}"]:
             Caller(port, 2).ask(request)
+
+    for megabytes in range(32, 39):
+        with copy_of(plant) as folder, server(folder, 10000, megabytes=megabytes) as port:
+            print(f"loading in {megabytes} MB", flush=True)
+            time.sleep(3)  # It has loaded all that there's memory for.
+            Caller(port, 2).ask("STATUS")
 
     with server(plant, 10000, megabytes=128) as port:
         caller = Caller(port, 300)

@@ -22,8 +22,7 @@ pub fn check_plant_fits() {
   in_use = runtime.read(:memory) else return
 
   // Once the machinery has run for a second, the store holds three more copies of the bay.
-  layers_to_come = database.state().bay?.draws.sum(draw => draw.layers.size) else 0
-  needed = in_use + 3 * layers_to_come * grain.max_layer_bytes
+  needed = in_use + 3 * bay_bytes()
   if needed <= serving.Split.calls.of(limit) { return }
 
   (needed_mb, limit_mb) = (needed.ceil_div(1 << 20), limit >> 20)
@@ -31,4 +30,15 @@ pub fn check_plant_fits() {
     1,
     "too little memory: the plant takes {needed_mb} MB of a {limit_mb} MB limit, so raise STET_MEMORY",
   )
+}
+
+// The store lets a tick begin at up to three quarters of the limit, but it may keep two more copies
+// of the bay afterwards. With a small limit, those could leave no room to answer anyone.
+pub fn has_room_for_tick() -> Bool {
+  runtime.reserve(2 * bay_bytes(), is_lasting: false) is not none
+}
+
+fn bay_bytes() -> Size {
+  layers_to_come = database.state().bay?.draws.sum(draw => draw.layers.size) else 0
+  layers_to_come * grain.max_layer_bytes
 }

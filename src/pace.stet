@@ -1,7 +1,9 @@
 // Runs the machinery in real time. Each tick is a saved change, so after a crash the plant carries
 // on from its last one. Time in which it couldn't run or save isn't made up.
+import error
 import tasks
 import server/rules
+import ./memory
 import ./plant { database }
 
 const usual_ticks_per_second = 10
@@ -25,5 +27,6 @@ fn tick(seconds: Int, real_time: Duration) {
   if not news.key.wait_until(forever, () => news.is_due()) { return }
   if tasks.sleep(real_time) is not :woke { return }
 
+  if not memory.has_room_for_tick() { fail error.new(507, "memory is too full") }
   database.change(rules.no_caller(), (plant, _) => plant.run_for(seconds))
 }
