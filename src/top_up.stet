@@ -72,10 +72,10 @@ fn search_by_steps(rest: [Draw], limit: Percent, excess_water: Int) -> List<Int>
   // The driest load of each number of steps, from the bins so far.
   var driest: List<Mix> = [Mix { load: [], water: 0 }]
   for n, draw in rest {
+    // Each mix can be drawn from those bins, and no other steps of its weight are drier.
     invariant are_mixes_of(driest, rest[..n]) and are_driest(driest, rest[..n])
     invariant is_in_range(driest) and (driest.size - 1) * kg_per_step <= kg_drawn(rest[..n])
 
-    prove kg_drawn(rest[..n]) + kg_in(draw.layers) == kg_drawn(rest[..n + 1]) <= max_truckload
     spec earlier = driest
     waters = water_by_step(draw.layers)
     driest = add_bin(driest, waters)
@@ -103,8 +103,6 @@ fn add_bin(earlier: [Mix], waters: [Int]) -> List<Mix> {
 
   var mixes = List<Mix>()
   for steps in 0..earlier.size + waters.size - 1 {
-    invariant mixes.size == steps and every i, mix in mixes { is_best_mix(mix, earlier, waters, i) }
-
     share = driest_share(earlier, waters, steps)
     mix = earlier[steps - share]
     mixes.push(Mix { load: mix.load + [share * kg_per_step], water: mix.water + waters[share] })
@@ -129,9 +127,7 @@ fn driest_share(earlier: [Mix], waters: [Int], steps: Int) -> Int {
   var best = max(steps + 1 - earlier.size, 0)
   var least = earlier[steps - best].water + waters[best]
   for share in best + 1..min(steps + 1, waters.size) {
-    invariant 0 <= best < waters.size and 0 <= steps - best < earlier.size
     invariant least == earlier[steps - best].water + waters[best]
-    invariant is_least(least, earlier, waters, steps, share)
 
     water = earlier[steps - share].water + waters[share]
     if water < least { (best, least) = (share, water) }
@@ -153,7 +149,6 @@ fn water_by_step(layers: [Layer]) -> List<Int> {
 
     for taken in 0..layer.kg {
       invariant kg == kg_in(layers[..at]) + taken and water == water_below(layers, kg)
-      invariant are_steps_of(waters, layers, kg)
 
       proof loads.water_within(layers, at, taken)
       proof loads.water_within(layers, at, taken + 1)

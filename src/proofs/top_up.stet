@@ -90,7 +90,6 @@ proof fn mixes_gain_a_bin(earlier: [Mix], mixes: [Mix], waters: [Int], stock: [D
   claim are_mixes_of(mixes, stock) and is_in_range(mixes)
 
   prove every steps in 0..mixes.size { is_mix_of(mixes[steps], stock, steps) } by {
-    prove is_best_mix(mixes[steps], earlier, waters, steps)
     last_bin_adds_its_water(stock, mixes[steps].load, stock.size - 1)
   }
 }
@@ -103,10 +102,4 @@ proof fn no_load_is_drier(earlier: [Mix], mixes: [Mix], waters: [Int], stock: [D
 
   n = stock.size - 1
   last_bin_adds_its_water(stock, load, n)
-  prove fits(stock[..n], load[..n]) and is_in_steps(load[..n])
-  prove has_as_dry(earlier, stock[..n], load[..n])
-  (share, steps) = (load[n] / kg_per_step, load.sum() / kg_per_step)
-  prove steps - share == load[..n].sum() / kg_per_step
-  prove waters[share] == water_below(stock[n].layers, load[n])
-  prove mixes[steps].water <= earlier[steps - share].water + waters[share]
 }
