@@ -25,10 +25,9 @@ pub fn check_plant_fits() {
   needed = in_use + 3 * bay_bytes()
   if needed <= serving.Split.calls.of(limit) { return }
 
-  (needed_mb, limit_mb) = (needed.ceil_div(1 << 20), limit >> 20)
   fail config.exit_error(
     1,
-    "too little memory: the plant takes {needed_mb} MB of a {limit_mb} MB limit, so raise STET_MEMORY",
+    "too little memory: the plant would take {100 * needed / limit}% of it, so raise STET_MEMORY",
   )
 }
 

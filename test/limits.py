@@ -5,11 +5,13 @@ import time
 from driver import Caller, NotStarted, copy_of, server
 
 LONG_NAMES = {"crop": "c" * 32, "prefix": "d" * 26}
-NO_MEMORY = "ERR no_memory there's too little memory for this order, so raise the limit (STET_MEMORY)"
+NO_MEMORY = (
+    "ERR no_memory there's too little memory for this order, so raise the limit (STET_MEMORY)"
+)
 
 
 def try_order_under(limits, plant, request):
-    """It gets its usual answer, or else NO_MEMORY in two seconds. Returns the limits that refused."""
+    """It gets its usual answer, or NO_MEMORY in two seconds. Returns the limits that refused."""
     with copy_of(plant) as folder, server(folder, 1) as port:
         caller = Caller(port, 120)
         status, answer = caller.ask("STATUS"), caller.ask(request, ("OK", "ERR"))
