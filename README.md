@@ -184,7 +184,7 @@ The first three rules of the whole plant are also checked on what each change ed
 - That the gates keep the stream even, and that `GATES` lists what passed, also after `FINISH` (12).
 - That the store's own checks, on keys and on the size of a row or a change, let every tick through. That's tried with any weight, moisture and damage, and with 1,000 layers in a move and on a truck.
 - That slow blends, and callers who hang up, don't keep others from being served (15).
-- That an order gets `ERR no_memory` just when it should, that the server either answers or refuses to start, and that too little memory loses nothing (16). The amounts of memory above are measured, and so is the time that `FINISH` takes.
+- That an order that doesn't fit gets `ERR no_memory`, that the server either answers or refuses to start, and that too little memory loses nothing (16). The amounts of memory above are measured, and so is the time that `FINISH` takes.
 - That a refused request changes nothing, and that races, crashes and disk failures lose nothing, while lifting, moving, loading or sending a truck off.
 
 Beside the proofs, blends are compared with a plain search, and gates are run to the end, on as many as 24 bins, with 1 kg beside 99,999 kg and moistures 0.01 apart. A model follows every kilogram through random days at the plant.
