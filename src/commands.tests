@@ -111,6 +111,15 @@ test "the spout turns the shorter way, and can be sent elsewhere as it goes" {
   expect plant.send("STATUS").lines()[1] == "spout still at=2"
 }
 
+test "to reach the opposite outlet, the spout turns toward the higher numbers" {
+  var plant = plant_after(["BUILD 1 50000", "BUILD 13 50000", "AIM 13"])
+  plant.run_for(2)
+  expect plant.send("STATUS").lines()[1] == "spout turning at=3 to=13"
+  expect plant.send("WAIT spout") == "OK" and plant.send("AIM 1") == "OK"
+  plant.run_for(2)
+  expect plant.send("STATUS").lines()[1] == "spout turning at=15 to=1"
+}
+
 test "from any outlet, the spout reaches any other in a second for each that it passes" {
   var plant = Plant()
   for bin in 1..=24 { expect plant.send("BUILD {bin} 1") == "OK" }
@@ -172,6 +181,16 @@ test "after STOP, the spout stays locked until the buckets have emptied" {
   expect plant.send("BIN 1").contains(" kg=150 ") and plant.send("PITS").contains(" kg=850 ")
 }
 
+test "a lift that's stopped before it has scooped anything holds the spout for one second" {
+  var plant = plant_after(["BUILD 1 50000", "BUILD 2 50000", "RECEIVE c 1 corn 500 14 1"])
+  expect plant.send("LIFT 1 1") == "OK kg=500" and plant.send("STOP") == "OK"
+  expect plant.send("STATUS").lines()[2] == "lift running pit=1 delivery=c to_scoop=0 in_buckets=0"
+  expect plant.send("AIM 2") == "flowing"
+  plant.run_for(1)
+  expect plant.send("STATUS").lines()[2] == "lift still"
+  expect plant.send("DELIVERY c").lines()[2..] == ["pit 1 kg=500"]
+}
+
 test "wheat that's tipped behind corn can't follow it into a bin that's still empty" {
   var plant = plant_after(["BUILD 1 9000", "RECEIVE a 1 corn 70 14 0", "LIFT 1 1"])
   plant.run_for(2)
@@ -195,6 +214,16 @@ test "a bin holds a thousand layers" {
   var plant = plant_after(["BUILD 1 9000", "RECEIVE last 2 corn 1 14 0"])
   for i in 0..1_000 { plant.store(1, "d{i}", "corn 1 14 0") }
   expect plant.send("LIFT 2 1") == "bin_full"
+}
+
+test "a bin with a thousand layers is full, even for the rest of its top layer's delivery" {
+  var plant = plant_after(["BUILD 1 50000"])
+  for i in 0..999 { plant.store(1, "d{i}", "corn 1 14 1") }
+  expect plant.send("RECEIVE z 1 corn 100 14 1") == "OK" and plant.send("LIFT 1 1") == "OK kg=100"
+  plant.run_for(1)
+  expect plant.send("STOP") == "OK" and plant.send("WAIT lift") == "OK"
+  expect plant.send("LIFT 1 1") == "bin_full"
+  expect plant.send("DELIVERY z").lines()[2..] == ["pit 1 kg=50", "bin 1 kg=50"]
 }
 
 fn stocked_plant() -> Plant {
@@ -428,6 +457,20 @@ test "each delivery is traced to its own share of the buckets" {
   plant.run_for(123)
   expect plant.send("DELIVERY a").lines()[2..] == ["lift kg=350", "bin 2 kg=5650"]
   expect plant.send("DELIVERY b").lines()[2..] == ["lift kg=150", "bin 1 kg=8850"]
+}
+
+test "a bucket holds grain from one layer, so a move loses a second at a layer's edge" {
+  var plant = plant_after(["BUILD 1 50000", "BUILD 2 50000"])
+  plant.store(1, "a", "corn 60 14 1")
+  plant.store(1, "b", "corn 30 14 1")
+  plant.rest_spout_over(2)
+  expect plant.send("MOVE 1 2 90") == "OK kg=90"
+  plant.run_for(2)
+  expect plant.send("STATUS").lines()[2] == "lift moving from=1 to=2 to_scoop=30 in_buckets=60"
+  plant.run_for(10)
+  expect plant.send("STATUS").lines()[2] == "lift moving from=1 to=2 to_scoop=0 in_buckets=30"
+  plant.run_for(1)
+  expect plant.send("STATUS").lines()[2] == "lift still"
 }
 
 test "a move of one layer takes as long as lifting it from a pit" {

@@ -42,6 +42,31 @@ test "a line that isn't a command closes the connection, and the lines after it 
   })
 }
 
+test "every command is told if it has the wrong arguments, and its connection stays open" {
+  with_server(() => {
+    for request in [
+      "BUILD", "RECEIVE", "AIM", "LIFT", "MOVE", "QUOTE", "SHIP", "FINISH", "WAIT", "BIN",
+      "SHIPMENT", "GATES", "DELIVERY", "STOP 1", "STATUS 1", "BINS 1", "PITS 1",
+    ] {
+      reply = write_bytes("a", "{request}\n", 1s)
+      expect reply.bytes() == "ERR args the command takes other arguments\n"
+      expect not reply.is_closed()
+    }
+
+    expect send("a", "STOP") == "OK"
+  })
+}
+
+test "a caller that's silent for a minute has its connection closed, and is sent no line" {
+  with_server(() => {
+    expect send("a", "BINS") == "OK 0"
+    since = checkpoint()
+    reply = write_bytes("a", "", 2m)
+    expect reply.is_closed() and reply.bytes().is_empty()
+    expect 59_000 < checkpoint().at - since.at < 62_000
+  })
+}
+
 test "a shutdown doesn't wait for an idle caller" {
   with_server(() => {
     expect send("a", "BINS") == "OK 0"
@@ -148,6 +173,19 @@ test "QUOTE and SHIP keep to the named bins, and a quote reserves nothing" {
     expect quote.lines()[1] == "blend crop=corn kg=400 moisture=14.00 damage=0.00"
     expect send("a", "STATUS").lines()[3] == "truck none"
     expect send("b", "SHIP t corn 400 14") == quote
+  })
+}
+
+test "a shipment may have a delivery's ticket, and a tiny one may be much drier than was asked" {
+  with_server(() => {
+    expect_accepted(["BUILD 1 50000", "RECEIVE a 1 corn 100 10 1", "LIFT 1 1", "WAIT lift"])
+    expect_accepted(["BUILD 2 50000", "AIM 2", "WAIT spout"])
+    expect_accepted(["RECEIVE b 1 corn 100 18 1", "LIFT 1 2", "WAIT lift"])
+    expect send("a", "SHIP a corn 2 17.9").lines()[1]
+      == "blend crop=corn kg=2 moisture=14.00 damage=1.00"
+    expect send("a", "WAIT truck") == "OK"
+    expect send("a", "DELIVERY a").lines()[2..] == ["bin 1 kg=99", "shipment a kg=1"]
+    expect send("a", "SHIPMENT b") == "ERR missing there's no such bin or ticket"
   })
 }
 

@@ -3,6 +3,7 @@ import contextlib
 import os
 import resource
 import shutil
+import signal
 import socket
 import subprocess
 import tempfile
@@ -15,12 +16,12 @@ class NotStarted(Exception):
 
 
 @contextlib.contextmanager
-def server(folder, speed, max_files=None, megabytes=None, log=None):
+def server(folder, speed, max_files=None, megabytes=None, log=None, port=0, stop=signal.SIGKILL):
     def limit_files():
         if max_files:
             resource.setrlimit(resource.RLIMIT_NOFILE, (max_files, max_files))
 
-    command = [os.environ["PROGRAM"], "--port", "0", "--data", folder, "--speed", str(speed)]
+    command = [os.environ["PROGRAM"], "--port", str(port), "--data", folder, "--speed", str(speed)]
     env = dict(os.environ, STET_MEMORY=f"{megabytes}M") if megabytes else None
     with subprocess.Popen(
         command, stdout=subprocess.PIPE, stderr=log, env=env, preexec_fn=limit_files
@@ -31,7 +32,7 @@ def server(folder, speed, max_files=None, megabytes=None, log=None):
                 raise NotStarted(process.wait(PROMPT))
             yield int(line.split(b":")[-1])
         finally:
-            process.kill()
+            process.send_signal(stop)
 
 
 @contextlib.contextmanager
