@@ -8,6 +8,8 @@ import ./refusal { Refusal }
 import ./reports
 import ./samples
 
+// ## Helpers that several sections use
+
 // Returns the reply, or just the name of a refusal. As in the store, a refused edit is discarded.
 fn Plant.send(edit self, line: Str) -> Text {
   var draft = copy self
@@ -37,11 +39,20 @@ fn Plant.send(edit self, line: Str) -> Text {
   reply
 }
 
+fn Plant.rest_spout_over(edit self, bin: Int) {
+  expect @send("AIM {bin}") == "OK" and @send("WAIT spout") == "OK"
+}
+
 // Takes a delivery through pit 1 into a bin. `load` is its crop, weight, moisture and damage.
 fn Plant.store(edit self, bin: Int, ticket: Str, load: Str) {
   expect @send("RECEIVE {ticket} 1 {load}") == "OK"
   @rest_spout_over(bin)
   expect @send("LIFT 1 {bin}").starts_with("OK") and @send("WAIT lift") == "OK"
+}
+
+fn Plant.load_for(edit self, request: Str, seconds: Int) {
+  expect @send(request) == "OK"
+  @run_for(seconds)
 }
 
 fn Plant.seconds_to_rest(edit self) -> Int {
@@ -54,12 +65,43 @@ fn Plant.seconds_to_rest(edit self) -> Int {
   seconds
 }
 
+// The tickets and weights that BIN lists.
+fn Plant.stack(edit self, bin: Int) -> Text {
+  reply = @send("BIN {bin}")
+  reply.words().filter_map(it => it.strip_prefix("delivery=") else it.strip_prefix("kg=")).join(" ")
+}
+
+// The weight on each line of a listing.
+fn weights_in(reply: Str) -> List<Int> {
+  reply.words().filter_map(word => word.strip_prefix("kg=")?.to_int())
+}
+
 fn plant_after(lines: [Str]) -> Plant {
   var plant = Plant()
   for line in lines { expect plant.send(line).starts_with("OK") }
 
   plant
 }
+
+fn stocked_plant() -> Plant {
+  var plant = plant_after(["BUILD 1 50000", "BUILD 2 50000", "BUILD 3 50000", "BUILD 4 50000"])
+  plant.store(1, "dry", "corn 3000 12 1")
+  plant.store(1, "fair", "corn 9000 13 2")
+  plant.store(2, "wet", "corn 9000 18 6")
+  plant.store(3, "wheat", "wheat 9000 9 0")
+  plant
+}
+
+// Bin 1 has wet corn under dry corn, and the spout is over bin 2, which is empty.
+fn plant_with_covered_gate(first_capacity: Int = 50_000, second_capacity: Int = 50_000) -> Plant {
+  var plant = plant_after(["BUILD 1 {first_capacity}", "BUILD 2 {second_capacity}"])
+  plant.store(1, "a", "corn 6000 18 4")
+  plant.store(1, "b", "corn 9000 13 1")
+  plant.rest_spout_over(2)
+  plant
+}
+
+// ## Requests, the spout and the lift
 
 test "a malformed request is told why" {
   var plant = Plant()
@@ -226,14 +268,7 @@ test "a bin with a thousand layers is full, even for the rest of its top layer's
   expect plant.send("DELIVERY z").lines()[2..] == ["pit 1 kg=50", "bin 1 kg=50"]
 }
 
-fn stocked_plant() -> Plant {
-  var plant = plant_after(["BUILD 1 50000", "BUILD 2 50000", "BUILD 3 50000", "BUILD 4 50000"])
-  plant.store(1, "dry", "corn 3000 12 1")
-  plant.store(1, "fair", "corn 9000 13 2")
-  plant.store(2, "wet", "corn 9000 18 6")
-  plant.store(3, "wheat", "wheat 9000 9 0")
-  plant
-}
+// ## Shipping
 
 test "a quote uses the chosen bins, or else every bin of the crop" {
   var plant = stocked_plant()
@@ -361,30 +396,11 @@ test "a delivery is traced to every place that it has reached" {
 
 // ## Moves
 
-// Bin 1 has wet corn under dry corn, and the spout is over bin 2, which is empty.
-fn plant_with_covered_gate(first_capacity: Int = 50_000, second_capacity: Int = 50_000) -> Plant {
-  var plant = plant_after(["BUILD 1 {first_capacity}", "BUILD 2 {second_capacity}"])
-  plant.store(1, "a", "corn 6000 18 4")
-  plant.store(1, "b", "corn 9000 13 1")
-  plant.rest_spout_over(2)
-  plant
-}
-
-fn Plant.rest_spout_over(edit self, bin: Int) {
-  expect @send("AIM {bin}") == "OK" and @send("WAIT spout") == "OK"
-}
-
 // Returns the reply, once the lift is at rest.
 fn Plant.finish(edit self, line: Str) -> Text {
   reply = @send(line)
   expect @send("WAIT lift") == "OK"
   reply
-}
-
-// The tickets and weights that BIN lists.
-fn Plant.stack(edit self, bin: Int) -> Text {
-  reply = @send("BIN {bin}")
-  reply.words().filter_map(it => it.strip_prefix("delivery=") else it.strip_prefix("kg=")).join(" ")
 }
 
 test "moving wet grain aside lets a truck reach the dry grain above it" {
@@ -582,11 +598,6 @@ fn plant_with_dry_corn() -> Plant {
   plant.store(1, "b", "corn 9000 13 2")
   plant.store(2, "c", "corn 15000 13 3")
   plant
-}
-
-fn Plant.load_for(edit self, request: Str, seconds: Int) {
-  expect @send(request) == "OK"
-  @run_for(seconds)
 }
 
 test "a truck that's sent off keeps its order, and reports what it left with" {
@@ -836,11 +847,6 @@ test "whatever callers ask and whenever, each kilogram goes where it should" (se
     expect sources.size == kg <= order.kg and sources.all(it => it.crop == order.crop)
     expect sources.sum(it => it.moisture.units) <= kg * order.moisture.units
   }
-}
-
-// The weight on each line of a listing.
-fn weights_in(reply: Str) -> List<Int> {
-  reply.words().filter_map(word => word.strip_prefix("kg=")?.to_int())
 }
 
 fn edges_ahead_of_move(plant: Plant) -> Int {

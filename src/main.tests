@@ -9,7 +9,13 @@ import ./grain { Kg, Percent }
 
 with scenarios
 
+// ## Helpers that several sections use
+
 fn with_server(scenario: fn()) { scenarios.run(main, settings: ["--port", "8090"], scenario) }
+
+fn with_fast_server(scenario: fn()) {
+  scenarios.run(main, settings: ["--port", "8090", "--speed", "10000"], scenario)
+}
 
 // Sends a request on the named connection, which stays open. Returns the reply, which is empty if
 // there wasn't one.
@@ -17,9 +23,46 @@ fn send(connection: Str, request: Str) -> Text {
   write_bytes(connection, "{request}\n", 50s).bytes().utf8_lossy().trim_end()
 }
 
+// Sends some text, which may be empty, and returns whatever is answered without delay.
+fn poll(connection: Str, text: Str = "") -> Text {
+  write_bytes_until(connection, text, 10ms, _ => false).bytes().utf8_lossy().trim_end()
+}
+
 fn expect_accepted(requests: [Str]) {
   for request in requests { expect send("a", request).starts_with("OK") }
 }
+
+// Takes a delivery through a pit into a bin. `load` is its crop, weight, moisture and damage.
+fn store(bin: Int, ticket: Str, load: Str, pit: Int = 1) {
+  expect_accepted(["RECEIVE {ticket} {pit} {load}", "AIM {bin}", "WAIT spout", "LIFT {pit} {bin}"])
+  expect write_bytes("a", "WAIT lift\n", 1h).bytes() == "OK\n"
+}
+
+// Leaves 300 kg of dry corn in bin 1, and 300 kg of wet corn in bin 2.
+fn stock_bins() {
+  expect_accepted(["BUILD 1 9000", "BUILD 2 9000"])
+  store(1, "dry", "corn 300 12 0")
+  store(2, "wet", "corn 300 20 0")
+}
+
+// What `SHIPMENT t` gives, once `SHIP t corn 400 14` has been loaded from those bins.
+const blended_truck = """
+  OK 4
+  order crop=corn kg=400 moisture=14.00
+  loaded crop=corn kg=400 moisture=14.00 damage=0.00
+  from delivery=dry crop=corn kg=300 moisture=12.00 damage=0.00
+  from delivery=wet crop=corn kg=100 moisture=20.00 damage=0.00
+  """
+
+// Leaves wet corn under dry corn in bin 1, and the spout over bin 2, which is empty.
+fn cover_gate(wet_kg: Int = 6_000, dry_kg: Int = 9_000) {
+  expect_accepted(["BUILD 1 50000", "BUILD 2 50000"])
+  store(1, "a", "corn {wet_kg} 18 4")
+  store(1, "b", "corn {dry_kg} 13 1", pit: 2)
+  expect_accepted(["AIM 2", "WAIT spout"])
+}
+
+// ## Connections, the spout and the lift
 
 test "a bin is built once, and survives a power failure" {
   with_server(() => {
@@ -138,29 +181,7 @@ test "whatever fails, the grain that's riding up the lift reaches its bin once" 
   })
 }
 
-// Leaves 300 kg of dry corn in bin 1, and 300 kg of wet corn in bin 2.
-fn stock_bins() {
-  for (bin, name, moisture) in [(1, "dry", 12), (2, "wet", 20)] {
-    for request in [
-      "BUILD {bin} 9000",
-      "RECEIVE {name} 1 corn 300 {moisture} 0",
-      "AIM {bin}",
-      "WAIT spout",
-      "LIFT 1 {bin}",
-      "WAIT lift",
-    ] {
-      expect send("stocker", request).starts_with("OK")
-    }
-  }
-}
-
-const blended_truck = """
-  OK 4
-  order crop=corn kg=400 moisture=14.00
-  loaded crop=corn kg=400 moisture=14.00 damage=0.00
-  from delivery=dry crop=corn kg=300 moisture=12.00 damage=0.00
-  from delivery=wet crop=corn kg=100 moisture=20.00 damage=0.00
-  """
+// ## Shipping
 
 test "QUOTE and SHIP keep to the named bins, and a quote reserves nothing" {
   with_server(() => {
@@ -178,9 +199,9 @@ test "QUOTE and SHIP keep to the named bins, and a quote reserves nothing" {
 
 test "a shipment may have a delivery's ticket, and a tiny one may be much drier than was asked" {
   with_server(() => {
-    expect_accepted(["BUILD 1 50000", "RECEIVE a 1 corn 100 10 1", "LIFT 1 1", "WAIT lift"])
-    expect_accepted(["BUILD 2 50000", "AIM 2", "WAIT spout"])
-    expect_accepted(["RECEIVE b 1 corn 100 18 1", "LIFT 1 2", "WAIT lift"])
+    expect_accepted(["BUILD 1 50000", "BUILD 2 50000"])
+    store(1, "a", "corn 100 10 1")
+    store(2, "b", "corn 100 18 1")
     expect send("a", "SHIP a corn 2 17.9").lines()[1]
       == "blend crop=corn kg=2 moisture=14.00 damage=1.00"
     expect send("a", "WAIT truck") == "OK"
@@ -191,13 +212,9 @@ test "a shipment may have a delivery's ticket, and a tiny one may be much drier 
 
 test "a truck leaves though its damage is above its moisture" {
   with_server(() => {
-    expect_accepted([
-      "BUILD 1 500000",
-      "RECEIVE a 1 corn 1000 12 20",
-      "LIFT 1 1",
-      "WAIT lift",
-      "SHIP t corn 300 14",
-    ])
+    expect_accepted(["BUILD 1 500000"])
+    store(1, "a", "corn 1000 12 20")
+    expect_accepted(["SHIP t corn 300 14"])
     expect send("a", "WAIT truck") == "OK"
     expect send("a", "SHIPMENT t") == """
       OK 3
@@ -258,6 +275,8 @@ test "the gates pause while the disk is full, and then carry on" {
   })
 }
 
+// ## Plants that no request could lead to
+
 // Saves what a faulty earlier version might have left.
 fn save_unsound_plant(failing: plant.Check) {
   with saved_state.Store = database.open_in("data") {
@@ -292,24 +311,6 @@ test "a failed check pauses the machinery, and the server goes on answering" {
 }
 
 // ## Moves
-
-// Leaves wet corn under dry corn in bin 1, and the spout over bin 2, which is empty.
-fn cover_gate(wet_kg: Int = 6_000, dry_kg: Int = 9_000) {
-  for request in [
-    "BUILD 1 50000",
-    "BUILD 2 50000",
-    "RECEIVE a 1 corn {wet_kg} 18 4",
-    "RECEIVE b 2 corn {dry_kg} 13 1",
-    "LIFT 1 1",
-    "WAIT lift",
-    "LIFT 2 1",
-    "WAIT lift",
-    "AIM 2",
-    "WAIT spout",
-  ] {
-    expect write_bytes("stocker", "{request}\n", 5m).bytes().starts_with("OK")
-  }
-}
 
 test "once the wet grain has been moved off a gate, the same order is shipped" {
   with_fast_server(() => {
@@ -392,14 +393,9 @@ test "when one caller moves the grain that another is ordering, only one gets it
 // Leaves a under b in bin 1, and c in bin 2, with the spout over it.
 fn stock_dry_corn() {
   expect_accepted(["BUILD 1 50000", "BUILD 2 50000"])
-  for (bin, load) in [
-    (1, "a 1 corn 6000 12 1"),
-    (1, "b 1 corn 9000 13 2"),
-    (2, "c 1 corn 15000 13 3"),
-  ] {
-    expect_accepted(["RECEIVE {load}", "AIM {bin}", "WAIT spout", "LIFT 1 {bin}"])
-    expect write_bytes("a", "WAIT lift\n", 10m).bytes() == "OK\n"
-  }
+  store(1, "a", "corn 6000 12 1")
+  store(1, "b", "corn 9000 13 2")
+  store(2, "c", "corn 15000 13 3")
 }
 
 fn wait_until_loaded(kg: Int) {
@@ -486,10 +482,6 @@ test "when two callers send a truck off as a third orders the next, both are tol
 
 // ## The store's checks let fair work through
 
-fn with_fast_server(scenario: fn()) {
-  scenarios.run(main, settings: ["--port", "8090", "--speed", "10000"], scenario)
-}
-
 type DrawnBin = Int where 1 <= it <= 3
 data DrawnLoad { bin: DrawnBin, kg: Kg, moisture: Percent, damage: Percent }
 type DrawnLoads = List<DrawnLoad> where 1 <= it.size <= 4
@@ -499,13 +491,7 @@ fn expect_lifted_and_shipped(loads: DrawnLoads) {
   with_fast_server(() => {
     for bin in 1..=3 { expect_accepted(["BUILD {bin} 1000000000"]) }
     for at, load in loads {
-      expect_accepted([
-        "RECEIVE d{at} {at + 1} corn {load.kg} {load.moisture} {load.damage}",
-        "AIM {load.bin}",
-        "WAIT spout",
-        "LIFT {at + 1} {load.bin}",
-        "WAIT lift",
-      ])
+      store(load.bin, "d{at}", "corn {load.kg} {load.moisture} {load.damage}", pit: at + 1)
     }
 
     kg = min(loads.sum(load => load.kg), 100_000)
@@ -542,11 +528,6 @@ test "a thousand layers with the longest names are lifted and moved, and leave o
 }
 
 // ## Waiting for a job
-
-// Sends some text, which may be empty, and returns whatever is answered without delay.
-fn poll(connection: Str, text: Str = "") -> Text {
-  write_bytes_until(connection, text, 10ms, _ => false).bytes().utf8_lossy().trim_end()
-}
 
 // Has the request reach the disk together with the machinery's next second, whose own sync is slow,
 // so that nobody can see the plant between the two. SHIP is planned on what's already on disk, so
@@ -608,8 +589,8 @@ test "WAIT lift is answered when its move has landed, though the same move has b
 
 test "WAIT truck is answered when its truck is loaded, though another is in the bay" {
   with_server(() => {
-    expect_accepted(["BUILD 1 900000", "RECEIVE a 1 corn 100000 14 1", "LIFT 1 1"])
-    expect write_bytes("a", "WAIT lift\n", 1h).bytes() == "OK\n"
+    expect_accepted(["BUILD 1 900000"])
+    store(1, "a", "corn 100000 14 1")
     expect send("a", "SHIP first corn 1000 14\nWAIT truck").lines().size == 3
     wait(9s)
     expect send("b", "SHIP second corn 90000 14").starts_with("ERR bay_in_use") and poll("a") == ""
@@ -645,10 +626,7 @@ test "every WAIT is answered just when its own job ends, however soon the next o
 ) {
   with_server(() => {
     for bin in 1..=17 { expect_accepted(["BUILD {bin} 9000"]) }
-    if machine is :truck {
-      expect_accepted(["RECEIVE stock 1 corn 1600 14 0", "LIFT 1 1", "WAIT lift"])
-    }
-
+    if machine is :truck { store(1, "stock", "corn 1600 14 0") }
     for at, job in jobs {
       expect_accepted(["RECEIVE d{at} {at + 1} corn {50 * job.size + 1} 14 0"])
     }
