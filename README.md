@@ -189,6 +189,6 @@ The first three rules of the whole plant are also checked on what each change ed
 
 Beside the proofs, blends are compared with a plain search, and gates are run to the end, on as many as 24 bins, with 1 kg beside 99,999 kg and moistures 0.01 apart. A model follows every kilogram through random days at the plant.
 
-`slow/largest.py tmp/main` fills every bin with 1,000 thin layers and ships 100 tonnes. Finding that blend takes about 9 seconds, during which other callers are served. An ordinary blend takes a few milliseconds, even behind a crowd of those. The script also loads 24,000 layers onto one truck, sends a wet truck off with 23,000 still to come, and moves 10,000 tonnes in 1,000 layers. The whole plant waits while a `FINISH` is worked out, which usually takes a few milliseconds, and about a second at worst.
+`PROGRAM=tmp/main slow/largest.py` fills every bin with 1,000 thin layers and ships 100 tonnes. Finding that blend takes about 9 seconds, during which other callers are served. An ordinary blend takes a few milliseconds, even behind a crowd of those. The script also loads 24,000 layers onto one truck, sends a wet truck off with 23,000 still to come, and moves 10,000 tonnes in 1,000 layers. The whole plant waits while a `FINISH` is worked out, which usually takes a few milliseconds, and about a second at worst.
 
 With `PROGRAM=tmp/main`, `slow/turns.py` sends orders behind the slowest blends, and `slow/start_memory.py` starts the largest plants with little memory.

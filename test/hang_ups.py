@@ -17,13 +17,8 @@ def stock_bins():
     """A deep layer beside 1,000 thin ones makes the largest blend take most of a second."""
     with server("stocked", 10000) as port:
         caller = Caller(port, 30)
-        for outlet, kg, count in [(2, 1, 1000), (1, 100000, 1)]:
-            for request in [f"BUILD {outlet} 1000000", f"AIM {outlet}", "WAIT spout"]:
-                caller.ask(request)
-            for layer in range(count):
-                caller.ask(f"RECEIVE d{outlet}-{layer} 1 corn {kg} {14 + layer % 3} 0")
-                caller.ask(f"LIFT 1 {outlet}")
-                caller.ask("WAIT lift")
+        caller.build_bins([[], [(1, 14 + layer % 3) for layer in range(1000)]])
+        caller.store(1, [(100000, 14)])  # This comes last, to leave the spout over bin 1.
 
 
 @contextlib.contextmanager
@@ -45,7 +40,7 @@ def expect_ordinary_service(port):
     for request in ["STATUS", "RECEIVE late 4 corn 100 14 0", "STOP", "WAIT spout"]:
         caller.ask(request)
     for request in ["QUOTE corn 100 14", "SHIP small corn 100 14"]:
-        assert caller.ask(request)[1] == "blend crop=corn kg=100 moisture=14.00 damage=0.00"
+        assert caller.ask(request)[1] == "blend crop=corn kg=100 moisture=14.00 damage=1.00"
     assert caller.ask("WAIT truck") == ["OK"]
 
 
@@ -67,7 +62,7 @@ def test_slow_blends_that_arrive_together_are_all_found():
         for caller in callers:
             caller.send("QUOTE corn 100000 14")
         for caller in callers:
-            assert caller.receive()[1] == "blend crop=corn kg=100000 moisture=14.00 damage=0.00"
+            assert caller.receive()[1] == "blend crop=corn kg=100000 moisture=14.00 damage=1.00"
 
 
 def start_long_jobs(caller, elevator):
