@@ -136,7 +136,7 @@ A refused request changes nothing. `ERR overloaded` closes the connection, and t
 
 The numbers are those of the rules in NOTES.md.
 
-**The whole plant.** These are true of a new plant, and every change that the server can make keeps them true (src/soundness.stet).
+**The whole plant.** These are true of a new plant, and every change that the server can make keeps them true (src/proofs/soundness.stet).
 
 - Each delivery's kilograms in the pits, the lift, the bins and the trucks add up to what was received, with the same crop, moisture and damage. There's no other grain (3).
 - The cargo on record for each truck that has left has the ordered crop, and is no wetter than its limit. It has the ordered weight, or else the one that its own `FINISH` gave, which is never more (5).

@@ -4,7 +4,7 @@ import server/store
 import ./bins { Bin }
 import ./grain { Grain, Layer, kg_of }
 import ./plant { Plant }
-import ./soundness { are_in_one_change, books_balance, kg_held, kg_if, kg_received }
+import ./proofs/soundness { are_in_one_change, books_balance, kg_held, kg_if, kg_received }
 
 // What's in the pits, the lift, the bins and the trucks adds up to each delivery that was received.
 pub fn conserves_grain(before: Plant, after: Plant) -> Bool {

@@ -1,7 +1,7 @@
 // One storage bin. Grain lands on the top and leaves from the bottom, and its layers don't mix.
 import server/store
 import ./grain { Crop, Grain, Kg, Layer, is_bottom_of, is_taken, kg_in, kg_of, weight }
-import ./moves { kilograms, kilograms_in }
+import ./proofs/grain_order { kilograms, kilograms_in }
 
 pub const outlet_count = 24  // The spout's outlets, each of which can have a bin below it.
 pub const max_capacity = 1_000_000_000

@@ -7,7 +7,7 @@ part proofs/blend
 
 import ./bins { BinId, max_capacity }
 import ./grain { Crop, Kg, Layer, Percent, bottom, kg_in, max_truckload, water, water_in, weight }
-import ./loads { fits, has_load, is_load, makes_up, water_below, water_from, water_of }
+import ./proofs/recipes { fits, has_load, is_load, makes_up, water_below, water_from, water_of }
 import ./refusal { Refusal }
 
 // `moisture` is both what to aim for and the limit.
@@ -161,7 +161,7 @@ fn draws_for(stock: [Draw], load: [Int]) -> List<Draw> {
 
     if kg > 0 {
       layers = bottom(stock[i].layers, kg)
-      proof loads.water_of_bottom(layers, stock[i].layers, kg)
+      proof recipes.water_of_bottom(layers, stock[i].layers, kg)
       draws.push(Draw { bin: stock[i].bin, layers })
     }
   }
@@ -272,8 +272,8 @@ fn add_bin(earlier: [Int], layers: [Layer], kg: Kg, extreme: Extreme) -> List<In
       extreme.cost_below(layers, share) == cost_below + (share - kg_below) * price
     } by {
       prove kg_below + layer.kg <= kg_in(reachable)
-      loads.water_within(reachable, at, share - kg_below)
-      loads.water_of_bottom(reachable, layers, share)
+      recipes.water_within(reachable, at, share - kg_below)
+      recipes.water_of_bottom(reachable, layers, share)
       cases extreme
     }
 
@@ -396,8 +396,8 @@ fn find_share(earlier: [Int], layers: [Layer], kg: Int, total: Int, extreme: Ext
       invariant share == kg_in(layers[..at]) + taken and cost == extreme.cost_below(layers, share)
 
       if earlier.get(kg - share) == total - cost { return share }
-      proof loads.water_within(layers, at, taken)
-      proof loads.water_within(layers, at, taken + 1)
+      proof recipes.water_within(layers, at, taken)
+      proof recipes.water_within(layers, at, taken + 1)
       share += 1
       cost += extreme.cost_per_kg(layer)
     }
@@ -425,23 +425,23 @@ fn move_toward(stock: [Draw], take load: List<Int>, goal: [Int], spare_water: In
     invariant gained == water_of(stock, load) - water_of(stock, old load) and gained <= spare_water
     invariant 0 <= from <= load.size and every i in 0..from { load[i] <= goal[i] }
     invariant 0 <= to <= load.size and every i in 0..to { load[i] >= goal[i] }
-    decreases loads.surplus(load, goal)
+    decreases recipes.surplus(load, goal)
 
     prove load != goal
-    proof loads.water_is_bounded(stock, old load, stock.size)
-    proof loads.water_is_bounded(stock, load, stock.size)
-    proof loads.water_is_bounded(stock, goal, stock.size)
+    proof recipes.water_is_bounded(stock, old load, stock.size)
+    proof recipes.water_is_bounded(stock, load, stock.size)
+    proof recipes.water_is_bounded(stock, goal, stock.size)
     prove -1_000_000_000 <= gained <= 1_000_000_000
-    proof loads.some_share_is_larger(load, goal)
-    proof loads.some_share_is_larger(goal, load)
+    proof recipes.some_share_is_larger(load, goal)
+    proof recipes.some_share_is_larger(goal, load)
     from = next_larger_share(load, goal, from)
     to = next_larger_share(goal, load, to)
 
     gained += water_at(stock[to].layers, load[to]) - water_at(stock[from].layers, load[from] - 1)
     if gained > spare_water { return load }
-    proof loads.changing_one_share(stock, load, goal, from, load[from] - 1)
+    proof recipes.changing_one_share(stock, load, goal, from, load[from] - 1)
     load[from] -= 1
-    proof loads.changing_one_share(stock, load, goal, to, load[to] + 1)
+    proof recipes.changing_one_share(stock, load, goal, to, load[to] + 1)
     load[to] += 1
   }
 }
@@ -472,8 +472,8 @@ fn water_at(layers: [Layer], kg_below: Int) -> Int {
     invariant top == kg_in(layers[..at]) and top <= kg_below
 
     if kg_below < top + layer.kg {
-      proof loads.water_within(layers, at, kg_below - top)
-      proof loads.water_within(layers, at, kg_below - top + 1)
+      proof recipes.water_within(layers, at, kg_below - top)
+      proof recipes.water_within(layers, at, kg_below - top + 1)
       return layer.grain.moisture.units
     }
 

@@ -3,7 +3,7 @@
 import server/store
 import ./bins { BinId, Capacity, outlet_count }
 import ./grain { Grain, Layer }
-import ./moves { kilograms, kilograms_in }
+import ./proofs/grain_order { kilograms, kilograms_in }
 import ./refusal { Refusal }
 
 const pit_count = 4

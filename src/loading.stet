@@ -3,7 +3,7 @@ import server/store
 import ./bins { BinId }
 import ./blend { Draw, Order, kg_drawn, layers_from }
 import ./grain { Kg, Layer, Ticket, is_bottom_of, is_taken }
-import ./loads
+import ./proofs/recipes
 import ./metering { kg_at_gate }
 import ./top_up
 
@@ -206,18 +206,18 @@ pub fn Loading.cut_short(self) -> Loading? {
 pub spec fn Loading.needs_at_least(self, kg: Int) -> Bool {
   every load: List<Int> {
     total = @loaded_kg + load.sum()
-    if loads.fits(@draws, load) and total < kg and top_up.is_searched(@draws, load) {
-      @loaded_water + loads.water_of(@draws, load) > total * @order.moisture.units
+    if recipes.fits(@draws, load) and total < kg and top_up.is_searched(@draws, load) {
+      @loaded_water + recipes.water_of(@draws, load) > total * @order.moisture.units
     }
   }
 }
 
 // A draw that's cut to nothing keeps its place, since the shares go by position.
 fn cut_draws(draws: [Draw], load: [Int]) -> List<Draw> {
-  proved require loads.fits(draws, load) and kg_drawn(draws) <= grain.max_truckload
+  proved require recipes.fits(draws, load) and kg_drawn(draws) <= grain.max_truckload
   claim never panics
   claim kg_drawn(result) == load.sum() <= kg_drawn(draws)
-  claim blend.water_drawn(result) == loads.water_of(draws, load)
+  claim blend.water_drawn(result) == recipes.water_of(draws, load)
   claim result.size == draws.size and every gate, draw in result {
     draw.bin == draws[gate].bin
       and is_bottom_of(draw.layers, draws[gate].layers)
@@ -227,10 +227,10 @@ fn cut_draws(draws: [Draw], load: [Int]) -> List<Draw> {
   var cut = List<Draw>()
   for gate, draw in draws {
     invariant kg_drawn(cut) == load[..gate].sum() <= kg_drawn(draws[..gate])
-    invariant blend.water_drawn(cut) == loads.water_from(draws, load, 0, gate)
+    invariant blend.water_drawn(cut) == recipes.water_from(draws, load, 0, gate)
 
     layers = grain.bottom(draw.layers, load[gate])
-    proof loads.water_of_bottom(layers, draw.layers, load[gate])
+    proof recipes.water_of_bottom(layers, draw.layers, load[gate])
     cut.push(Draw { bin: draw.bin, layers })
   }
 

@@ -8,9 +8,9 @@ import ./blend { Draw, Order, layers_from }
 import ./elevator { Elevator, PitId }
 import ./grain { Kg, Layer, Ticket, is_bottom_of, is_taken, kg_in }
 import ./loading { Loading, Portion }
-import ./moves { kg_that_fits, kilograms, kilograms_in }
+import ./proofs/grain_order { kg_that_fits, kilograms, kilograms_in }
 import ./refusal { Refusal }
-import ./soundness {
+import ./proofs/soundness {
   are_at_gates, are_in_one_change, bin_takes_lift, books_balance, cargo_was_ordered, has_gained,
   is_sound, kg_to_load, layers_in, loads_only_bay, log_is_numbered,
 }
@@ -175,7 +175,7 @@ fn Plant.draw(edit self, id: BinId, wanted: Layer) {
   edit bin = @bin_to_edit(id)
   if not bin.can_give(wanted) { jam("a bin gives the layers that its job expects") }
   _ = bin.draw(wanted.kg)
-  proof moves.taking_keeps_order(wanted, layers_in(old @bins, id), layers_in(@bins, id))
+  proof grain_order.taking_keeps_order(wanted, layers_in(old @bins, id), layers_in(@bins, id))
 }
 
 pub fn Plant.build_bin(edit self, id: BinId, capacity: Capacity) {
@@ -305,7 +305,7 @@ pub fn Plant.stop_lift(edit self) {
 fn Plant.run_elevator(edit self) {
   claim if is_sound(old self) { succeeds }
   claim if is_sound(old self) { is_sound(self) }
-  claim if succeeds { moves.carries_in_order(old self, self) }
+  claim if succeeds { grain_order.carries_in_order(old self, self) }
 
   proof soundness.top_layer_has_room(self)
   proof soundness.top_layer_takes_bucket(self)
@@ -345,7 +345,7 @@ fn Plant.run_elevator(edit self) {
   }
 
   prove if old @elevator.motion is :moving(move) {
-    moves.has_carried(
+    grain_order.has_carried(
       old self,
       self,
       move.from,

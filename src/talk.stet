@@ -10,7 +10,7 @@ import ./bins { BinId }
 import ./blend { Draw, Order, TooWet }
 import ./commands
 import ./grain { Ticket }
-import ./loads
+import ./proofs/recipes
 import ./memory
 import ./plant { Job, Machine, database }
 import ./protocol
@@ -138,7 +138,7 @@ fn search(stock: [Draw], order: Order) -> List<Draw> {
 
   // The search is given all of the stock, so a refusal means that no load would do.
   claim if fails Refusal(_) { blend.kg_drawn(stock) < order.kg }
-  claim if fails TooWet(_) { not loads.has_load(stock, order.kg, order.moisture.units) }
+  claim if fails TooWet(_) { not recipes.has_load(stock, order.kg, order.moisture.units) }
 
   cores.compute(() => blend.plan(stock, order)) else fail listener.EndReason.aborted
 }

@@ -6,7 +6,7 @@ part proofs/top_up
 
 import ./blend { Draw, kg_drawn, lightest_top_up, water_drawn }
 import ./grain { Layer, Percent, kg_in, max_truckload, weight }
-import ./loads { fits, is_load, makes_up, water_below, water_from, water_of }
+import ./proofs/recipes { fits, is_load, makes_up, water_below, water_from, water_of }
 
 const max_exact_work = 100_000_000  // Kilograms times layers, which takes about a second.
 const kg_per_step = 20
@@ -150,8 +150,8 @@ fn water_by_step(layers: [Layer]) -> List<Int> {
     for taken in 0..layer.kg {
       invariant kg == kg_in(layers[..at]) + taken and water == water_below(layers, kg)
 
-      proof loads.water_within(layers, at, taken)
-      proof loads.water_within(layers, at, taken + 1)
+      proof recipes.water_within(layers, at, taken)
+      proof recipes.water_within(layers, at, taken + 1)
       kg += 1
       water += layer.grain.moisture.units
       if kg % kg_per_step == 0 { waters.push(water) }

@@ -7,7 +7,7 @@ proof fn whole_load_has_all_water(rest: [Draw], load: [Int], n: Int) {
 
   if n > 0 {
     whole_load_has_all_water(rest, load, n - 1)
-    loads.water_of_bottom(rest[n - 1].layers, rest[n - 1].layers, load[n - 1])
+    recipes.water_of_bottom(rest[n - 1].layers, rest[n - 1].layers, load[n - 1])
   }
 }
 
@@ -78,8 +78,8 @@ proof fn last_bin_adds_its_water(stock: [Draw], load: [Int], n: Int) {
 
   sum_same(
     range_list(0, n),
-    i => loads.water_from_bin(stock, load, i),
-    i => loads.water_from_bin(stock[..n], load[..n], i),
+    i => recipes.water_from_bin(stock, load, i),
+    i => recipes.water_from_bin(stock[..n], load[..n], i),
   )
 }
 

@@ -1,7 +1,7 @@
 // For proofs: every way of drawing from some bins. A load is a list of how many kilograms to take
 // from the bottom of each of a stock's bins.
-import ./blend { Draw }
-import ./grain { Layer, is_bottom_of, kg_in, water_in }
+import ../blend { Draw }
+import ../grain { Layer, is_bottom_of, kg_in, water_in }
 
 // Some way of drawing `kg` has an average moisture of at most `limit`, in hundredths of a percent.
 pub spec fn has_load(stock: [Draw], kg: Int, limit: Int) -> Bool {

@@ -1,12 +1,12 @@
 // For proofs: how the parts of the plant agree with each other. A new plant is sound, and
 // `Plant.rules` has every change prove that it stays so. None of this runs.
 import server/store
-import ./bins { Bin, BinId }
-import ./blend { Draw, Order, layers_from }
-import ./elevator { Elevator, Move }
-import ./grain { Grain, Layer, Ticket, is_bottom_of, is_taken, kg_in, kg_of, max_truckload }
-import ./loading { Portion, are_passed }
-import ./plant { CargoIndexes, CargoKey, Job, Machine, Plant }
+import ../bins { Bin, BinId }
+import ../blend { Draw, Order, layers_from }
+import ../elevator { Elevator, Move }
+import ../grain { Grain, Layer, Ticket, is_bottom_of, is_taken, kg_in, kg_of, max_truckload }
+import ../loading { Portion, are_passed }
+import ../plant { CargoIndexes, CargoKey, Job, Machine, Plant }
 
 pub type Cargo = store.Table<CargoKey, Layer, store.InMemory, CargoIndexes>
 

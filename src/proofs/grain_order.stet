@@ -1,8 +1,8 @@
 // For proofs: what a move does to the order of the grain. Layers are cut up by the buckets and
 // joined again as they land, so stacks are compared a kilogram at a time.
-import ./bins { Bin, BinId }
-import ./grain { Grain, Layer, is_taken, kg_in }
-import ./plant { Plant }
+import ../bins { Bin, BinId }
+import ../grain { Grain, Layer, is_taken, kg_in }
+import ../plant { Plant }
 import ./soundness { layers_in }
 
 // How much of one bin another has room for, up to the end of the layer that would be its 1,000th.
