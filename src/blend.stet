@@ -1,13 +1,14 @@
-// Decides how much to draw from each bin.
+// Decides how much to draw from each bin. A recipe says that, as a list of how many kilograms to
+// take from the bottom of each of the stock's bins.
 //
 // A layer can be reached only by drawing all that's below it, so taking the driest grain in sight
 // can miss a blend that works. The search here is exact instead. It finds the driest and the
-// wettest loads that the bins could give, and then a load between them at the ordered moisture.
+// wettest recipes that the bins could give, and then a recipe between them at the ordered moisture.
 part proofs/blend
 
 import ./bins { BinId, max_capacity }
 import ./grain { Crop, Kg, Layer, Percent, bottom, kg_in, max_truckload, water, water_in, weight }
-import ./proofs/recipes { fits, has_load, is_load, makes_up, water_below, water_from, water_of }
+import ./proofs/recipes { fits, has_recipe, is_recipe, makes_up, water_below, water_from, water_of }
 import ./refusal { Refusal }
 
 // `moisture` is both what to aim for and the limit.
@@ -58,20 +59,20 @@ pub fn plan(stock: [Draw], order: Order) -> List<Draw> {
   claim terminates
   claim (fails Refusal) == (kg_drawn(stock) < order.kg)
 
-  // It's refused as too wet only if every load is over the limit, and it names the least limit that
-  // some load would meet.
+  // It's refused as too wet only if every recipe is over the limit, and it names the least limit
+  // that some recipe would meet.
   claim if fails TooWet(refusal) {
     refusal.driest > order.moisture
-      and has_load(stock, order.kg, refusal.driest.units)
-      and not has_load(stock, order.kg, refusal.driest.units - 1)
+      and has_recipe(stock, order.kg, refusal.driest.units)
+      and not has_recipe(stock, order.kg, refusal.driest.units - 1)
   }
 
-  claim if has_load(stock, order.kg, order.moisture.units) { succeeds }
+  claim if has_recipe(stock, order.kg, order.moisture.units) { succeeds }
 
-  // It's within a kilogram of water of the limit, unless no load is wetter.
+  // It's within a kilogram of water of the limit, unless no recipe is wetter.
   claim if succeeds and water_drawn(result) <= order.kg * order.moisture.units - 10_000 {
-    every load: List<Int> {
-      if is_load(stock, load, order.kg) { water_of(stock, load) <= water_drawn(result) }
+    every recipe: List<Int> {
+      if is_recipe(stock, recipe, order.kg) { water_of(stock, recipe) <= water_drawn(result) }
     }
   }
 
@@ -82,14 +83,14 @@ pub fn plan(stock: [Draw], order: Order) -> List<Draw> {
   prove kg_drawn(stock) <= bins.outlet_count * max_capacity
   if stock.sum(draw => weight(draw.layers)) < order.kg { fail Refusal.short }
 
-  driest = extreme_load(stock, order.kg, :driest)
+  driest = extreme_recipe(stock, order.kg, :driest)
   driest_layers = all_layers(draws_for(stock, driest))
   prove kg_in(driest_layers) == order.kg
   if water(driest_layers) > order.max_water() {
     fail TooWet { driest: grain.moisture(driest_layers) }
   }
 
-  wettest = extreme_load(stock, order.kg, :wettest)
+  wettest = extreme_recipe(stock, order.kg, :wettest)
   wettest_draws = draws_for(stock, wettest)
   if water(all_layers(wettest_draws)) <= order.max_water() { return wettest_draws }
 
@@ -143,20 +144,19 @@ pub spec fn are_drawn_from(draws: [Draw], stock: [Draw]) -> Bool {
   }
 }
 
-// Here and below, a load is a list of how many kilograms to take from each of the stock's bins.
-fn draws_for(stock: [Draw], load: [Int]) -> List<Draw> {
-  proved require fits(stock, load) and load.sum() <= max_truckload
+fn draws_for(stock: [Draw], recipe: [Int]) -> List<Draw> {
+  proved require fits(stock, recipe) and recipe.sum() <= max_truckload
   claim never panics
-  claim kg_drawn(result) == load.sum() and water_drawn(result) == water_of(stock, load)
+  claim kg_drawn(result) == recipe.sum() and water_drawn(result) == water_of(stock, recipe)
   claim are_drawn_from(result, stock)
   claim every crop: Crop {
     if is_stock_of(stock, crop) { is_stock_of(result, crop) }
   }
 
   var draws = List<Draw>()
-  for i, kg in load {
-    invariant kg_drawn(draws) == load[..i].sum()
-      and water_drawn(draws) == water_from(stock, load, 0, i)
+  for i, kg in recipe {
+    invariant kg_drawn(draws) == recipe[..i].sum()
+      and water_drawn(draws) == water_from(stock, recipe, 0, i)
     invariant are_drawn_from(draws, stock[..i])
 
     if kg > 0 {
@@ -169,9 +169,9 @@ fn draws_for(stock: [Draw], load: [Int]) -> List<Draw> {
   draws
 }
 
-// ## The driest and wettest loads
+// ## The driest and wettest recipes
 
-// The search finds the cheapest load, so the wettest is found by giving water a negative cost.
+// The search finds the cheapest recipe, so the wettest is found by giving water a negative cost.
 table Extreme | cost_of_water: Int {
   driest      | 1
   wettest     | -1
@@ -180,18 +180,18 @@ table Extreme | cost_of_water: Int {
 fn Extreme.cost_per_kg(self, layer: Layer) -> Int { @cost_of_water * layer.grain.moisture.units }
 
 // The time that this takes is proportional to `kg` times the number of layers.
-fn extreme_load(stock: [Draw], kg: Kg, extreme: Extreme) -> List<Int> {
+fn extreme_recipe(stock: [Draw], kg: Kg, extreme: Extreme) -> List<Int> {
   proved require kg <= kg_drawn(stock)
     and every draw in stock { kg_in(draw.layers) <= max_capacity }
   claim never panics
-  claim is_load(stock, result, kg)
+  claim is_recipe(stock, result, kg)
   claim every other: List<Int> {
-    if is_load(stock, other, kg) {
+    if is_recipe(stock, other, kg) {
       extreme.cost_of(water_of(stock, result)) <= extreme.cost_of(water_of(stock, other))
     }
   }
 
-  cheapest_load(least_costs(stock, kg, extreme), stock, kg, extreme)
+  cheapest_recipe(least_costs(stock, kg, extreme), stock, kg, extreme)
 }
 
 // result[n][k] is the least that k kilograms from the first n bins can cost, for k up to `max_kg`.
@@ -199,13 +199,13 @@ fn least_costs(stock: [Draw], max_kg: Kg, extreme: Extreme) -> List<List<Int>> {
   proved require every draw in stock { kg_in(draw.layers) <= max_capacity }
   claim never panics
   claim is_full_table(result, stock, max_kg, extreme)
-  claim every load: List<Int> {
-    if fits(stock, load) and load.sum() <= max_kg {
-      result[stock.size].get(load.sum()) is some(least)
-        and least <= extreme.cost_of(water_of(stock, load))
+  claim every recipe: List<Int> {
+    if fits(stock, recipe) and recipe.sum() <= max_kg {
+      result[stock.size].get(recipe.sum()) is some(least)
+        and least <= extreme.cost_of(water_of(stock, recipe))
     }
   } by {
-    no_load_is_cheaper(result, stock, max_kg, extreme, load, stock.size)
+    no_recipe_is_cheaper(result, stock, max_kg, extreme, recipe, stock.size)
   }
 
   var cheapest: List<List<Int>> = [[0]]
@@ -219,30 +219,30 @@ fn least_costs(stock: [Draw], max_kg: Kg, extreme: Extreme) -> List<List<Int>> {
   cheapest
 }
 
-// Works back through the table of least costs, to the load that has the cost it gives for `kg`.
-fn cheapest_load(cheapest: [List<Int>], stock: [Draw], kg: Int, extreme: Extreme) -> List<Int> {
+// Works back through the table of least costs, to the recipe that has the cost it gives for `kg`.
+fn cheapest_recipe(cheapest: [List<Int>], stock: [Draw], kg: Int, extreme: Extreme) -> List<Int> {
   proved require cheapest.size == stock.size + 1 and 0 <= kg < cheapest[stock.size].size
   proved require is_full_table(cheapest, stock, cheapest[stock.size].size - 1, extreme)
   proved require every draw in stock { kg_in(draw.layers) <= max_capacity }
   claim never panics
-  claim is_load(stock, result, kg)
+  claim is_recipe(stock, result, kg)
   claim extreme.cost_of(water_of(stock, result)) == cheapest[stock.size][kg]
 
-  var load = List.filled(stock.size, 0), kg_left = kg
+  var recipe = List.filled(stock.size, 0), kg_left = kg
   for n, draw in reverse stock {
-    invariant fits(stock, load)
+    invariant fits(stock, recipe)
       and 0 <= kg_left < cheapest[n].size
-      and kg_left + load[n..].sum() == kg
-    invariant cheapest[n][kg_left] + extreme.cost_of(water_from(stock, load, n, stock.size))
+      and kg_left + recipe[n..].sum() == kg
+    invariant cheapest[n][kg_left] + extreme.cost_of(water_from(stock, recipe, n, stock.size))
       == cheapest[stock.size][kg]
 
-    spec later_water = water_from(stock, load, n + 1, stock.size)
-    load[n] = find_share(cheapest[n], draw.layers, kg_left, cheapest[n + 1][kg_left], extreme)
-    prove water_from(stock, load, n + 1, stock.size) == later_water
-    kg_left -= load[n]
+    spec later_water = water_from(stock, recipe, n + 1, stock.size)
+    recipe[n] = find_share(cheapest[n], draw.layers, kg_left, cheapest[n + 1][kg_left], extreme)
+    prove water_from(stock, recipe, n + 1, stock.size) == later_water
+    kg_left -= recipe[n]
   }
 
-  load
+  recipe
 }
 
 // Given the least cost of each weight from the earlier bins, returns the same with one more bin.
@@ -406,56 +406,58 @@ fn find_share(earlier: [Int], layers: [Layer], kg: Int, total: Int, extreme: Ext
   share
 }
 
-// ## A load in between
+// ## A recipe in between
 
-// Turns `load` into `goal` a kilogram at a time, and stops just before it has gained more than
+// Turns `recipe` into `goal` a kilogram at a time, and stops just before it has gained more than
 // `spare_water`. The goal has to be wetter than that.
-fn move_toward(stock: [Draw], take load: List<Int>, goal: [Int], spare_water: Int) -> List<Int> {
-  proved require fits(stock, load) and is_load(stock, goal, load.sum())
-  proved require 0 <= spare_water < water_of(stock, goal) - water_of(stock, load)
-  proved require load.sum() <= max_truckload
+fn move_toward(stock: [Draw], take recipe: List<Int>, goal: [Int], spare_water: Int) -> List<Int> {
+  proved require fits(stock, recipe) and is_recipe(stock, goal, recipe.sum())
+  proved require 0 <= spare_water < water_of(stock, goal) - water_of(stock, recipe)
+  proved require recipe.sum() <= max_truckload
   claim never panics
   claim terminates
-  claim is_load(stock, result, (old load).sum())
-  claim spare_water - 10_000 < water_of(stock, result) - water_of(stock, old load) <= spare_water
+  claim is_recipe(stock, result, (old recipe).sum())
+  claim spare_water - 10_000 < water_of(stock, result) - water_of(stock, old recipe) <= spare_water
 
   var from = 0, to = 0, gained = 0
   loop {
-    invariant is_load(stock, load, goal.sum())
-    invariant gained == water_of(stock, load) - water_of(stock, old load) and gained <= spare_water
-    invariant 0 <= from <= load.size and every i in 0..from { load[i] <= goal[i] }
-    invariant 0 <= to <= load.size and every i in 0..to { load[i] >= goal[i] }
-    decreases recipes.surplus(load, goal)
+    invariant is_recipe(stock, recipe, goal.sum())
+    invariant gained == water_of(stock, recipe) - water_of(stock, old recipe)
+      and gained <= spare_water
+    invariant 0 <= from <= recipe.size and every i in 0..from { recipe[i] <= goal[i] }
+    invariant 0 <= to <= recipe.size and every i in 0..to { recipe[i] >= goal[i] }
+    decreases recipes.surplus(recipe, goal)
 
-    prove load != goal
-    proof recipes.water_is_bounded(stock, old load, stock.size)
-    proof recipes.water_is_bounded(stock, load, stock.size)
+    prove recipe != goal
+    proof recipes.water_is_bounded(stock, old recipe, stock.size)
+    proof recipes.water_is_bounded(stock, recipe, stock.size)
     proof recipes.water_is_bounded(stock, goal, stock.size)
     prove -1_000_000_000 <= gained <= 1_000_000_000
-    proof recipes.some_share_is_larger(load, goal)
-    proof recipes.some_share_is_larger(goal, load)
-    from = next_larger_share(load, goal, from)
-    to = next_larger_share(goal, load, to)
+    proof recipes.some_share_is_larger(recipe, goal)
+    proof recipes.some_share_is_larger(goal, recipe)
+    from = next_larger_share(recipe, goal, from)
+    to = next_larger_share(goal, recipe, to)
 
-    gained += water_at(stock[to].layers, load[to]) - water_at(stock[from].layers, load[from] - 1)
-    if gained > spare_water { return load }
-    proof recipes.changing_one_share(stock, load, goal, from, load[from] - 1)
-    load[from] -= 1
-    proof recipes.changing_one_share(stock, load, goal, to, load[to] + 1)
-    load[to] += 1
+    gained += water_at(stock[to].layers, recipe[to])
+      - water_at(stock[from].layers, recipe[from] - 1)
+    if gained > spare_water { return recipe }
+    proof recipes.changing_one_share(stock, recipe, goal, from, recipe[from] - 1)
+    recipe[from] -= 1
+    proof recipes.changing_one_share(stock, recipe, goal, to, recipe[to] + 1)
+    recipe[to] += 1
   }
 }
 
-// The first bin that gives more to `load` than to `other`. There's none before `start`.
-fn next_larger_share(load: [Int], other: [Int], start: Int) -> Int {
-  proved require load.size == other.size and any i in 0..load.size { load[i] > other[i] }
-  proved require 0 <= start <= load.size and every i in 0..start { load[i] <= other[i] }
+// The first bin that gives more to `recipe` than to `other`. There's none before `start`.
+fn next_larger_share(recipe: [Int], other: [Int], start: Int) -> Int {
+  proved require recipe.size == other.size and any i in 0..recipe.size { recipe[i] > other[i] }
+  proved require 0 <= start <= recipe.size and every i in 0..start { recipe[i] <= other[i] }
   claim never panics
-  claim 0 <= result < load.size and load[result] > other[result]
-  claim every i in 0..result { load[i] <= other[i] }
+  claim 0 <= result < recipe.size and recipe[result] > other[result]
+  claim every i in 0..result { recipe[i] <= other[i] }
 
   var at = start
-  while load[at] <= other[at] { at += 1 }
+  while recipe[at] <= other[at] { at += 1 }
 
   at
 }
@@ -480,30 +482,30 @@ fn water_at(layers: [Layer], kg_below: Int) -> Int {
     top += layer.kg
   }
 
-  panic("a load takes no more than a bin holds")
+  panic("a recipe takes no more than a bin holds")
 }
 
 // ## Ending a blend early
 
-// Returns the lightest load of up to `max_kg` that brings a truck within its limit, if there is
+// Returns the lightest recipe of up to `max_kg` that brings a truck within its limit, if there is
 // one. The truck has `excess_water` more than the limit allows.
 pub fn lightest_top_up(rest: [Draw], limit: Percent, excess_water: Int, max_kg: Kg) -> List<Int>? {
   proved require every draw in rest { kg_in(draw.layers) <= max_capacity }
   claim never panics
-  claim if result is some(load) {
-    makes_up(rest, load, limit.units, excess_water) and load.sum() <= max_kg
+  claim if result is some(recipe) {
+    makes_up(rest, recipe, limit.units, excess_water) and recipe.sum() <= max_kg
   }
 
   claim every other: List<Int> {
     if makes_up(rest, other, limit.units, excess_water) and other.sum() <= max_kg {
-      result is some(load) and load.sum() <= other.sum()
+      result is some(recipe) and recipe.sum() <= other.sum()
     }
   }
 
   driest = least_costs(rest, max_kg, :driest)
   for kg, least_water in driest[rest.size] {
     if excess_water <= kg * limit.units - least_water {
-      return cheapest_load(driest, rest, kg, :driest)
+      return cheapest_recipe(driest, rest, kg, :driest)
     }
   }
 

@@ -19,7 +19,7 @@ test "wet and dry grain are mixed to the ordered moisture" {
   expect weights([], 1, 25) fails Refusal.short
 }
 
-test "dry grain that the load wouldn't reach doesn't count" {
+test "dry grain that the recipe wouldn't reach doesn't count" {
   stock: List<List<Layer>> = [[load("wet", 1_000, 20), load("dry", 90_000, 10)]]
   expect weights(stock, 1_000, 14) fails TooWet { driest: 20 }
   expect weights(stock, 2_499, 14) fails TooWet { driest: 14.01 }
@@ -31,29 +31,29 @@ test "the wettest layer in sight is drawn, if that uncovers enough dry grain" {
   expect weights(stock, 5_000, 14) == [(2, 5_000)]
 }
 
-// The weight and the water of every load that could be drawn.
-fn every_load(bins: SmallBins) -> Set<(Int, Int)> {
-  var loads = Set.of([(0, 0)])
+// The weight and the water of every recipe that could be drawn.
+fn every_recipe(bins: SmallBins) -> Set<(Int, Int)> {
+  var recipes = Set.of([(0, 0)])
   for bin in bins {
-    earlier = loads.keys()
+    earlier = recipes.keys()
     var drawn_kg = 0, drawn_water = 0
     for (thickness, wetness) in bin {
       for _ in 0..thickness {
         drawn_kg += 1
         drawn_water += 100 * wetness
-        for other in earlier { loads.add((other.0 + drawn_kg, other.1 + drawn_water)) }
+        for other in earlier { recipes.add((other.0 + drawn_kg, other.1 + drawn_water)) }
       }
     }
   }
 
-  loads
+  recipes
 }
 
-test "a plan agrees with trying every load" (bins: SmallBins, limit: Wetness) {
+test "a plan agrees with trying every recipe" (bins: SmallBins, limit: Wetness) {
   stock = stock_of(bins)
-  loads = every_load(bins).keys()
+  recipes = every_recipe(bins).keys()
   for kg in 1..=weight(all_layers(stock)) {
-    waters = loads.filter(it => it.0 == kg).map(it => it.1).sorted()
+    waters = recipes.filter(it => it.0 == kg).map(it => it.1).sorted()
     allowed = 100 * limit * kg
     draws = plan(stock, Order {
       crop: "corn",
@@ -88,13 +88,13 @@ test "a top-up goes through a wet layer only if that's the lightest way" {
   expect lightest_top_up(rest, 14, 30_000, 249) is none
 }
 
-test "a top-up agrees with trying every load" (bins: SmallBins, limit: Wetness) {
+test "a top-up agrees with trying every recipe" (bins: SmallBins, limit: Wetness) {
   rest = stock_of(bins)
-  (layers, loads) = (all_layers(rest), every_load(bins).keys())
+  (layers, recipes) = (all_layers(rest), every_recipe(bins).keys())
   for excess in 0..=100 * limit * weight(layers) - water(layers) by 50 {
     shares = lightest_top_up(rest, percent(limit), excess, 100) else panic("all of it is enough")
     top_up = all_layers(draws_for(rest, shares))
-    enough = loads.filter(it => excess + it.1 <= 100 * limit * it.0)
+    enough = recipes.filter(it => excess + it.1 <= 100 * limit * it.0)
     expect enough.has((weight(top_up), water(top_up)))
     expect enough.all(it => it.0 >= weight(top_up))
   }
@@ -130,7 +130,7 @@ fn water_range(stock: [Draw], kg: Int) -> (Int, Int) {
   ranges[kg]
 }
 
-// Orders `kg` at limits on both sides of the driest and the wettest loads, and between them.
+// Orders `kg` at limits on both sides of the driest and the wettest recipes, and between them.
 fn expect_exact_limits(stock: [Draw], kg: Kg) {
   (least, most) = water_range(stock, kg)
   (driest, wettest) = (least.ceil_div(kg), most.ceil_div(kg))

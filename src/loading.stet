@@ -194,43 +194,43 @@ pub fn Loading.cut_short(self) -> Loading? {
   excess_water = @loaded_water - @loaded_kg * @order.moisture.units
   if excess_water <= 0 { return none }
 
-  load = top_up.choose(@draws, @order.moisture, excess_water)
-  draws = cut_draws(@draws, load)
+  recipe = top_up.choose(@draws, @order.moisture, excess_water)
+  draws = cut_draws(@draws, recipe)
   var shares = List<Size>()
-  for gate, share in @shares { shares.push(min(share, load[gate])) }
+  for gate, share in @shares { shares.push(min(share, recipe[gate])) }
 
-  Loading { ..self, order: Order { ..@order, kg: @loaded_kg + load.sum() }, draws, shares }
+  Loading { ..self, order: Order { ..@order, kg: @loaded_kg + recipe.sum() }, draws, shares }
 }
 
 // No way of going on that the search covers has the truck within its limit at a lower weight.
 pub spec fn Loading.needs_at_least(self, kg: Int) -> Bool {
-  every load: List<Int> {
-    total = @loaded_kg + load.sum()
-    if recipes.fits(@draws, load) and total < kg and top_up.is_searched(@draws, load) {
-      @loaded_water + recipes.water_of(@draws, load) > total * @order.moisture.units
+  every recipe: List<Int> {
+    total = @loaded_kg + recipe.sum()
+    if recipes.fits(@draws, recipe) and total < kg and top_up.is_searched(@draws, recipe) {
+      @loaded_water + recipes.water_of(@draws, recipe) > total * @order.moisture.units
     }
   }
 }
 
 // A draw that's cut to nothing keeps its place, since the shares go by position.
-fn cut_draws(draws: [Draw], load: [Int]) -> List<Draw> {
-  proved require recipes.fits(draws, load) and kg_drawn(draws) <= grain.max_truckload
+fn cut_draws(draws: [Draw], recipe: [Int]) -> List<Draw> {
+  proved require recipes.fits(draws, recipe) and kg_drawn(draws) <= grain.max_truckload
   claim never panics
-  claim kg_drawn(result) == load.sum() <= kg_drawn(draws)
-  claim blend.water_drawn(result) == recipes.water_of(draws, load)
+  claim kg_drawn(result) == recipe.sum() <= kg_drawn(draws)
+  claim blend.water_drawn(result) == recipes.water_of(draws, recipe)
   claim result.size == draws.size and every gate, draw in result {
     draw.bin == draws[gate].bin
       and is_bottom_of(draw.layers, draws[gate].layers)
-      and kg_at_gate(draw) == min(kg_at_gate(draws[gate]), load[gate])
+      and kg_at_gate(draw) == min(kg_at_gate(draws[gate]), recipe[gate])
   }
 
   var cut = List<Draw>()
   for gate, draw in draws {
-    invariant kg_drawn(cut) == load[..gate].sum() <= kg_drawn(draws[..gate])
-    invariant blend.water_drawn(cut) == recipes.water_from(draws, load, 0, gate)
+    invariant kg_drawn(cut) == recipe[..gate].sum() <= kg_drawn(draws[..gate])
+    invariant blend.water_drawn(cut) == recipes.water_from(draws, recipe, 0, gate)
 
-    layers = grain.bottom(draw.layers, load[gate])
-    proof recipes.water_of_bottom(layers, draw.layers, load[gate])
+    layers = grain.bottom(draw.layers, recipe[gate])
+    proof recipes.water_of_bottom(layers, draw.layers, recipe[gate])
     cut.push(Draw { bin: draw.bin, layers })
   }
 

@@ -136,9 +136,11 @@ fn search(stock: [Draw], order: Order) -> List<Draw> {
     blend.fills(result, order) and blend.are_drawn_from(result, stock)
   }
 
-  // The search is given all of the stock, so a refusal means that no load would do.
+  // The search is given all of the stock, so a refusal means that no recipe would do.
   claim if fails Refusal(_) { blend.kg_drawn(stock) < order.kg }
-  claim if fails TooWet(_) { not recipes.has_load(stock, order.kg, order.moisture.units) }
+  claim if fails TooWet(_) {
+    not recipes.has_recipe(stock, order.kg, order.moisture.units)
+  }
 
   cores.compute(() => blend.plan(stock, order)) else fail listener.EndReason.aborted
 }

@@ -6,7 +6,7 @@ part proofs/top_up
 
 import ./blend { Draw, kg_drawn, lightest_top_up, water_drawn }
 import ./grain { Layer, Percent, kg_in, max_truckload, weight }
-import ./proofs/recipes { fits, is_load, makes_up, water_below, water_from, water_of }
+import ./proofs/recipes { fits, is_recipe, makes_up, water_below, water_from, water_of }
 
 const max_exact_work = 100_000_000  // Kilograms times layers, which takes about a second.
 const kg_per_step = 20
@@ -29,48 +29,48 @@ pub fn choose(rest: [Draw], limit: Percent, excess_water: Int) -> List<Int> {
 
   // Most trucks need little, and a short search takes less time and memory.
   for max_kg in [max_exact_kg / 100, max_exact_kg / 10, max_exact_kg] {
-    if lightest_top_up(rest, limit, excess_water, max_kg) is some(load) { return load }
+    if lightest_top_up(rest, limit, excess_water, max_kg) is some(recipe) { return recipe }
   }
 
-  search_by_steps(rest, limit, excess_water) else whole_load(rest)
+  search_by_steps(rest, limit, excess_water) else whole_recipe(rest)
 }
 
-// The loads that a top-up may be no heavier than, if they would do.
-pub spec fn is_searched(rest: [Draw], load: [Int]) -> Bool {
-  load.sum() * rest.sum(draw => draw.layers.size) <= 100_000_000 or is_in_steps(load)
+// The recipes that a top-up may be no heavier than, if they would do.
+pub spec fn is_searched(rest: [Draw], recipe: [Int]) -> Bool {
+  recipe.sum() * rest.sum(draw => draw.layers.size) <= 100_000_000 or is_in_steps(recipe)
 }
 
-spec fn is_in_steps(load: [Int]) -> Bool {
-  every kg in load { kg % 20 == 0 }
+spec fn is_in_steps(recipe: [Int]) -> Bool {
+  every kg in recipe { kg % 20 == 0 }
 }
 
-fn whole_load(rest: [Draw]) -> List<Int> {
+fn whole_recipe(rest: [Draw]) -> List<Int> {
   proved require kg_drawn(rest) <= max_truckload
   claim never panics
-  claim is_load(rest, result, kg_drawn(rest))
+  claim is_recipe(rest, result, kg_drawn(rest))
   claim water_of(rest, result) == water_drawn(rest)
 
-  load = rest.map(draw => weight(draw.layers))
-  proof whole_load_has_all_water(rest, load, rest.size)
-  load
+  recipe = rest.map(draw => weight(draw.layers))
+  proof whole_recipe_has_all_water(rest, recipe, rest.size)
+  recipe
 }
 
 // ## The search by steps
 
-// Returns the lightest load of whole steps that will do. A step's water isn't rounded to a
-// moisture, since a load that missed by a gram might not be matched for many tonnes.
+// Returns the lightest recipe of whole steps that will do. A step's water isn't rounded to a
+// moisture, since a recipe that missed by a gram might not be matched for many tonnes.
 fn search_by_steps(rest: [Draw], limit: Percent, excess_water: Int) -> List<Int>? {
   proved require kg_drawn(rest) <= max_truckload
   claim never panics
-  claim if result is some(load) { makes_up(rest, load, limit.units, excess_water) }
+  claim if result is some(recipe) { makes_up(rest, recipe, limit.units, excess_water) }
   claim every other: List<Int> {
     if makes_up(rest, other, limit.units, excess_water) and is_in_steps(other) {
-      result is some(load) and load.sum() <= other.sum()
+      result is some(recipe) and recipe.sum() <= other.sum()
     }
   }
 
-  // The driest load of each number of steps, from the bins so far.
-  var driest: List<Mix> = [Mix { load: [], water: 0 }]
+  // The driest recipe of each number of steps, from the bins so far.
+  var driest: List<Mix> = [Mix { recipe: [], water: 0 }]
   for n, draw in rest {
     // Each mix can be drawn from those bins, and no other steps of its weight are drier.
     invariant are_mixes_of(driest, rest[..n]) and are_driest(driest, rest[..n])
@@ -80,21 +80,23 @@ fn search_by_steps(rest: [Draw], limit: Percent, excess_water: Int) -> List<Int>
     waters = water_by_step(draw.layers)
     driest = add_bin(driest, waters)
     proof mixes_gain_a_bin(earlier, driest, waters, rest[..n + 1])
-    prove every load: List<Int> {
-      if fits(rest[..n + 1], load) and is_in_steps(load) { has_as_dry(driest, rest[..n + 1], load) }
+    prove every recipe: List<Int> {
+      if fits(rest[..n + 1], recipe) and is_in_steps(recipe) {
+        has_as_dry(driest, rest[..n + 1], recipe)
+      }
     } by {
-      no_load_is_drier(earlier, driest, waters, rest[..n + 1], load)
+      no_recipe_is_drier(earlier, driest, waters, rest[..n + 1], recipe)
     }
   }
 
   for steps, mix in driest {
-    if excess_water <= steps * kg_per_step * limit.units - mix.water { return mix.load }
+    if excess_water <= steps * kg_per_step * limit.units - mix.water { return mix.recipe }
   }
 
   none
 }
 
-data Mix { load: List<Int>, water: Int }
+data Mix { recipe: List<Int>, water: Int }
 
 fn add_bin(earlier: [Mix], waters: [Int]) -> List<Mix> {
   proved require can_be_added(earlier, waters)
@@ -105,7 +107,7 @@ fn add_bin(earlier: [Mix], waters: [Int]) -> List<Mix> {
   for steps in 0..earlier.size + waters.size - 1 {
     share = driest_share(earlier, waters, steps)
     mix = earlier[steps - share]
-    mixes.push(Mix { load: mix.load + [share * kg_per_step], water: mix.water + waters[share] })
+    mixes.push(Mix { recipe: mix.recipe + [share * kg_per_step], water: mix.water + waters[share] })
   }
 
   mixes

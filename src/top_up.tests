@@ -24,8 +24,8 @@ test "a top-up is rounded up to a step only if its kilograms times the layers is
   expect choose(thin_layers(layer_count, layer_kg), 14, 400 * needed).sum() == taken
 }
 
-// The weight and the water of every load of whole steps.
-fn every_load_in_steps(rest: [Draw]) -> List<(Int, Int)> {
+// The weight and the water of every recipe of whole steps.
+fn every_recipe_in_steps(rest: [Draw]) -> List<(Int, Int)> {
   var found = Set.of([(0, 0)])
   for draw in rest {
     earlier = found.keys()
@@ -38,12 +38,12 @@ fn every_load_in_steps(rest: [Draw]) -> List<(Int, Int)> {
   found.keys()
 }
 
-test "a search by steps agrees with trying every load, even one with no water to spare" (
+test "a search by steps agrees with trying every recipe, even one with no water to spare" (
   seed: u32,
 ) {
   var rng = random.new(seed)
   rest = samples.uneven_stock(edit rng, 300)
-  stepped = every_load_in_steps(rest)
+  stepped = every_recipe_in_steps(rest)
   for (kg, water) in stepped {
     for excess in [1_401 * kg - water, 1_401 * kg - water + 1] {
       enough = stepped.filter(it => excess + it.1 <= 1_401 * it.0)

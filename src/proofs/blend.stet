@@ -1,4 +1,4 @@
-// Why the search finds the cheapest load: what its table and its queue hold at each stage.
+// Why the search finds the cheapest recipe: what its table and its queue hold at each stage.
 part of blend
 
 spec fn Extreme.cost_of(self, water: Int) -> Int {
@@ -54,24 +54,24 @@ spec fn is_least(
     and any j in start..end { cost == earlier[j] + extreme.cost_below(layers, kg - j) }
 }
 
-proof fn no_load_is_cheaper(
+proof fn no_recipe_is_cheaper(
   cheapest: [List<Int>],
   stock: [Draw],
   kg: Int,
   extreme: Extreme,
-  load: [Int],
+  recipe: [Int],
   n: Int,
 ) {
   require is_table(cheapest, stock, kg, extreme),
     0 <= n < cheapest.size,
-    fits(stock, load),
-    load[..n].sum() <= kg
-  claim 0 <= load[..n].sum() < cheapest[n].size
-    and cheapest[n][load[..n].sum()] <= extreme.cost_of(water_from(stock, load, 0, n))
+    fits(stock, recipe),
+    recipe[..n].sum() <= kg
+  claim 0 <= recipe[..n].sum() < cheapest[n].size
+    and cheapest[n][recipe[..n].sum()] <= extreme.cost_of(water_from(stock, recipe, 0, n))
 
   if n > 0 {
-    no_load_is_cheaper(cheapest, stock, kg, extreme, load, n - 1)
-    (layers, j, k) = (stock[n - 1].layers, load[..n - 1].sum(), load[..n].sum())
+    no_recipe_is_cheaper(cheapest, stock, kg, extreme, recipe, n - 1)
+    (layers, j, k) = (stock[n - 1].layers, recipe[..n - 1].sum(), recipe[..n].sum())
     prove is_next_row(cheapest[n], cheapest[n - 1], layers, kg, extreme)
     prove cheapest[n][k] <= cheapest[n - 1][j] + extreme.cost_below(layers, k - j)
   }
@@ -156,7 +156,7 @@ spec fn are_lowered(
   }
 }
 
-// `after` is the least of `before` and the costs of the loads that stop in this layer.
+// `after` is the least of `before` and the costs of the recipes that stop in this layer.
 spec fn is_lowered(
   before: Int,
   after: Int,
