@@ -57,7 +57,7 @@ fn Plant.load_for(edit self, request: Str, seconds: Int) {
 
 fn Plant.seconds_to_rest(edit self) -> Int {
   var seconds = 0
-  while @is_moving() {
+  while @has_busy_machine() {
     @run_one_second()
     seconds += 1
   }
@@ -396,8 +396,7 @@ test "a delivery is traced to every place that it has reached" {
 
 // ## Moves
 
-// Returns the reply, once the lift is at rest.
-fn Plant.finish(edit self, line: Str) -> Text {
+fn Plant.send_and_wait_for_lift(edit self, line: Str) -> Text {
   reply = @send(line)
   expect @send("WAIT lift") == "OK"
   reply
@@ -406,15 +405,15 @@ fn Plant.finish(edit self, line: Str) -> Text {
 test "moving wet grain aside lets a truck reach the dry grain above it" {
   var plant = plant_with_covered_gate()
   expect plant.send("QUOTE corn 5000 15") == "too_wet"
-  expect plant.finish("MOVE 1 2 6000") == "OK kg=6000"
+  expect plant.send_and_wait_for_lift("MOVE 1 2 6000") == "OK kg=6000"
   expect plant.send("SHIP t corn 5000 15") == "OK" and plant.send("WAIT truck") == "OK"
   expect plant.stack(1) == "b 6000" and plant.stack(2) == "a 4000"
 }
 
 test "a move takes what fits, and grain that lands on its own delivery joins it" {
   var plant = plant_with_covered_gate(second_capacity: 8_000)
-  expect plant.finish("MOVE 1 2 1000") == "OK kg=1000"
-  expect plant.finish("MOVE 1 2 1000000000") == "OK kg=7000"
+  expect plant.send_and_wait_for_lift("MOVE 1 2 1000") == "OK kg=1000"
+  expect plant.send_and_wait_for_lift("MOVE 1 2 1000000000") == "OK kg=7000"
   expect plant.send("MOVE 1 2 1") == "bin_full"
   expect plant.stack(2) == "a 6000 b 2000" and plant.stack(1) == "b 7000"
 }
@@ -422,10 +421,10 @@ test "a move takes what fits, and grain that lands on its own delivery joins it"
 test "a move within a full bin turns its bottom grain to the top" {
   var plant = plant_with_covered_gate(first_capacity: 15_000)
   plant.rest_spout_over(1)
-  expect plant.finish("MOVE 1 1 7000") == "OK kg=7000"
+  expect plant.send_and_wait_for_lift("MOVE 1 1 7000") == "OK kg=7000"
   expect plant.stack(1) == "b 8000 a 6000 b 1000"
   expect plant.send("DELIVERY b").lines()[2..] == ["bin 1 kg=9000"]
-  expect plant.finish("MOVE 1 1 99999") == "OK kg=15000"
+  expect plant.send_and_wait_for_lift("MOVE 1 1 99999") == "OK kg=15000"
   expect plant.stack(1) == "b 8000 a 6000 b 1000"
 }
 
@@ -448,7 +447,7 @@ test "a refused move is told why, and a bin that a move empties takes any crop" 
     expect plant.send(line) == refusal
   }
 
-  expect plant.finish("MOVE 1 2 99999") == "OK kg=15000"
+  expect plant.send_and_wait_for_lift("MOVE 1 2 99999") == "OK kg=15000"
   expect plant.send("AIM 1") == "OK" and plant.send("MOVE 2 1 5") == "turning"
   expect plant.send("WAIT spout") == "OK" and plant.send("LIFT 1 1") == "OK kg=100"
 }
@@ -462,7 +461,7 @@ test "a move holds the lift and the spout, and after STOP what's in its buckets 
   expect plant.send("DELIVERY a").lines()[2..] == ["lift kg=500", "bin 1 kg=5000", "bin 2 kg=500"]
   for line in ["AIM 1", "LIFT 1 2", "MOVE 1 2 5"] { expect plant.send(line) == "flowing" }
 
-  expect plant.finish("STOP") == "OK"
+  expect plant.send_and_wait_for_lift("STOP") == "OK"
   expect plant.stack(2) == "a 1000" and plant.stack(1) == "a 5000 b 9000"
   expect plant.send("LIFT 1 2") == "OK kg=100" and plant.send("MOVE 1 2 5") == "flowing"
 }
@@ -508,7 +507,7 @@ fn plant_with_thin_layers(count: Int) -> Plant {
 
 test "a move ends with the layer that's the thousandth in its bin" {
   var plant = plant_with_thin_layers(999)
-  expect plant.finish("MOVE 1 2 15000") == "OK kg=6000"
+  expect plant.send_and_wait_for_lift("MOVE 1 2 15000") == "OK kg=6000"
   expect plant.send("MOVE 1 2 1") == "bin_full" and plant.send("MOVE 2 2 1") == "bin_full"
 }
 
@@ -516,9 +515,9 @@ test "a move isn't cut for grain that joins the top layer, or that goes back int
   var plant = plant_with_thin_layers(998)
   plant.store(1, "c", "corn 10 14 0")
   plant.rest_spout_over(2)
-  expect plant.finish("MOVE 1 2 1000") == "OK kg=1000"
-  expect plant.finish("MOVE 2 2 99999") == "OK kg=1998"
-  expect plant.finish("MOVE 1 2 99999") == "OK kg=14000"
+  expect plant.send_and_wait_for_lift("MOVE 1 2 1000") == "OK kg=1000"
+  expect plant.send_and_wait_for_lift("MOVE 2 2 99999") == "OK kg=1998"
+  expect plant.send_and_wait_for_lift("MOVE 1 2 99999") == "OK kg=14000"
   expect plant.bin(2).layers.size == 1_000 and plant.stack(1) == "c 10"
 }
 
@@ -536,7 +535,7 @@ test "a truck and a move work side by side, but never at one gate" {
     bin 2 crop=corn kg=1000 moisture=14.00 damage=2.00
     """
 
-  expect plant.finish("WAIT truck") == "OK"
+  expect plant.send_and_wait_for_lift("WAIT truck") == "OK"
   expect plant.send("DELIVERY c").lines()[2..] == ["bin 2 kg=10000", "shipment t kg=10000"]
   expect plant.stack(2) == "c 10000 a 6000 b 9000"
 }
@@ -875,7 +874,7 @@ test "whatever callers ask, the reports add up and the machinery comes to rest" 
     // A move may lose one more at each layer's edge.
     var later = copy plant
     later.run_for(15 + edges_ahead_of_move(plant))
-    expect not later.is_moving()
+    expect not later.has_busy_machine()
   }
 
   plant.run_for(15)

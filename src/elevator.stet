@@ -1,7 +1,7 @@
 // The bucket lift, which carries grain up from a pit or a bin, and the spout at its top, which
-// turns to any of a ring of outlets. They share one Motion, so only one of them can be moving.
+// turns to any of a ring of outlets. They share one Motion, so only one of them can be at work.
 import server/store
-import ./bins { BinId, Capacity, outlet_count }
+import ./bins { BinId, max_capacity, outlet_count }
 import ./grain { Grain, Layer }
 import ./proofs/grain_order { kilograms, kilograms_in }
 import ./refusal { Refusal }
@@ -12,6 +12,7 @@ const seconds_to_top = 10
 
 pub type PitId = Int where 1 <= it <= pit_count
 pub type Scoop = Int where 0 <= it <= lift_kg_per_second
+pub type MoveKg = Int where 1 <= it <= max_capacity  // A move may take all of the largest bin.
 
 // One run of the lift, which carries grain from one delivery.
 pub data Run {
@@ -108,7 +109,7 @@ pub fn Elevator.start_lift(edit self, pit: PitId, load: Layer, bin: BinId) {
   @motion = :lifting(Run { pit, grain: load.grain, kg_to_scoop: load.kg, buckets })
 }
 
-pub fn Elevator.start_move(edit self, from: BinId, to: BinId, kg: Capacity) {
+pub fn Elevator.start_move(edit self, from: BinId, to: BinId, kg: MoveKg) {
   claim succeeds == (old @motion is :still and old @outlet == to)
 
   @check_can_start(to)

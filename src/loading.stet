@@ -14,19 +14,20 @@ pub data Portion { bin: BinId, layer: Layer }
 
 pub type Loading {
   pub readonly shipment: Ticket,
-  pub readonly order: Order,  // If the loading was cut short, this has the shorter weight.
+  // What the truck is to leave with. That's its order, but FINISH may have lowered the weight.
+  pub readonly target: Order,
   pub readonly loaded_kg: Size = 0,
   pub readonly loaded_water: Size = 0,
   pub readonly draws: List<Draw>,  // What's still to come from each bin.
   shares: List<Size> = [],  // How much of each draw is to pass before the gates are next adjusted.
 }
-  // What's on the truck and what's still to come make up the order, and are within its limit.
-  claim @loaded_kg + @draws.sum(draw => draw.layers.sum(layer => layer.kg)) == @order.kg
+  // What's on the truck and what's still to come make up the target, and are within its limit.
+  claim @loaded_kg + @draws.sum(draw => draw.layers.sum(layer => layer.kg)) == @target.kg
   claim @loaded_water
       + @draws.sum(draw => draw.layers.sum(layer => layer.kg * layer.grain.moisture.units))
-    <= @order.kg * @order.moisture.units
+    <= @target.kg * @target.moisture.units
   claim every draw in @draws {
-    every layer in draw.layers { layer.grain.crop == @order.crop }
+    every layer in draw.layers { layer.grain.crop == @target.crop }
   }
   // Each bin has one gate, and no gate is set to pass more than the layer that's at it.
   // allow(slow-guard): there are at most 24 draws.
@@ -35,19 +36,20 @@ pub type Loading {
   }
   claim @shares.size <= @draws.size
     and every gate, share in @shares { share <= kg_at_gate(@draws[gate]) }
-  // The order never changes, and only grain that's released counts as loaded.
-  claim every method { @order == old @order and @shipment == old @shipment }
+  // A loading keeps its target, so `cut_short` has to return a new loading.
+  claim every method { @target == old @target and @shipment == old @shipment }
+  // Only grain that's released counts as loaded.
   claim every method except [run_one_second, pass] {
     @loaded_kg == old @loaded_kg and @loaded_water == old @loaded_water
   }
 
-pub Loading is store.Row
+pub Loading is store.Row { target as "order" }
 
 // Returns none unless the draws fill the order, so nothing here depends on how they were chosen.
 pub fn Loading.start(shipment: Ticket, order: Order, draws: List<Draw>) -> Loading? {
   claim (result is not none) == blend.fills(draws, order)
   claim if result is some(loading) {
-    loading.order == order
+    loading.target == order
       and loading.draws == draws
       and loading.loaded_kg == 0
       and loading.loaded_water == 0
@@ -57,7 +59,7 @@ pub fn Loading.start(shipment: Ticket, order: Order, draws: List<Draw>) -> Loadi
   if draws.sum(draw => grain.water(draw.layers)) > order.max_water() { return none }
   if draws.any(draw => draw.layers.any(layer => layer.grain.crop != order.crop)) { return none }
   if not uses_each_bin_once(draws) { return none }
-  Loading { shipment, order, draws }
+  Loading { shipment, target: order, draws }
 }
 
 fn uses_each_bin_once(draws: [Draw]) -> Bool {
@@ -69,11 +71,11 @@ fn uses_each_bin_once(draws: [Draw]) -> Bool {
 pub fn Loading.is_done(self) -> Bool {
   // No truck leaves short, overweight or too wet.
   claim if result {
-    @loaded_kg == @order.kg and @loaded_water <= @loaded_kg * @order.moisture.units
+    @loaded_kg == @target.kg and @loaded_water <= @loaded_kg * @target.moisture.units
   }
 
   // A full truck isn't kept waiting.
-  claim result == (@loaded_kg == @order.kg)
+  claim result == (@loaded_kg == @target.kg)
 
   @draws.all(draw => draw.layers.is_empty())
 }
@@ -116,7 +118,7 @@ pub fn Loading.run_one_second(edit self) -> List<Portion> {
   claim @loaded_kg == old @loaded_kg + result.sum(it => it.layer.kg)
   claim @loaded_water
     == old @loaded_water + result.sum(it => it.layer.kg * it.layer.grain.moisture.units)
-  claim every portion in result { portion.layer.grain.crop == @order.crop }
+  claim every portion in result { portion.layer.grain.crop == @target.crop }
 
   // Each portion comes off the bottom of what was due from its bin, and nothing else does.
   claim are_passed(result, old @draws, @draws)
@@ -136,7 +138,7 @@ pub fn Loading.run_one_second(edit self) -> List<Portion> {
     invariant @loaded_kg == old @loaded_kg + portions.sum(it => it.layer.kg)
     invariant @loaded_water
       == old @loaded_water + portions.sum(it => it.layer.kg * it.layer.grain.moisture.units)
-    invariant @order == old @order and @shipment == old @shipment
+    invariant @target == old @target and @shipment == old @shipment
     invariant @draws.size == old @draws.size
       and every i, draw in @draws { draw.bin == (old @draws)[i].bin }
     invariant every portion in portions {
@@ -144,7 +146,7 @@ pub fn Loading.run_one_second(edit self) -> List<Portion> {
     }
 
     invariant are_passed(portions, old @draws, @draws)
-    invariant every portion in portions { portion.layer.grain.crop == @order.crop }
+    invariant every portion in portions { portion.layer.grain.crop == @target.crop }
 
     if kg > 0 { portions.push(@pass(gate, kg)) }
   }
@@ -155,7 +157,7 @@ pub fn Loading.run_one_second(edit self) -> List<Portion> {
 fn Loading.pass(edit self, gate: Size, kg: Kg) -> Portion {
   proved require gate < @shares.size and kg <= @shares[gate]
   claim never panics
-  claim result.layer.kg == kg and result.layer.grain.crop == @order.crop
+  claim result.layer.kg == kg and result.layer.grain.crop == @target.crop
   claim @loaded_kg == old @loaded_kg + kg
   claim @loaded_water == old @loaded_water + kg * result.layer.grain.moisture.units
   claim @shares == (old @shares).with_item_at(gate, (old @shares)[gate] - kg)
@@ -178,28 +180,28 @@ fn Loading.pass(edit self, gate: Size, kg: Kg) -> Portion {
 // the truck may leave as it is. The gates keep their setting, less what's no longer to pass.
 pub fn Loading.cut_short(self) -> Loading? {
   claim never panics
-  claim (result is none) == (@loaded_water <= @loaded_kg * @order.moisture.units)
+  claim (result is none) == (@loaded_water <= @loaded_kg * @target.moisture.units)
   claim if result is some(rest) {
     rest.shipment == @shipment
-      and rest.order == Order { ..@order, kg: rest.order.kg }
-      and rest.loaded_kg == @loaded_kg < rest.order.kg <= @order.kg
+      and rest.target == Order { ..@target, kg: rest.target.kg }
+      and rest.loaded_kg == @loaded_kg < rest.target.kg <= @target.kg
       and rest.loaded_water == @loaded_water
       and every bin: BinId {
         is_bottom_of(layers_from(rest.draws, bin), layers_from(@draws, bin))
       }
   }
 
-  claim if result is some(rest) { @needs_at_least(rest.order.kg) }
+  claim if result is some(rest) { @needs_at_least(rest.target.kg) }
 
-  excess_water = @loaded_water - @loaded_kg * @order.moisture.units
+  excess_water = @loaded_water - @loaded_kg * @target.moisture.units
   if excess_water <= 0 { return none }
 
-  recipe = top_up.choose(@draws, @order.moisture, excess_water)
+  recipe = top_up.choose(@draws, @target.moisture, excess_water)
   draws = cut_draws(@draws, recipe)
   var shares = List<Size>()
   for gate, share in @shares { shares.push(min(share, recipe[gate])) }
 
-  Loading { ..self, order: Order { ..@order, kg: @loaded_kg + recipe.sum() }, draws, shares }
+  Loading { ..self, target: Order { ..@target, kg: @loaded_kg + recipe.sum() }, draws, shares }
 }
 
 // No way of going on that the search covers has the truck within its limit at a lower weight.
@@ -207,7 +209,7 @@ pub spec fn Loading.needs_at_least(self, kg: Int) -> Bool {
   every recipe: List<Int> {
     total = @loaded_kg + recipe.sum()
     if recipes.fits(@draws, recipe) and total < kg and top_up.is_searched(@draws, recipe) {
-      @loaded_water + recipes.water_of(@draws, recipe) > total * @order.moisture.units
+      @loaded_water + recipes.water_of(@draws, recipe) > total * @target.moisture.units
     }
   }
 }

@@ -178,7 +178,7 @@ test "a truck that rounding has put just over its limit needs only a little dry 
   expect loading.run_for(1).map(it => Int(it.kg)) == [66, 34]
 
   var shorter = loading.cut_short() else panic("the truck is too wet to leave")
-  expect shorter.order.kg == 102 and shorter.share_of(1) == 2 and shorter.share_of(2) == 0
+  expect shorter.target.kg == 102 and shorter.share_of(1) == 2 and shorter.share_of(2) == 0
   expect not shorter.uses_gate(2)
   expect shorter.run_for(1) == [load("dry", 2, 12)] and shorter.is_done()
 }
@@ -199,12 +199,12 @@ fn beside_thin_layers(first: [(Kg, Percent)], other_bins: Int, count: Int) -> Li
 fn weight_if_cut_at(first_kg: Int, draws: List<Draw>) -> Int {
   var loading = start_loading(draws)
   var cargo = loading.run_for(1)
-  expect loading.order.moisture == 15 and cargo[0].kg == first_kg
+  expect loading.target.moisture == 15 and cargo[0].kg == first_kg
   expect cargo.size == draws.size and cargo[1..].all(layer => layer.kg == 1)
 
   var shorter = loading.cut_short() else panic("the truck is too wet to leave")
   cargo += shorter.run_for(2_000)
-  expect weight(cargo) == shorter.order.kg and moisture(cargo) == 15
+  expect weight(cargo) == shorter.target.kg and moisture(cargo) == 15
   weight(cargo)
 }
 
@@ -240,13 +240,13 @@ test "whenever a loading is cut short, it ends within its limit, no later than t
 ) {
   var rng = random.new(seed)
   var loading = start_loading(uneven_stock(edit rng, 2_000))
-  limit = loading.order.moisture
+  limit = loading.target.moisture
   var cargo = loading.run_for(1 + rng.below(20))
   expect (loading.cut_short() is none) == (moisture(cargo) <= limit)
 
   var shorter = loading.cut_short() else return
   topped_up = cargo + shorter.run_for(2_000)
-  expect weight(topped_up) == shorter.order.kg and moisture(topped_up) <= limit
+  expect weight(topped_up) == shorter.target.kg and moisture(topped_up) <= limit
   while moisture(cargo) > limit { cargo += loading.run_for(1) }
   expect weight(topped_up) <= weight(cargo)
 }

@@ -23,7 +23,7 @@ pub fn run_machinery(speed: Speed) {
 
 // An idle plant waits here, and writes nothing.
 fn tick(seconds: Int, real_time: Duration) {
-  news = database.watch(plant => plant.is_moving())
+  news = database.watch(plant => plant.has_busy_machine())
   if not news.key.wait_until(forever, () => news.is_due()) { return }
   if tasks.sleep(real_time) is not :woke { return }
 

@@ -5,7 +5,7 @@ import server/store
 import ./audit
 import ./bins { Bin, BinId, Capacity }
 import ./blend { Draw, Order, layers_from }
-import ./elevator { Elevator, PitId }
+import ./elevator { Elevator, MoveKg, PitId }
 import ./grain { Kg, Layer, Ticket, is_bottom_of, is_taken, kg_in }
 import ./loading { Loading, Portion }
 import ./proofs/grain_order { kg_that_fits, kilograms, kilograms_in }
@@ -104,7 +104,7 @@ pub fn Plant.is_doing(self, job: Job) -> Bool {
 }
 
 // The clock ticks only while this is true.
-pub fn Plant.is_moving(self) -> Bool {
+pub fn Plant.has_busy_machine(self) -> Bool {
   claim result == (@elevator.motion is not :still or @bay is not none)
 
   Machine.all.any(machine => @is_busy(machine))
@@ -252,7 +252,7 @@ pub fn Plant.start_lift(edit self, pit: PitId, id: BinId) -> Kg {
 }
 
 // Returns how much will be moved.
-pub fn Plant.start_move(edit self, from: BinId, to: BinId, max_kg: Capacity) -> Capacity {
+pub fn Plant.start_move(edit self, from: BinId, to: BinId, max_kg: MoveKg) -> MoveKg {
   // It's refused only for these reasons, and moves as much as it can, up to `max_kg`.
   claim succeeds
     == (old @elevator.motion is :still
@@ -552,7 +552,7 @@ pub fn Plant.finish_shipment(edit self, shipment: Ticket) -> Size {
       and truck.shipment == shipment
       and (old @finishes).row(shipment) is none {
     @finishes.row(shipment) == result
-      and if truck.loaded_water <= truck.loaded_kg * truck.order.moisture.units {
+      and if truck.loaded_water <= truck.loaded_kg * truck.target.moisture.units {
         @bay is none and result == truck.loaded_kg
       } else {
         truck.needs_at_least(result)
@@ -565,7 +565,7 @@ pub fn Plant.finish_shipment(edit self, shipment: Ticket) -> Size {
   if loading.shipment != shipment { return order.kg }
 
   rest = loading.cut_short()
-  kg = rest?.order.kg else loading.loaded_kg
+  kg = rest?.target.kg else loading.loaded_kg
   @shorten_last_setting(loading, rest)
   @finishes.insert(shipment, kg)
   @bay = rest
@@ -650,7 +650,7 @@ fn Plant.run_belt(edit self, edit loading: Loading) {
     }
   }
 
-  claim loading.shipment == old loading.shipment and loading.order == old loading.order
+  claim loading.shipment == old loading.shipment and loading.target == old loading.target
   claim if succeeds {
     has_gained(
       old @cargo,
@@ -663,7 +663,7 @@ fn Plant.run_belt(edit self, edit loading: Loading) {
 
   claim if succeeds
       and cargo_was_ordered(old @cargo, @shipments)
-      and @shipments.row(loading.shipment)?.crop == loading.order.crop {
+      and @shipments.row(loading.shipment)?.crop == loading.target.crop {
     cargo_was_ordered(@cargo, @shipments)
   }
 
@@ -683,7 +683,7 @@ fn Plant.run_belt(edit self, edit loading: Loading) {
       portions[..at].sum(it => it.layer.kg * it.layer.grain.moisture.units),
     )
     invariant if cargo_was_ordered(old @cargo, @shipments)
-        and @shipments.row(loading.shipment)?.crop == loading.order.crop {
+        and @shipments.row(loading.shipment)?.crop == loading.target.crop {
       cargo_was_ordered(@cargo, @shipments)
     }
 

@@ -7,7 +7,7 @@ fn broken_rule(make_edit: fn(edit Plant) fails Refusal | Jam) -> Text {
   before.build_bin(1, 1_000)
   before.receive(1, load("a", 300))
   _ = before.start_lift(1, 1)
-  while before.is_moving() { before.run_one_second() }
+  while before.has_busy_machine() { before.run_one_second() }
 
   order = Order { crop: "corn", kg: 200, moisture: 14 }
   before.start_shipment("t", order, before.stock_for(order, []))

@@ -1,7 +1,7 @@
 // Parses a line into a request. README.md lists the commands.
 import ./bins { BinId, Capacity }
 import ./blend { Order }
-import ./elevator { PitId }
+import ./elevator { MoveKg, PitId }
 import ./grain { Crop, Grain, Hundredths, Kg, Layer, Percent, Ticket }
 import ./plant { Machine }
 import ./refusal { Refusal }
@@ -14,13 +14,13 @@ pub type Request =
   | ship(shipment: Ticket, order: Order, bins: List<BinId>)
 
 pub type Command =
-  | build(bin: BinId, capacity: Capacity)       // Put a bin under one of the spout's outlets.
-  | receive(pit: PitId, load: Layer)            // Tip a delivery into a pit.
-  | aim(bin: BinId)                             // Start turning the spout.
-  | lift(pit: PitId, bin: BinId)                // Start lifting a pit's grain.
-  | move(from: BinId, to: BinId, kg: Capacity)  // Start lifting a bin's lowest grain.
-  | stop                                        // Stop feeding the lift.
-  | finish(shipment: Ticket)                    // Send a truck off early.
+  | build(bin: BinId, capacity: Capacity)     // Put a bin under one of the spout's outlets.
+  | receive(pit: PitId, load: Layer)          // Tip a delivery into a pit.
+  | aim(bin: BinId)                           // Start turning the spout.
+  | lift(pit: PitId, bin: BinId)              // Start lifting a pit's grain.
+  | move(from: BinId, to: BinId, kg: MoveKg)  // Start lifting a bin's lowest grain.
+  | stop                                      // Stop feeding the lift.
+  | finish(shipment: Ticket)                  // Send a truck off early.
 
 pub type Query =
   | status
@@ -48,7 +48,7 @@ pub fn parse(line: [u8]) -> Request {
     }
     ["AIM", bin] => :command(:aim(parse_bin(bin)))
     ["LIFT", pit, bin] => :command(:lift(parse_pit(pit), parse_bin(bin)))
-    ["MOVE", from, to, kg] => :command(:move(parse_bin(from), parse_bin(to), parse_capacity(kg)))
+    ["MOVE", from, to, kg] => :command(:move(parse_bin(from), parse_bin(to), parse_move_kg(kg)))
     ["STOP"] => :command(:stop)
     ["QUOTE", crop, kg, moisture, ..] =>
       :quote(parse_order(crop, kg, moisture), words[4..].map(parse_bin))
@@ -86,6 +86,8 @@ fn parse_pit(word: Str) -> PitId { PitId.of(parse_number(word)) else fail Refusa
 fn parse_capacity(word: Str) -> Capacity { Capacity.of(parse_number(word)) else fail Refusal.bad }
 
 fn parse_kg(word: Str) -> Kg { Kg.of(parse_number(word)) else fail Refusal.bad }
+
+fn parse_move_kg(word: Str) -> MoveKg { MoveKg.of(parse_number(word)) else fail Refusal.bad }
 
 fn parse_ticket(word: Str) -> Ticket { Ticket.of(word) else fail Refusal.bad }
 

@@ -67,7 +67,7 @@ fn describe_lift(elevator: Elevator) -> Text {
 
 fn describe_bay(plant: Plant) -> Text {
   loading = plant.bay else return "truck none"
-  "truck loading shipment={loading.shipment} kg={loading.loaded_kg} of={loading.order.kg}"
+  "truck loading shipment={loading.shipment} kg={loading.loaded_kg} of={loading.target.kg}"
 }
 
 fn report_shipment(plant: Plant, shipment: Ticket) -> Text {

@@ -190,11 +190,11 @@ pub proof fn top_layer_takes_bucket(plant: Plant) {
 // The truck in the bay isn't full yet, and the bins hold the rest of its blend.
 pub spec fn bins_hold_blend(plant: Plant) -> Bool {
   loading = plant.bay else return true
-  loading.loaded_kg < loading.order.kg and are_at_gates(loading.draws, plant.bins)
+  loading.loaded_kg < loading.target.kg and are_at_gates(loading.draws, plant.bins)
 }
 
 pub spec fn kg_to_load(plant: Plant) -> Int {
-  if plant.bay is some(loading) { loading.order.kg - loading.loaded_kg } else { 0 }
+  if plant.bay is some(loading) { loading.target.kg - loading.loaded_kg } else { 0 }
 }
 
 // Each draw is what lies at the bottom of its bin.
@@ -294,9 +294,9 @@ pub spec fn truck_matches_order(plant: Plant, shipment: Ticket) -> Bool {
   due = finished_kg else order.kg
   if due > order.kg { return false }
   if plant.bay is some(loading) and loading.shipment == shipment {
-    return loading.order.crop == order.crop
-      and loading.order.moisture == order.moisture
-      and loading.order.kg == due
+    return loading.target.crop == order.crop
+      and loading.target.moisture == order.moisture
+      and loading.target.kg == due
       and kg == loading.loaded_kg
       and water == loading.loaded_water
   }
