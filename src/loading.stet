@@ -3,8 +3,8 @@ import server/store
 import ./bins { BinId }
 import ./blend { Draw, Order, kg_drawn, layers_from }
 import ./grain { Kg, Layer, Ticket, is_bottom_of, is_taken }
-import ./proofs/recipes
 import ./metering { kg_at_gate }
+import ./proofs/recipes
 import ./top_up
 
 const belt_kg_per_second = 100
