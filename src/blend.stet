@@ -21,37 +21,6 @@ pub data Draw { bin: BinId, layers: List<Layer> }
 
 pub data TooWet { driest: Percent }
 
-// About how many bytes `plan` needs, with the stock. It holds first its table of costs, and then up
-// to four copies of the layers that it has drawn.
-pub fn memory_needed(stock: [Draw], order: Order) -> Size {
-  stock_bytes = stock.sum(draw => draw.layers.size) * grain.max_layer_bytes
-  table_bytes = (stock.size + 4) * order.kg * 8
-  drawn_bytes = 4 * most_layers_in(stock, order.kg) * grain.max_layer_bytes
-  stock_bytes + max(table_bytes, drawn_bytes)
-}
-
-// How many of the stock's thinnest layers it takes to make up `kg`.
-fn most_layers_in(stock: [Draw], kg: Kg) -> Size {
-  var count = 0, total = 0
-  for thickness in stock.flat_map(draw => draw.layers.map(layer => layer.kg)).sorted() {
-    if total >= kg { break }
-    count += 1
-    total += thickness
-  }
-
-  count
-}
-
-// With one bin or too little grain, `plan` has nothing to choose, and takes about a millisecond.
-pub fn has_choice(stock: [Draw], order: Order) -> Bool {
-  stock.size > 1 and stock.sum(draw => weight(draw.layers)) >= order.kg
-}
-
-// Whether `plan` is sure to take no more than about a tenth of a second.
-pub fn is_quick(stock: [Draw], order: Order) -> Bool {
-  stock.sum(draw => draw.layers.size) * order.kg <= 25_000_000
-}
-
 // `stock` is the most that may be drawn from each bin.
 pub fn plan(stock: [Draw], order: Order) -> List<Draw> {
   proved require is_stock_for(stock, order)

@@ -1,5 +1,4 @@
 // Handles one connection. A change gets its reply only once it's on disk.
-import cores
 import error
 import net
 import tasks
@@ -7,20 +6,16 @@ import server/listener
 import server/rules
 import server/slots
 import ./bins { BinId }
-import ./blend { Draw, Order, TooWet }
+import ./blend { Order, TooWet }
 import ./commands
 import ./grain { Ticket }
-import ./proofs/recipes
-import ./memory
 import ./plant { Job, Machine, database }
 import ./protocol
 import ./refusal { Refusal }
 import ./reports
+import ./turns { find_blend }
 
 const max_line_size = 1_024
-const max_slow_searches = 2
-const max_wait_for_turn = 30s
-const max_uncounted_bytes = 64 << 10  // A search this small never waits for memory.
 
 pub const options: listener.Options = listener.Options {
   files_per_connection: 0,
@@ -98,51 +93,6 @@ fn ship(shipment: Ticket, order: Order, chosen: [BinId]) -> Text {
   reply = reports.describe_blend(draws)  // There may be no memory for this once they're saved.
   database.change(rules.no_caller(), (plant, _) => plant.start_shipment(shipment, order, draws))
   reply
-}
-
-// Slow searches take turns, so that they can't hold up the quick ones. A caller that's in line
-// holds no copy of the stock, and its search starts from what the bins hold when its turn comes.
-// An order with nothing to search for waits for no turn, no memory and no other thread.
-inline fn find_blend(order: Order, read_stock: fn() -> List<Draw> fails Refusal) -> List<Draw> {
-  (is_quick, bytes) = {
-    stock = read_stock()
-    if not blend.has_choice(stock, order) { return blend.plan(stock, order) }
-    (blend.is_quick(stock, order), blend.memory_needed(stock, order))
-  }
-
-  if memory.room_for_orders() is some(room) and bytes > room { fail Refusal.no_memory }
-  if is_quick { return with_room(bytes, () => search(read_stock(), order)) }
-
-  slots.run_when_free(
-    "slow searches",
-    () => if listener.is_draining() { none } else { max_slow_searches },
-    max_wait_for_turn,
-    () => with_room(bytes, () => search(read_stock(), order)),
-  ) else fail listener.EndReason.full
-}
-
-// Waits until the other searches have left enough memory for this one.
-inline fn with_room<E>(bytes: Size, run: fn() -> List<Draw> fails E) -> List<Draw> {
-  if bytes <= max_uncounted_bytes { return run() }
-  room = memory.room_for_orders() else return run()
-  slots.run_when_free_by_size("searches", bytes, room, max_wait_for_turn, run)
-    else fail listener.EndReason.full
-}
-
-// It runs on another thread, and outside any change.
-fn search(stock: [Draw], order: Order) -> List<Draw> {
-  proved require blend.is_stock_for(stock, order)
-  claim if succeeds {
-    blend.fills(result, order) and blend.are_drawn_from(result, stock)
-  }
-
-  // The search is given all of the stock, so a refusal means that no recipe would do.
-  claim if fails Refusal(_) { blend.kg_drawn(stock) < order.kg }
-  claim if fails TooWet(_) {
-    not recipes.has_recipe(stock, order.kg, order.moisture.units)
-  }
-
-  cores.compute(() => blend.plan(stock, order)) else fail listener.EndReason.aborted
 }
 
 // A caller that has closed its sending side, as a piped script does, still gets its reply. But one
