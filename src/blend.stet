@@ -8,7 +8,7 @@ part proofs/blend
 
 import ./bins { BinId, max_capacity }
 import ./grain { Crop, Kg, Layer, Percent, bottom, kg_in, max_truckload, water, water_in, weight }
-import ./proofs/recipes { fits, has_recipe, is_recipe, makes_up, water_below, water_from, water_of }
+import ./proofs/recipes { fits, has_recipe, is_recipe, water_below, water_from, water_of }
 import ./refusal { Refusal }
 
 // `moisture` is both what to aim for and the limit.
@@ -141,9 +141,9 @@ fn draws_for(stock: [Draw], recipe: [Int]) -> List<Draw> {
 // ## The driest and wettest recipes
 
 // The search finds the cheapest recipe, so the wettest is found by giving water a negative cost.
-table Extreme | cost_of_water: Int {
-  driest      | 1
-  wettest     | -1
+pub table Extreme | cost_of_water: Int {
+  driest          | 1
+  wettest         | -1
 }
 
 fn Extreme.cost_per_kg(self, layer: Layer) -> Int { @cost_of_water * layer.grain.moisture.units }
@@ -164,7 +164,7 @@ fn extreme_recipe(stock: [Draw], kg: Kg, extreme: Extreme) -> List<Int> {
 }
 
 // result[n][k] is the least that k kilograms from the first n bins can cost, for k up to `max_kg`.
-fn least_costs(stock: [Draw], max_kg: Kg, extreme: Extreme) -> List<List<Int>> {
+pub fn least_costs(stock: [Draw], max_kg: Kg, extreme: Extreme) -> List<List<Int>> {
   proved require every draw in stock { kg_in(draw.layers) <= max_capacity }
   claim never panics
   claim is_full_table(result, stock, max_kg, extreme)
@@ -189,7 +189,12 @@ fn least_costs(stock: [Draw], max_kg: Kg, extreme: Extreme) -> List<List<Int>> {
 }
 
 // Works back through the table of least costs, to the recipe that has the cost it gives for `kg`.
-fn cheapest_recipe(cheapest: [List<Int>], stock: [Draw], kg: Int, extreme: Extreme) -> List<Int> {
+pub fn cheapest_recipe(
+  cheapest: [List<Int>],
+  stock: [Draw],
+  kg: Int,
+  extreme: Extreme,
+) -> List<Int> {
   proved require cheapest.size == stock.size + 1 and 0 <= kg < cheapest[stock.size].size
   proved require is_full_table(cheapest, stock, cheapest[stock.size].size - 1, extreme)
   proved require every draw in stock { kg_in(draw.layers) <= max_capacity }
@@ -452,31 +457,4 @@ fn water_at(layers: [Layer], kg_below: Int) -> Int {
   }
 
   panic("a recipe takes no more than a bin holds")
-}
-
-// ## Ending a blend early
-
-// Returns the lightest recipe of up to `max_kg` that brings a truck within its limit, if there is
-// one. The truck has `excess_water` more than the limit allows.
-pub fn lightest_top_up(rest: [Draw], limit: Percent, excess_water: Int, max_kg: Kg) -> List<Int>? {
-  proved require every draw in rest { kg_in(draw.layers) <= max_capacity }
-  claim never panics
-  claim if result is some(recipe) {
-    makes_up(rest, recipe, limit.units, excess_water) and recipe.sum() <= max_kg
-  }
-
-  claim every other: List<Int> {
-    if makes_up(rest, other, limit.units, excess_water) and other.sum() <= max_kg {
-      result is some(recipe) and recipe.sum() <= other.sum()
-    }
-  }
-
-  driest = least_costs(rest, max_kg, :driest)
-  for kg, least_water in driest[rest.size] {
-    if excess_water <= kg * limit.units - least_water {
-      return cheapest_recipe(driest, rest, kg, :driest)
-    }
-  }
-
-  none
 }

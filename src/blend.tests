@@ -1,6 +1,6 @@
 import random
 import ./grain { Hundredths }
-import ./samples { SmallBins, Wetness, load, percent, stock_of, uneven_stock }
+import ./samples { SmallBins, Wetness, every_recipe, load, percent, stock_of, uneven_stock }
 
 fn weights(stock: [List<Layer>], kg: Kg, moisture: Percent) -> List<(Int, Int)> {
   draws = List.filled_by(stock.size, i => Draw { bin: i + 1, layers: stock[i] })
@@ -31,24 +31,6 @@ test "the wettest layer in sight is drawn, if that uncovers enough dry grain" {
   expect weights(stock, 5_000, 14) == [(2, 5_000)]
 }
 
-// The weight and the water of every recipe that could be drawn.
-fn every_recipe(bins: SmallBins) -> Set<(Int, Int)> {
-  var recipes = Set.of([(0, 0)])
-  for bin in bins {
-    earlier = recipes.keys()
-    var drawn_kg = 0, drawn_water = 0
-    for (thickness, wetness) in bin {
-      for _ in 0..thickness {
-        drawn_kg += 1
-        drawn_water += 100 * wetness
-        for other in earlier { recipes.add((other.0 + drawn_kg, other.1 + drawn_water)) }
-      }
-    }
-  }
-
-  recipes
-}
-
 test "a plan agrees with trying every recipe" (bins: SmallBins, limit: Wetness) {
   stock = stock_of(bins)
   recipes = every_recipe(bins).keys()
@@ -72,31 +54,6 @@ test "a plan agrees with trying every recipe" (bins: SmallBins, limit: Wetness) 
       // It's short by less than swapping a kilogram at 10% for one at 20%.
       expect allowed - 1_000 < water(planned) <= allowed
     }
-  }
-}
-
-test "a top-up goes through a wet layer only if that's the lightest way" {
-  rest: List<Draw> = [
-    Draw { bin: 1, layers: [load("fair", 90_000, 13)] },
-    Draw { bin: 2, layers: [load("wet", 100, 20), load("dry", 900, 8)] },
-  ]
-  expect lightest_top_up(rest, 14, each(-1, 0), 100_000) == [0, 0]
-  expect lightest_top_up(rest, 14, 1, 100_000) == [1, 0]
-  expect lightest_top_up(rest, 14, 20_000, 100_000) == [200, 0]
-  expect lightest_top_up(rest, 14, 30_000, 100_000) == [0, 250]
-  expect lightest_top_up(rest, 14, 9_480_000, 100_000) == [90_000, 1_000]
-  expect lightest_top_up(rest, 14, 30_000, 249) is none
-}
-
-test "a top-up agrees with trying every recipe" (bins: SmallBins, limit: Wetness) {
-  rest = stock_of(bins)
-  (layers, recipes) = (all_layers(rest), every_recipe(bins).keys())
-  for excess in 0..=100 * limit * weight(layers) - water(layers) by 50 {
-    shares = lightest_top_up(rest, percent(limit), excess, 100) else panic("all of it is enough")
-    top_up = all_layers(draws_for(rest, shares))
-    enough = recipes.filter(it => excess + it.1 <= 100 * limit * it.0)
-    expect enough.has((weight(top_up), water(top_up)))
-    expect enough.all(it => it.0 >= weight(top_up))
   }
 }
 

@@ -31,6 +31,24 @@ pub fn stock_of(bins: SmallBins, scale: Int = 1) -> List<Draw> {
   })
 }
 
+// The weight and the water of every recipe that could be drawn.
+pub fn every_recipe(bins: SmallBins) -> Set<(Int, Int)> {
+  var recipes = Set.of([(0, 0)])
+  for bin in bins {
+    earlier = recipes.keys()
+    var drawn_kg = 0, drawn_water = 0
+    for (thickness, wetness) in bin {
+      for _ in 0..thickness {
+        drawn_kg += 1
+        drawn_water += 100 * wetness
+        for other in earlier { recipes.add((other.0 + drawn_kg, other.1 + drawn_water)) }
+      }
+    }
+  }
+
+  recipes
+}
+
 // Spreads `kg` over as many as 24 bins. A kilogram may lie beside nearly all the rest, and
 // moistures may be 0.01 apart, or at the two ends of the scale.
 pub fn uneven_stock(edit rng: random.Rng, kg: Int) -> List<Draw> {

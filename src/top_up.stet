@@ -4,8 +4,9 @@
 // search of many tonnes in thousands of layers would take many seconds, so that one goes by steps.
 part proofs/top_up
 
-import ./blend { Draw, kg_drawn, lightest_top_up, water_drawn }
-import ./grain { Layer, Percent, kg_in, max_truckload, weight }
+import ./bins { max_capacity }
+import ./blend { Draw, kg_drawn, water_drawn }
+import ./grain { Kg, Layer, Percent, kg_in, max_truckload, weight }
 import ./proofs/recipes { fits, is_recipe, makes_up, water_below, water_from, water_of }
 
 const max_exact_work = 100_000_000  // Kilograms times layers, which takes about a second.
@@ -53,6 +54,33 @@ fn whole_recipe(rest: [Draw]) -> List<Int> {
   recipe = rest.map(draw => weight(draw.layers))
   proof whole_recipe_has_all_water(rest, recipe, rest.size)
   recipe
+}
+
+// ## The exact search
+
+// Returns the lightest recipe of up to `max_kg` that brings a truck within its limit, if there is
+// one. The truck has `excess_water` more than the limit allows.
+fn lightest_top_up(rest: [Draw], limit: Percent, excess_water: Int, max_kg: Kg) -> List<Int>? {
+  proved require every draw in rest { kg_in(draw.layers) <= max_capacity }
+  claim never panics
+  claim if result is some(recipe) {
+    makes_up(rest, recipe, limit.units, excess_water) and recipe.sum() <= max_kg
+  }
+
+  claim every other: List<Int> {
+    if makes_up(rest, other, limit.units, excess_water) and other.sum() <= max_kg {
+      result is some(recipe) and recipe.sum() <= other.sum()
+    }
+  }
+
+  driest = blend.least_costs(rest, max_kg, :driest)
+  for kg, least_water in driest[rest.size] {
+    if excess_water <= kg * limit.units - least_water {
+      return blend.cheapest_recipe(driest, rest, kg, :driest)
+    }
+  }
+
+  none
 }
 
 // ## The search by steps

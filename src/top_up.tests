@@ -1,8 +1,41 @@
 import random
-import ./samples { load }
+import ./samples { SmallBins, Wetness, every_recipe, load, percent, stock_of }
+
+fn layers_taken(rest: [Draw], recipe: [Int]) -> List<Layer> {
+  expect recipe.size == rest.size
+  layers =
+    List.filled_by(rest.size, i => grain.bottom(rest[i].layers, recipe[i])).flat_map(it => it)
+  expect weight(layers) == recipe.sum()
+  layers
+}
+
+test "a top-up goes through a wet layer only if that's the lightest way" {
+  rest: List<Draw> = [
+    Draw { bin: 1, layers: [load("fair", 90_000, 13)] },
+    Draw { bin: 2, layers: [load("wet", 100, 20), load("dry", 900, 8)] },
+  ]
+  expect lightest_top_up(rest, 14, each(-1, 0), 100_000) == [0, 0]
+  expect lightest_top_up(rest, 14, 1, 100_000) == [1, 0]
+  expect lightest_top_up(rest, 14, 20_000, 100_000) == [200, 0]
+  expect lightest_top_up(rest, 14, 30_000, 100_000) == [0, 250]
+  expect lightest_top_up(rest, 14, 9_480_000, 100_000) == [90_000, 1_000]
+  expect lightest_top_up(rest, 14, 30_000, 249) is none
+}
+
+test "a top-up agrees with trying every recipe" (bins: SmallBins, limit: Wetness) {
+  rest = stock_of(bins)
+  (layers, recipes) = (blend.all_layers(rest), every_recipe(bins).keys())
+  for excess in 0..=100 * limit * weight(layers) - grain.water(layers) by 50 {
+    shares = lightest_top_up(rest, percent(limit), excess, 100) else panic("all of it is enough")
+    top_up = layers_taken(rest, shares)
+    enough = recipes.filter(it => excess + it.1 <= 100 * limit * it.0)
+    expect enough.has((weight(top_up), grain.water(top_up)))
+    expect enough.all(it => it.0 >= weight(top_up))
+  }
+}
 
 // Bins with `count` layers of `kg` between them, all at 10%.
-fn thin_layers(count: Int, kg: grain.Kg) -> List<Draw> {
+fn thin_layers(count: Int, kg: Kg) -> List<Draw> {
   stacks = List.filled_by(count, i => load("d{i}", kg, 10))
   List.filled_by(count.ceil_div(1_000), b => {
     Draw { bin: b + 1, layers: stacks[1_000 * b..].first_items(1_000) }
@@ -67,8 +100,8 @@ test "among thin wet layers under thin dry ones, a search by steps is close to t
 
   excess = 50_000 + rng.below(10_000)
   stepped = search_by_steps(rest, 14, excess) else panic("the bins have enough dry grain")
-  taken = List.filled_by(4, i => grain.bottom(rest[i].layers, stepped[i])).flat_map(it => it)
-  expect weight(taken) == stepped.sum() and excess + grain.water(taken) <= 1_400 * weight(taken)
+  taken = layers_taken(rest, stepped)
+  expect excess + grain.water(taken) <= 1_400 * weight(taken)
 
   // A step that's lost from the top of each bin, and rounding, leave no more than this to make up.
   exact = lightest_top_up(rest, 14, excess + 4 * 20 * 500 + 2_800, max_truckload)
