@@ -34,9 +34,15 @@ pub type Query =
 pub fn parse(line: [u8]) -> Request {
   text = line.utf8() else fail Refusal.unknown
   words = text.words().list()
-  match words[..] {
-    ["BUILD", bin, capacity] => :command(:build(parse_bin(bin), parse_capacity(capacity)))
-    ["RECEIVE", ticket, pit, crop, kg, moisture, damage] => {
+  name = words.first() else fail Refusal.unknown
+  args = words[1..]
+  match name {
+    "BUILD" => {
+      [bin, capacity] = args else fail Refusal.args
+      :command(:build(parse_bin(bin), parse_capacity(capacity)))
+    }
+    "RECEIVE" => {
+      [ticket, pit, crop, kg, moisture, damage] = args else fail Refusal.args
       delivered = Grain {
         delivery: parse_ticket(ticket),
         crop: parse_crop(crop),
@@ -46,31 +52,44 @@ pub fn parse(line: [u8]) -> Request {
 
       :command(:receive(parse_pit(pit), Layer { grain: delivered, kg: parse_kg(kg) }))
     }
-    ["AIM", bin] => :command(:aim(parse_bin(bin)))
-    ["LIFT", pit, bin] => :command(:lift(parse_pit(pit), parse_bin(bin)))
-    ["MOVE", from, to, kg] => :command(:move(parse_bin(from), parse_bin(to), parse_move_kg(kg)))
-    ["STOP"] => :command(:stop)
-    ["QUOTE", crop, kg, moisture, ..] =>
-      :quote(parse_order(crop, kg, moisture), words[4..].map(parse_bin))
-    ["SHIP", ticket, crop, kg, moisture, ..] =>
-      :ship(parse_ticket(ticket), parse_order(crop, kg, moisture), words[5..].map(parse_bin))
-    ["FINISH", ticket] => :command(:finish(parse_ticket(ticket)))
-    ["WAIT", machine] => :wait(Machine.from_name(machine) else fail Refusal.bad)
-    ["STATUS"] => :query(:status)
-    ["BINS"] => :query(:bins)
-    ["BIN", bin] => :query(:bin(parse_bin(bin)))
-    ["PITS"] => :query(:pits)
-    ["SHIPMENT", ticket] => :query(:shipment(parse_ticket(ticket)))
-    ["GATES", ticket] => :query(:gates(parse_ticket(ticket)))
-    ["DELIVERY", ticket] => :query(:delivery(parse_ticket(ticket)))
-    [word, ..] if is_command(word) => fail Refusal.args
+    "AIM" => :command(:aim(parse_bin(only_arg(args))))
+    "LIFT" => {
+      [pit, bin] = args else fail Refusal.args
+      :command(:lift(parse_pit(pit), parse_bin(bin)))
+    }
+    "MOVE" => {
+      [from, to, kg] = args else fail Refusal.args
+      :command(:move(parse_bin(from), parse_bin(to), parse_move_kg(kg)))
+    }
+    "STOP" => with_no_args(args, :command(:stop))
+    "QUOTE" => {
+      [crop, kg, moisture, ..] = args else fail Refusal.args
+      :quote(parse_order(crop, kg, moisture), args[3..].map(parse_bin))
+    }
+    "SHIP" => {
+      [ticket, crop, kg, moisture, ..] = args else fail Refusal.args
+      :ship(parse_ticket(ticket), parse_order(crop, kg, moisture), args[4..].map(parse_bin))
+    }
+    "FINISH" => :command(:finish(parse_ticket(only_arg(args))))
+    "WAIT" => :wait(Machine.from_name(only_arg(args)) else fail Refusal.bad)
+    "STATUS" => with_no_args(args, :query(:status))
+    "BINS" => with_no_args(args, :query(:bins))
+    "BIN" => :query(:bin(parse_bin(only_arg(args))))
+    "PITS" => with_no_args(args, :query(:pits))
+    "SHIPMENT" => :query(:shipment(parse_ticket(only_arg(args))))
+    "GATES" => :query(:gates(parse_ticket(only_arg(args))))
+    "DELIVERY" => :query(:delivery(parse_ticket(only_arg(args))))
     else => fail Refusal.unknown
   }
 }
 
-fn is_command(word: Str) -> Bool {
-  word is "BUILD" | "RECEIVE" | "AIM" | "LIFT" | "MOVE" | "STOP" | "QUOTE" | "SHIP" | "FINISH"
-    | "WAIT" | "STATUS" | "BINS" | "BIN" | "PITS" | "SHIPMENT" | "GATES" | "DELIVERY"
+fn only_arg(args: [Str]) -> Str {
+  [arg] = args else fail Refusal.args
+  arg
+}
+
+fn with_no_args(args: [Str], take request: Request) -> Request {
+  if args.is_empty() { request } else { fail Refusal.args }
 }
 
 fn parse_order(crop: Str, kg: Str, moisture: Str) -> Order {
