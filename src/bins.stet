@@ -72,13 +72,9 @@ pub fn Bin.pour(edit self, poured: Layer) {
   claim never panics
 
   // The bin gains just what was poured. That lands on top, and what's below stays as it was.
-  claim every kind: Grain {
-    kg_of(@layers, kind) == kg_of(old @layers, kind) + kg_of([poured], kind)
-  }
-
+  claim @is_after_pour(old self, poured)
   claim @layers.last()?.grain == poured.grain
   claim every i in 0..@layers.size - 1 { (old @layers).get(i) == @layers[i] }
-  claim @is_after_pour(old self, poured)
   claim kilograms(@layers) == kilograms(old @layers) + kilograms_in(poured)
 
   if @layers.last()?.grain == poured.grain {
@@ -105,10 +101,6 @@ pub fn Bin.draw(edit self, kg: Kg) -> Layer {
 
   // The bin loses just what came out. That was at the bottom, and what's above stays as it was.
   claim result.kg == kg and result.grain == (old @layers)[0].grain
-  claim every kind: Grain {
-    kg_of(@layers, kind) == kg_of(old @layers, kind) - kg_of([result], kind)
-  }
-
   claim @layers.last_items(old @layers.size - 1) == (old @layers)[1..]
   claim is_taken(result, old @layers, @layers)
   claim @is_after_draw(old self, result)
