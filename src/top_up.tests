@@ -103,7 +103,7 @@ test "among thin wet layers under thin dry ones, a search by steps is close to t
   taken = layers_taken(rest, stepped)
   expect excess + grain.water(taken) <= 1_400 * weight(taken)
 
-  // A step that's lost from the top of each bin, and rounding, leave no more than this to make up.
-  exact = lightest_top_up(rest, 14, excess + 4 * 20 * 500 + 2_800, max_truckload)
+  // A step that's lost from the top of each bin leaves no more than this to make up.
+  exact = lightest_top_up(rest, 14, excess + 4 * 20 * 500, max_truckload)
   expect exact is some(shares) and stepped.sum() <= shares.sum()
 }
