@@ -39,11 +39,7 @@ type Sign = Int where -1 <= it <= 1
 fn Tally.add(edit self, kind: Grain, kg: Int) { @kg_gained.get_or_insert(kind, 0) += kg }
 
 fn Tally.add_lift(edit self, plant: Plant, sign: Sign) {
-  match plant.elevator.motion {
-    :still | :turning(_) => {}
-    :lifting(run) => @add(run.grain, sign * run.buckets.sum())
-    :moving(move) => for layer in move.buckets { @add(layer.grain, sign * layer.kg) }
-  }
+  for it in plant.elevator.grain_in_lift() { @add(it.grain, sign * it.kg) }
 }
 
 // This reads only the rows that changed, so it stays cheap as the history grows.
@@ -104,11 +100,7 @@ fn weight_if(layer: Layer, kind: Grain) -> Int {
 }
 
 fn weight_in_lift(plant: Plant, kind: Grain) -> i128 {
-  match plant.elevator.motion {
-    :still | :turning(_) => 0
-    :lifting(run) => if run.grain == kind { run.buckets.sum() } else { 0 }
-    :moving(move) => move.buckets.sum(layer => i128(weight_if(layer, kind)))
-  }
+  plant.elevator.grain_in_lift().sum(it => if it.grain == kind { i128(it.kg) } else { 0 })
 }
 
 // This is a loop because a proof can't follow a `sum` through `total_change`.

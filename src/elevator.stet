@@ -4,6 +4,7 @@ import server/store
 import ./bins { BinId, max_capacity, outlet_count }
 import ./grain { Grain, Layer }
 import ./proofs/grain_order { kilograms, kilograms_in }
+import ./proofs/soundness
 import ./refusal { Refusal }
 
 const pit_count = 4
@@ -14,7 +15,12 @@ pub type PitId = Int where 1 <= it <= pit_count
 pub type Scoop = Int where 0 <= it <= lift_kg_per_second
 pub type MoveKg = Int where 1 <= it <= max_capacity  // A move may take all of the largest bin.
 
-// One run of the lift, which carries grain from one delivery.
+// The lift's two jobs keep their buckets in different shapes. A run has only one delivery, so it
+// keeps just a weight for each bucket, and its empty buckets time the ride to the top. A move may
+// have another delivery in each, so it keeps layers. Those can't be empty, so it counts the seconds
+// instead. Both shapes are in saved plants, so making them one would take an upgrade of the data.
+
+// One run of the lift, which carries grain from a pit.
 pub data Run {
   pit: PitId,
   grain: Grain,
@@ -29,6 +35,9 @@ pub data Move {
   seconds_to_first_pour: Size,
   buckets: List<Layer>,  // Those that hold grain, from the top down. None between them is empty.
 }
+
+// Some of what's in the buckets. Unlike a Layer, it may weigh nothing, and it copies no names.
+pub data Riding { grain: read Grain, kg: Int }
 
 pub type Source = pit(PitId) | bin(BinId)
 
@@ -67,20 +76,22 @@ pub fn Elevator.uses_gate(self, bin: BinId) -> Bool {
   @motion is :moving(move) and move.from == bin
 }
 
-pub fn Elevator.kg_in_lift(self) -> Int {
+// In the order that it will be poured. Code that asks what's in the lift goes through here, and
+// needn't know the two shapes of buckets.
+pub fn Elevator.grain_in_lift(self) -> List<Riding> {
+  claim never panics
+  claim every kind: Grain {
+    result.sum(it => if it.grain == kind { it.kg } else { 0 }) == soundness.kg_lifted(self, kind)
+  }
+
   match @motion {
-    :still | :turning(_) => 0
-    :lifting(run) => run.buckets.sum()
-    :moving(move) => grain.weight(move.buckets)
+    :still | :turning(_) => []
+    :lifting(run) => [Riding { grain: run.grain, kg: run.buckets.sum() }]
+    :moving(move) => move.buckets.map(layer => Riding { grain: layer.grain, kg: layer.kg })
   }
 }
 
-// In the order that it will be poured.
-pub fn Elevator.grain_in_lift(self) -> List<Layer> {
-  if @motion is :moving(move) { return move.buckets }
-  :lifting(run) = @motion else return []
-  if @kg_in_lift() == 0 { [] } else { [Layer { grain: run.grain, kg: @kg_in_lift() }] }
-}
+pub fn Elevator.kg_in_lift(self) -> Int { @grain_in_lift().sum(it => it.kg) }
 
 // It's carrying on with what it was doing, or it's at rest.
 pub spec fn Elevator.has_no_new_job(self, was: Elevator) -> Bool {

@@ -103,7 +103,8 @@ fn trace_delivery(plant: Plant, delivery: Ticket) -> Text {
     if load.grain.delivery == delivery { lines.push("pit {id} kg={load.kg}") }
   }
 
-  in_lift = share_of(plant.elevator.grain_in_lift(), delivery)
+  riding = plant.elevator.grain_in_lift()
+  in_lift = riding.filter(it => it.grain.delivery == delivery).sum(it => it.kg)
   if in_lift > 0 { lines.push("lift kg={in_lift}") }
 
   for (id, bin) in plant.bins.all().to_list() {

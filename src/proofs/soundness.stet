@@ -54,7 +54,7 @@ pub spec fn kg_if(layer: Layer, kind: Grain) -> Int {
   if layer.grain == kind { layer.kg } else { 0 }
 }
 
-spec fn kg_lifted(elevator: Elevator, kind: Grain) -> Int {
+pub spec fn kg_lifted(elevator: Elevator, kind: Grain) -> Int {
   match elevator.motion {
     :still | :turning(_) => 0
     :lifting(run) => if run.grain == kind { run.buckets.sum() } else { 0 }
