@@ -4,7 +4,7 @@ import server/store
 import ./bins { BinId, max_capacity, outlet_count }
 import ./grain { Grain, Layer }
 import ./proofs/grain_order { kilograms, kilograms_in }
-import ./proofs/soundness
+import ./proofs/soundness { kg_if_any, kg_lifted }
 import ./refusal { Refusal }
 
 const pit_count = 4
@@ -81,7 +81,7 @@ pub fn Elevator.uses_gate(self, bin: BinId) -> Bool {
 pub fn Elevator.grain_in_lift(self) -> List<Riding> {
   claim never panics
   claim every kind: Grain {
-    result.sum(it => if it.grain == kind { it.kg } else { 0 }) == soundness.kg_lifted(self, kind)
+    result.sum(it => if it.grain == kind { it.kg } else { 0 }) == kg_lifted(self, kind)
   }
 
   match @motion {
@@ -153,6 +153,14 @@ pub fn Elevator.run_one_second(edit self, at_gate: Layer?) -> Flow? {
   claim if result is not none { @outlet == old @outlet }
   claim @kg_in_lift()
     == old @kg_in_lift() + (result?.scooped?.kg else 0) - (result?.poured?.kg else 0)
+
+  // It doesn't relabel anything either.
+  claim every kind: Grain {
+    kg_lifted(self, kind)
+      == kg_lifted(old self, kind)
+        + kg_if_any(result?.scooped, kind)
+        - kg_if_any(result?.poured, kind)
+  }
 
   match edit @motion {
     :still => none

@@ -10,7 +10,7 @@ import ./blend { Draw, Order, layers_from }
 import ./elevator { Elevator, MoveKg, PitId }
 import ./grain { Kg, Layer, Ticket, is_bottom_of, is_taken, kg_in }
 import ./loading { Loading, Portion }
-import ./proofs/grain_order { kg_that_fits, kilograms, kilograms_in }
+import ./proofs/grain_order { kg_that_fits }
 import ./proofs/soundness {
   are_at_gates, are_in_one_change, bin_takes_lift, books_balance, cargo_was_ordered, has_gained,
   is_sound, kg_to_load, layers_in, loads_only_bay, log_is_numbered,
@@ -107,10 +107,7 @@ fn Plant.pour(edit self, id: BinId, poured: Layer) {
       and now.is_after_pour(was, poured)
   }
 
-  claim if succeeds {
-    kilograms(layers_in(@bins, id)) == kilograms(layers_in(old @bins, id)) + kilograms_in(poured)
-  }
-
+  claim if succeeds { grain_order.has_landed(old @bins, @bins, id, poured) }
   claim if (old @bins).row(id) is some(was) and was.can_take(poured) { succeeds }
 
   edit bin = @bin_to_edit(id)
@@ -126,10 +123,7 @@ fn Plant.draw(edit self, id: BinId, wanted: Layer) {
       and now.is_after_draw(was, wanted)
   }
 
-  claim if succeeds {
-    kilograms(layers_in(old @bins, id)) == kilograms_in(wanted) + kilograms(layers_in(@bins, id))
-  }
-
+  claim if succeeds { grain_order.has_left(old @bins, @bins, id, wanted) }
   claim if (old @bins).row(id) is some(was) and was.can_give(wanted) { succeeds }
 
   edit bin = @bin_to_edit(id)

@@ -111,6 +111,9 @@ pub fn Plant.stop_lift(edit self) {
   @elevator.stop_scooping()
 }
 
+// ## One second
+
+// The buckets move up. What reaches the top is poured, and the bucket at the foot is filled.
 fn Plant.run_elevator(edit self) {
   claim if is_sound(old self) { succeeds }
   claim if is_sound(old self) { is_sound(self) }
@@ -118,17 +121,9 @@ fn Plant.run_elevator(edit self) {
 
   proof soundness.top_layer_has_room(self)
   proof soundness.top_layer_takes_bucket(self)
+
   flow = @elevator.run_one_second(@layer_to_move()) else return
   if flow.poured is some(layer) { @pour(@elevator.outlet, layer) }
-  spec filled = @bins
-  prove every id: BinId {
-    kilograms(layers_in(filled, id))
-      == kilograms(layers_in(old @bins, id))
-        + (if id == @elevator.outlet { kilograms_in(flow.poured) } else { [] })
-  } by {
-    cases id == @elevator.outlet
-  }
-
   if flow.scooped is some(layer) {
     match flow.source {
       :pit(pit) => @scoop(pit, layer.kg)
@@ -136,32 +131,10 @@ fn Plant.run_elevator(edit self) {
     }
   }
 
-  prove every id: BinId {
-    (old @elevator).uses_gate(id) or is_bottom_of(layers_in(old @bins, id), layers_in(@bins, id))
-  } by {
-    cases id == @elevator.outlet
-  }
-
   proof soundness.pouring_keeps_blend(old self, self)
-  prove if is_sound(old self) { books_balance(self) } by { cases old @elevator.motion }
+  prove if is_sound(old self) { books_balance(self) }
   prove if is_sound(old self) { bin_takes_lift(self) } by { cases old @elevator.motion }
-  prove every id: BinId {
-    kilograms(layers_in(filled, id))
-      == (if flow.source == :bin(id) { kilograms_in(flow.scooped) } else { [] })
-        + kilograms(layers_in(@bins, id))
-  } by {
-    cases flow.source == :bin(id)
-  }
-
-  prove if old @elevator.motion is :moving(move) {
-    grain_order.has_carried(
-      old self,
-      self,
-      move.from,
-      kilograms_in(flow.scooped),
-      kilograms_in(flow.poured),
-    )
-  }
+  prove grain_order.has_carried(old self, self, flow.scooped, flow.poured)
 }
 
 fn Plant.layer_to_move(self) -> Layer? {

@@ -1,9 +1,12 @@
 // For proofs: what a move does to the order of the grain. Layers are cut up by the buckets and
 // joined again as they land, so stacks are compared a kilogram at a time.
+import server/store
 import ../bins { Bin, BinId }
-import ../grain { Grain, Layer, is_taken, kg_in }
+import ../grain { Grain, Layer, is_bottom_of, is_taken, kg_in }
 import ../plant { Plant }
 import ./soundness { layers_in }
+
+type Bins = store.Table<BinId, Bin>
 
 // How much of one bin another has room for, up to the end of the layer that would be its 1,000th.
 pub spec fn kg_that_fits(from: Bin, to: Bin) -> Int {
@@ -15,23 +18,18 @@ pub spec fn kg_that_fits(from: Bin, to: Bin) -> Int {
 
 // If a move was under way, it has only carried its grain along, in order.
 pub spec fn carries_in_order(before: Plant, after: Plant) -> Bool {
-  :moving(move) = before.elevator.motion else return true
-  any taken: Layer? {
-    any landed: Layer? {
-      has_carried(before, after, move.from, kilograms_in(taken), kilograms_in(landed))
-    }
+  any scooped: Layer? {
+    any poured: Layer? { has_carried(before, after, scooped, poured) }
   }
 }
 
-// `taken` has gone from the bottom of `from` to the foot of the lift, and `landed` from the head of
-// the lift to the top of the bin under the spout. No other grain in any bin has moved.
-pub spec fn has_carried(
-  before: Plant,
-  after: Plant,
-  from: BinId,
-  taken: [Grain],
-  landed: [Grain],
-) -> Bool {
+// In a move, `scooped` has gone from the bottom of its bin to the foot of the lift, and `poured`
+// from the head of the lift to the top of the bin under the spout. No other grain in any bin has
+// moved.
+pub spec fn has_carried(before: Plant, after: Plant, scooped: Layer?, poured: Layer?) -> Bool {
+  :moving(job) = before.elevator.motion else return true
+  from = job.from
+  (taken, landed) = (kilograms_in(scooped), kilograms_in(poured))
   to = before.elevator.outlet
   after.elevator.outlet == to
     and (after.elevator.motion is :still
@@ -42,6 +40,26 @@ pub spec fn has_carried(
       kilograms(layers_in(before.bins, id)) + (if id == to { landed } else { [] })
         == (if id == from { taken } else { [] }) + kilograms(layers_in(after.bins, id))
     }
+}
+
+// `poured` has landed on top of the bin `to`, and no other grain in any bin has moved.
+pub spec fn has_landed(before: Bins, after: Bins, to: BinId, poured: Layer) -> Bool {
+  every id: BinId {
+    is_bottom_of(layers_in(before, id), layers_in(after, id))
+      and kilograms(layers_in(after, id))
+        == kilograms(layers_in(before, id)) + (if id == to { kilograms_in(poured) } else { [] })
+  }
+}
+
+// `drawn` has left the bottom of the bin `from`, and no other grain in any bin has moved.
+pub spec fn has_left(before: Bins, after: Bins, from: BinId, drawn: Layer) -> Bool {
+  every id: BinId {
+    if id == from {
+      kilograms(layers_in(before, id)) == kilograms_in(drawn) + kilograms(layers_in(after, id))
+    } else {
+      layers_in(after, id) == layers_in(before, id)
+    }
+  }
 }
 
 // This and `riding` are nothing once the move has ended, so it can't end early.

@@ -54,6 +54,10 @@ pub spec fn kg_if(layer: Layer, kind: Grain) -> Int {
   if layer.grain == kind { layer.kg } else { 0 }
 }
 
+pub spec fn kg_if_any(part: Layer?, kind: Grain) -> Int {
+  if part is some(layer) { kg_if(layer, kind) } else { 0 }
+}
+
 pub spec fn kg_lifted(elevator: Elevator, kind: Grain) -> Int {
   match elevator.motion {
     :still | :turning(_) => 0
