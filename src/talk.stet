@@ -13,7 +13,7 @@ import ./plant { Job, Machine, database }
 import ./protocol
 import ./refusal { Refusal }
 import ./reports
-import ./turns { find_blend }
+import ./turns
 
 const max_line_size = 1_024
 
@@ -85,11 +85,11 @@ fn answer_order(
 }
 
 fn quote(order: Order, chosen: [BinId]) -> Text {
-  reports.describe_blend(find_blend(order, () => database.state().stock_for(order, chosen)))
+  reports.describe_blend(turns.blend_to_quote(order, chosen))
 }
 
 fn ship(shipment: Ticket, order: Order, chosen: [BinId]) -> Text {
-  draws = find_blend(order, () => database.state().stock_to_ship(shipment, order, chosen))
+  draws = turns.blend_to_ship(shipment, order, chosen)
   reply = reports.describe_blend(draws)  // There may be no memory for this once they're saved.
   database.change(rules.no_caller(), (plant, _) => plant.start_shipment(shipment, order, draws))
   reply

@@ -4,8 +4,10 @@ import runtime
 import serving
 import server/listener
 import server/slots
+import ./bins { BinId }
 import ./blend { Draw, Order, TooWet }
-import ./grain { Kg, max_layer_bytes, weight }
+import ./grain { Kg, Ticket, max_layer_bytes, weight }
+import ./plant { database }
 import ./proofs/recipes
 import ./refusal { Refusal }
 
@@ -16,10 +18,20 @@ const max_uncounted_bytes = 64 << 10  // A search this small never waits for mem
 
 // ## When an order may run
 
+pub fn blend_to_quote(order: Order, chosen: [BinId]) -> List<Draw> {
+  find_blend(order, () => database.state().stock_for(order, chosen))
+}
+
+pub fn blend_to_ship(shipment: Ticket, order: Order, chosen: [BinId]) -> List<Draw> {
+  claim if succeeds { blend.fills(result, order) }
+
+  find_blend(order, () => database.state().stock_to_ship(shipment, order, chosen))
+}
+
 // Slow searches take turns, so that they can't hold up the quick ones. A caller that's in line
 // holds no copy of the stock, and its search starts from what the bins hold when its turn comes.
 // An order with nothing to search for waits for no turn, no memory and no other thread.
-pub inline fn find_blend(order: Order, read_stock: fn() -> List<Draw> fails Refusal) -> List<Draw> {
+inline fn find_blend(order: Order, read_stock: fn() -> List<Draw> fails Refusal) -> List<Draw> {
   (needs_turn, bytes) = {
     stock = read_stock()
     if not has_choice(stock, order) { return blend.plan(stock, order) }
