@@ -25,7 +25,7 @@ def test_truck_of_24000_layers(plant):
     for megabytes in range(16, 30):
         starts_under(megabytes, plant)
 
-    # Between these two, a request may lose its connection during a tick, as README.md says.
+    # Between these two, a request may lose its connection during a tick, as NOTES.md says.
     with server(plant, 1, megabytes=32) as port:
         Caller(port, 2).ask("STATUS")
     assert starts_under(64, plant)

@@ -1,4 +1,5 @@
-// Whether the memory limit has room for the plant and its machinery. README.md gives these rules.
+// Whether the memory limit has room for the plant and its machinery.
+// README.md gives these rules, and NOTES.md the amounts.
 import runtime
 import serving
 import tasks

@@ -1,4 +1,5 @@
-// What it costs to work out an order's blend, and when that may run. README.md gives these rules.
+// What it costs to work out an order's blend, and when that may run.
+// README.md gives these rules, and NOTES.md the amounts of memory.
 import cores
 import runtime
 import serving

@@ -33,7 +33,7 @@ def test_any_order_under_any_limit():
             for kg in [100000, rng.randint(1, 100000), rng.randint(1, 100000)]:
                 request = f"{command} corn {kg} 15"
                 refused = try_order_under(range(16, 50, 2), plant, request)
-                # What README.md says that it needs, beside 6 MB of code and a small plant.
+                # What NOTES.md says that it needs, beside 6 MB of code and a small plant.
                 assert all(0.75 * limit < 7 + (24 + 4) * 8 * kg / 2**20 for limit in refused)
 
 
