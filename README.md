@@ -197,7 +197,7 @@ A change is on disk before its reply is sent. After a restart or a crash, the pl
 
 ## How long it takes
 
-An ordinary blend takes a few milliseconds to find. The largest, of 100 tonnes from 24 bins of 1,000 layers, have taken from 8 to nearly 40 seconds, depending on the machine and its load. Other callers are served meanwhile.
+An ordinary blend takes a few milliseconds to find. The largest, of 100 tonnes from 24 bins of 1,000 layers, have taken from 8 to nearly 40 seconds, depending on the machine and its load. The hardest order in slow/largest.py has taken 43. Other callers are served meanwhile.
 
 A `SHIP` or `QUOTE` that can draw on only one bin, or that's refused as `short`, never waits for a turn. Any other takes a turn if its kilograms times the layers that it could reach is over 25,000,000. Those are the layers within its weight of the bottom of each bin that it may use. Such blends are worked out two at a time, and one that has waited 30 seconds gets `ERR overloaded`.
 
